@@ -1,0 +1,26 @@
+# Notes
+
+## Open questions
+The spec is silent on these. Each says what the program does until the owner decides.
+- **Is the surge allowance a pressure or a share of the standing pressure?** It's a pressure in
+  bar, the same for every section.
+- **Is the demand a steady power, or energy with a battery?** It's a steady power for each part of
+  the season, and a day is fully supplied only if the turbine reaches it. Nothing is stored for the
+  next day.
+- **What does "dependable" mean when there are flows for several years?** The number of fully
+  supplied days in a design's worst season. The total over all seasons only breaks ties.
+- **Is the reserved flow the same at every intake and on every day?** Yes, and it's left in full
+  even at a high intake, where the stream is smaller.
+- **Does the reserve have to hold within a day?** The program has one flow for each day, and a draw
+  that it calculates. A stream that dips overnight, or a pipe that's smoother than the catalog says,
+  can't be seen here, so the intake should be built to pass the reserve first.
+
+## Rules that must always hold
+1. The turbine never takes the flow that's reserved for the stream.
+2. Every pipe section is rated for its standing pressure plus the surge allowance, and the sections
+   reach from the intake to the turbine with no gap.
+3. Fully supplied, partly supplied and idle days add up exactly to the season's length.
+4. A day counts as fully supplied only if the jets, slowed by the pipe's friction, meet the demand.
+5. No design is listed if another costs no more and is more dependable, and no design is left out
+   unless a listed one is at least as good on both counts.
+6. A design's cost is the sum of its bill of materials, and the bill has enough pipe to lay it.

@@ -1,0 +1,49 @@
+const pipe_header = "size_mm,grade,bore_mm,rating_bar,roughness_mm,eur_per_m\n"
+const nozzle_header = "name,jet_mm,velocity_coefficient,eur\n"
+
+fn pipe_problem(rows: Str) -> Text {
+  _ = read_pipes(pipe_header + rows) catch e { return e.message }
+  "none"
+}
+
+fn nozzle_problem(rows: Str) -> Text {
+  _ = read_nozzles(nozzle_header + rows) catch e { return e.message }
+  "none"
+}
+
+test "reads a pipe" {
+  expect read_pipes(pipe_header + "63, PN10, 55.4, 10, 0.007, 12.50\n,,,,,\n") == [
+    Pipe {
+      size: 63,
+      grade: "PN10",
+      bore: 55.4,
+      rating: 10,
+      roughness: 0.007,
+      price_per_metre: 12.5,
+    },
+  ]
+}
+
+test "reads semicolons and decimal commas" {
+  expect read_nozzles("\u{feff}name;jet_mm;velocity_coefficient;eur\r\nDüse 8;8,5;0,97;310\r\n")
+    == [Nozzle { name: "Düse 8", jet: 8.5, velocity_coefficient: 0.97, price: 310 }]
+}
+
+test "a point between semicolons isn't guessed at" {
+  expect read_nozzles("name;jet_mm;velocity_coefficient;eur\nN8;8;1;1.200\n") fails Invalid { .. }
+}
+
+test "refuses a catalog that's empty, repeats itself or is impossible" {
+  expect pipe_problem("") == "there are no pipes"
+  expect pipe_problem("63,PN10,55,10,0,1\n63,PN10,50,16,0,2\n") == "63 mm PN10 is listed twice"
+  expect nozzle_problem("N8,8,1,1\nN8,9,1,1\n") == "N8 is listed twice"
+  expect pipe_problem("63,PN10,55,10,7,1\n")
+    == "roughness_mm can't be more than a twentieth of bore_mm, on line 2"
+  expect pipe_problem("63,PN10,55,10,0,-1\n")
+    == "eur_per_m: must be from 0 to 1000000000, on line 2"
+  expect pipe_problem("63,PN10,55,10,0,1.234\n")
+    == "eur_per_m: must be a number with at most 2 decimal places, on line 2"
+  expect nozzle_problem("N8,8,1.1,1\n")
+    == "velocity_coefficient: must be above 0 and at most 1, on line 2"
+  expect nozzle_problem("N8,0,1,1\n") == "jet_mm: must be from 1 to 10000, on line 2"
+}

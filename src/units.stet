@@ -1,0 +1,16 @@
+// The quantities that the input files hold. They are exact decimals, so no safety rule depends on
+// how a float rounds. Their ranges are far beyond any hut's, and keep the arithmetic in range.
+
+pub type Metres = Decimal(2)
+pub type Elevation = Metres where -10_000 <= it <= 10_000, "must be from -10000 to 10000"
+pub type Distance = Metres where 0 <= it <= 1_000_000, "must be from 0 to 1000000"
+
+pub type Millimetres = Decimal(4)
+pub type Diameter = Millimetres where 1 <= it <= 10_000, "must be from 1 to 10000"
+
+// Six places hold the pressure of any whole number of centimetres of water.
+pub type Bar = Decimal(6)
+pub type Pressure = Bar where 0 <= it <= 10_000, "must be from 0 to 10000"
+
+pub type Euros = Decimal(2)
+pub type Price = Euros where 0 <= it <= 1_000_000_000, "must be from 0 to 1000000000"

@@ -14,3 +14,6 @@ pub type Pressure = Bar where 0 <= it <= 10_000, "must be from 0 to 10000"
 
 pub type Euros = Decimal(2)
 pub type Price = Euros where 0 <= it <= 1_000_000_000, "must be from 0 to 1000000000"
+
+pub type Percent = Decimal(2)
+pub type Share = Percent where 0 < it <= 100, "must be above 0 and at most 100"

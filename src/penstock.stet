@@ -1,0 +1,115 @@
+// The pipe from an intake to the turbine, with each stretch's grade chosen by its elevation.
+import ./catalog { Pipe, PipeSize }
+import ./profile { Route }
+import ./units { Bar, Metres, Pressure }
+
+// A pipe may narrow once, at a surveyed point, since wide pipe is dearest where pressure is high.
+pub type Sizing = uniform(PipeSize) | reduced(upper: PipeSize, lower: PipeSize, at: Size)
+
+// A run of one kind of pipe between two of the route's points.
+pub data Section { from: Size, to: Size, pipe: Pipe }
+
+pub type Penstock {
+  pub readonly route: Frozen<Route>,
+  pub readonly surge: Pressure,
+  pub readonly sections: List<Section>,
+}
+  claim reaches(@sections, @route.points.size - 1)
+  claim every section in @sections { is_rated(section, @route, @surge) }
+
+// The sections lead from the intake to the point `end`, with no gap or overlap.
+spec fn reaches(sections: [Section], end: Int) -> Bool {
+  sections.size > 0
+    and sections[0].from == 0
+    and sections[sections.size - 1].to == end
+    and every i in 1..sections.size { sections[i].from == sections[i - 1].to }
+}
+
+// The ground is straight between points, so no place has more pressure than the lowest of them. A
+// centimetre of water is 981 millionths of a bar.
+spec fn is_rated(section: Section, route: Route, surge: Pressure) -> Bool {
+  section.from < section.to < route.points.size and every at in section.from..=section.to {
+    section.pipe.rating.units
+      >= (route.points[0].elevation.units - route.points[at].elevation.units) * 981 + surge.units
+  }
+}
+
+// The rating that a pipe needs to run between two points.
+pub fn needed_rating(route: Route, from: Size, to: Size, surge: Pressure) -> Bar {
+  var deepest = route.standing_pressure(from)
+  for at in from + 1..=to { deepest = max(deepest, route.standing_pressure(at)) }
+  deepest + surge
+}
+
+// Returns the position of the cheapest pipe of this size that has the rating.
+fn cheapest_grade(pipes: [Pipe], size: PipeSize, rating: Bar) -> Size? {
+  claim (result is none) == not pipes.any(pipe => pipe.size == size and pipe.rating >= rating)
+  claim if result is some(chosen) {
+    chosen < pipes.size
+      and pipes[chosen].size == size
+      and pipes[chosen].rating >= rating
+      and every pipe in pipes {
+        if pipe.size == size and pipe.rating >= rating {
+          pipes[chosen].price_per_metre <= pipe.price_per_metre
+        }
+      }
+  }
+
+  var chosen: Size? = none
+  for i, pipe in pipes {
+    if pipe.size != size or pipe.rating < rating { continue }
+    if chosen is some(best) and pipes[best].price_per_metre <= pipe.price_per_metre { continue }
+    chosen = i
+  }
+
+  chosen
+}
+
+// The size of the pipe that leaves the point `from`.
+fn Sizing.size_below(self, from: Size) -> PipeSize {
+  match self {
+    :uniform(size) => size
+    :reduced(upper, lower, at) => if from < at { upper } else { lower }
+  }
+}
+
+// Returns none if some stretch has more pressure than any grade of its size is rated for.
+pub fn lay(route: Frozen<Route>, sizing: Sizing, pipes: [Pipe], surge: Pressure) -> Penstock? {
+  claim if result is some(penstock) { penstock.route == route and penstock.surge == surge }
+
+  var sections = List<Section>()
+  for from in 0..route.end() {
+    invariant if from == 0 { sections.size == 0 } else { reaches(sections, from) }
+    invariant every section in sections { is_rated(section, route, surge) }
+
+    to = from + 1
+    rating = needed_rating(route, from, to, surge)
+    pipe = pipes[try cheapest_grade(pipes, sizing.size_below(from), rating)]
+    if edit sections.last() is some(last) and last.pipe == pipe {
+      last.to = to
+    } else {
+      sections.push(Section { from, to, pipe })
+    }
+  }
+
+  Penstock { route, surge, sections }
+}
+
+// Every way to size a route's pipe from the catalog.
+pub fn sizings(route: Route, pipes: [Pipe]) -> List<Sizing> {
+  sizes = Set.of(pipes.map(pipe => pipe.size)).keys().sorted()
+  var all: List<Sizing> = sizes.map(size => Sizing.uniform(size))
+  for i, upper in sizes {
+    for lower in sizes[..i] {
+      for at in 1..route.end() { all.push(:reduced(upper, lower, at)) }
+    }
+  }
+
+  all
+}
+
+pub fn Penstock.length(self, section: Section) -> Metres { @route.length(section.from, section.to) }
+
+pub fn Penstock.has_reducer(self) -> Bool {
+  @sections.any(section => section.pipe.size != @sections[0].pipe.size)
+}

@@ -1,0 +1,23 @@
+// Small hillsides and catalogs that several modules' tests share.
+import ./catalog { Pipe }
+import ./profile { Intake, Point, Route }
+import ./units { Distance, Elevation }
+
+// Each point is a slope distance and an elevation.
+pub fn route(points: [(Distance, Elevation)]) -> Frozen<Route> {
+  Frozen.of(Route {
+    intake: Intake { name: "Spring", price: 1000, share: 100 },
+    points: points.map(((distance, elevation)) => Point { distance, elevation }),
+  })
+}
+
+pub fn pipes() -> List<Pipe> {
+  catalog_text = """
+    size_mm,grade,bore_mm,rating_bar,roughness_mm,eur_per_m
+    50,PN16,40.8,16,0.01,9
+    50,PN10,44,10,0.01,6
+    75,PN6,69,6,0.01,10
+    75,PN10,66,10,0.01,14.50
+    """
+  catalog.read_pipes(catalog_text) catch e { panic("the sample is valid") }
+}

@@ -1,7 +1,8 @@
 // Small hillsides and catalogs that several modules' tests share.
-import ./catalog { Pipe }
+import ./catalog { Nozzle, Pipe }
+import ./penstock { Penstock }
 import ./profile { Intake, Point, Route }
-import ./units { Distance, Elevation }
+import ./units { Diameter, Distance, Elevation, Millimetres }
 
 // Each point is a slope distance and an elevation.
 pub fn route(points: [(Distance, Elevation)]) -> Frozen<Route> {
@@ -20,4 +21,14 @@ pub fn pipes() -> List<Pipe> {
     75,PN10,66,10,0.01,14.50
     """
   catalog.read_pipes(catalog_text) catch e { panic("the sample is valid") }
+}
+
+pub fn nozzle(jet: Diameter) -> Nozzle {
+  Nozzle { name: "N{Millimetres(jet).to_int(:down)}", jet, velocity_coefficient: 0.97, price: 300 }
+}
+
+// 400 m of 50 mm pipe that falls 120 m, half of it PN10 and half PN16.
+pub fn steady_slope() -> Penstock {
+  slope = route([(0, 2120), (200, 2060), (400, 2000)])
+  penstock.lay(slope, :uniform(50), pipes(), 2) else panic("the grades are strong enough")
 }

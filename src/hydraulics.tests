@@ -1,0 +1,85 @@
+import ./catalog { VelocityCoefficient }
+import ./samples
+import ./units { Diameter, Distance, Elevation, Metres }
+
+fn is_near(actual: F64, expected: F64, tolerance: F64) -> Bool {
+  (actual / expected - 1.0).abs() <= tolerance
+}
+
+fn single_pipe(
+  drop: Elevation,
+  length: Distance,
+  bore: Diameter,
+  roughness: Millimetres,
+) -> Penstock {
+  pipe = Pipe { size: 1, grade: "any", bore, rating: 10_000, roughness, price_per_metre: 1 }
+  route = samples.route([(0, drop), (length, 0)])
+  penstock.lay(route, :uniform(1), [pipe], 0) else panic("the pipe holds any pressure")
+}
+
+// These were worked out apart from this program, by bisection on Colebrook's equation, which
+// Swamee and Jain's formula only approximates.
+test "agrees with Colebrook's equation" {
+  (count, speed, flow, power) = each(
+    (1, 41.523, 0.0020872, 1799.3),
+    (2, 32.933, 0.0033107, 1795.3),
+    (3, 26.004, 0.0039214, 1325.9),
+  )
+  solved =
+    jets(samples.steady_slope(), samples.nozzle(8), count, 10) else panic("the pipe feeds them")
+  expect is_near(solved.speed, speed, 0.002)
+  expect is_near(solved.flow, flow, 0.002)
+  expect is_near(solved.power, power, 0.006)
+}
+
+test "a very wide pipe gives Torricelli's speed" {
+  solved = solve(single_pipe(100, 100, 5000, 0), samples.nozzle(10), 1, 0)
+  expect is_near(solved.speed, 0.97 * 44.294469, 1e-6)
+}
+
+test "a trickle follows Poiseuille's law" {
+  solved = solve(single_pipe(1, 1000, 10, 0), samples.nozzle(5), 1, 0)
+  expect is_near(
+    solved.flow,
+    pi * 0.01.powi(4) * 9.81 * solved.friction / (128.0 * 1.52e-6 * 1000.0),
+    1e-9,
+  )
+}
+
+test "the head is used up exactly, whatever the pipe" (
+  drop: Elevation,
+  length: Distance,
+  bore: Diameter,
+  jet: Diameter,
+  velocity_coefficient: VelocityCoefficient,
+  fittings: Extra,
+  is_rough: Bool,
+) {
+  if drop == 0 or length == 0 { return }
+  roughness: Millimetres = if is_rough { Millimetres(bore).div(20, :down) } else { 0 }
+  line = single_pipe(drop.abs(), length, bore, roughness)
+  solved =
+    solve(line, Nozzle { ..samples.nozzle(jet), velocity_coefficient }, each(1, 100), fittings)
+  jet_head = (solved.speed / F64(velocity_coefficient)).powi(2) / (2.0 * 9.81)
+  expect is_near(jet_head + friction(line, solved.flow, fittings), F64(drop.abs()), 1e-8)
+}
+
+test "converges between laminar and turbulent flow in the roughest pipe" {
+  for centimetres in 1..3000 {
+    line = single_pipe(Metres.units(centimetres), 500, 20, 1)
+    expect solve(line, samples.nozzle(19), 1, 0).flow > 0.0
+  }
+}
+
+test "a flat stretch below the intake limits the flow" {
+  route = samples.route([(0, 2100), (200, 2085), (400, 2000)])
+  line = penstock.lay(route, :uniform(50), samples.pipes(), 0) else panic("PN10 is enough")
+  expect jets(line, samples.nozzle(8), 1, 0) is not none
+  expect jets(line, samples.nozzle(8), 2, 0) is none
+}
+
+test "there are no jets uphill, or as wide as the pipe" {
+  expect jets(single_pipe(each(0, -5), 100, 40, 0), samples.nozzle(8), 1, 0) is none
+  expect jets(single_pipe(50, 100, 40, 0), samples.nozzle(20), 3, 0) is not none
+  expect jets(single_pipe(50, 100, 40, 0), samples.nozzle(20), 4, 0) is none
+}

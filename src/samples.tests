@@ -1,7 +1,9 @@
 // Small hillsides and catalogs that several modules' tests share.
+import time { Date }
 import ./catalog { Nozzle, Pipe }
 import ./penstock { Penstock }
 import ./profile { Intake, Point, Route }
+import ./site { Site }
 import ./units { Diameter, Distance, Elevation, Millimetres }
 
 // Each point is a slope distance and an elevation.
@@ -32,3 +34,24 @@ pub fn steady_slope() -> Penstock {
   slope = route([(0, 2120), (200, 2060), (400, 2000)])
   penstock.lay(slope, :uniform(50), pipes(), 2) else panic("the grades are strong enough")
 }
+
+pub const site_text = """
+  \{
+    "opens": "07-01", "closes": "07-04",
+    "demand": [\{"from": "07-01", "watts": 500}, \{"from": "07-03", "watts": 900}],
+    "reserved_flow_l_s": 1, "surge_allowance_bar": 2, "fittings_percent": 10,
+    "efficiency_percent": 60, "max_nozzles": 3, "turbine_eur": 8000, "reducer_eur": 50
+  }
+  """
+
+pub fn summer_hut() -> Site {
+  site.read(site_text) catch e { panic("the sample is valid") }
+}
+
+// Open from 30 December to 1 March.
+pub fn winter_hut() -> Site {
+  text = site_text.replace("07-01", "12-30").replace("07-03", "01-02").replace("07-04", "03-01")
+  site.read(text) catch e { panic("the sample is valid") }
+}
+
+pub fn date(text: Str) -> Date { Date.read(text) else panic("the test's date is valid") }

@@ -18,3 +18,8 @@ pub type Price = Euros where 0 <= it <= 1_000_000_000, "must be from 0 to 100000
 pub type Percent = Decimal(2)
 pub type Share = Percent where 0 < it <= 100, "must be above 0 and at most 100"
 pub type Extra = Percent where 0 <= it <= 1000, "must be from 0 to 1000"
+
+pub type LitresPerSecond = Decimal(3)
+pub type Flow = LitresPerSecond where 0 <= it <= 1_000_000_000, "must be from 0 to 1000000000"
+
+pub type Watts = Int where it >= 1, "must be at least 1"

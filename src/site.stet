@@ -1,0 +1,87 @@
+// What the association says about the hut itself: its season, demand, permit and fixed prices.
+import json { Json }
+import time { Date }
+import ./sheet { Invalid }
+import ./units { Extra, Flow, Pressure, Price, Share, Watts }
+
+// A day that every year has, so not 29 February.
+pub data MonthDay { month: Int, day: Int } where Date.of(2001, month, day) is not none
+
+MonthDay is Shown {
+  fn text(self) -> Text { "{@month.zero_pad(2)}-{@day.zero_pad(2)}" }
+}
+
+pub MonthDay is FromText {
+  misfit = "must be a month and a day that every year has, as in 06-15"
+
+  fn read(text: Str) -> MonthDay? {
+    date = try Date.read("2001-{text}")
+    MonthDay { month: date.month, day: date.day }
+  }
+}
+
+// The power that the hut needs from this day until the next period begins.
+pub data Period { from: MonthDay, watts: Watts }
+
+pub type NozzleCount = Int where 1 <= it <= 100
+
+pub data Site {
+  opens: MonthDay,
+  closes: MonthDay,  // This day is still open. If it's before `opens`, it's in the next year.
+  demand: List<Period>,
+  reserve: Flow,
+  surge: Pressure,
+  fittings: Extra,
+  efficiency: Share,  // from the jets to the hut's sockets
+  max_nozzles: NozzleCount,
+  turbine_price: Price,
+  reducer_price: Price,
+}
+  where demand.first() is some(first) and first.from == opens,
+    "demand has to begin on the day that the hut opens",
+    is_in_order(demand, opens, closes), "demand has to be in order, and within the season"
+
+Site is Json {
+  reserve as "reserved_flow_l_s"
+  surge as "surge_allowance_bar"
+  fittings as "fittings_percent"
+  efficiency as "efficiency_percent"
+  turbine_price as "turbine_eur"
+  reducer_price as "reducer_eur"
+}
+
+pub fn read(text: Str) -> Site {
+  json.decode_strict<Site>(text) catch e { fail Invalid { message: "{e}" } }
+}
+
+// A number that sorts the days of the year, starting from the day that the hut opens.
+fn place(month: Int, day: Int, opens: MonthDay) -> Int {
+  if (month, day) < (opens.month, opens.day) { (month + 12) * 32 + day } else { month * 32 + day }
+}
+
+fn MonthDay.place(self, opens: MonthDay) -> Int { place(@month, @day, opens) }
+
+fn is_in_order(demand: [Period], opens: MonthDay, closes: MonthDay) -> Bool {
+  for i in 1..demand.size {
+    if demand[i].from.place(opens) <= demand[i - 1].from.place(opens) { return false }
+  }
+
+  demand.all(period => period.from.place(opens) <= closes.place(opens))
+}
+
+// The first and last days of the season that opens in this year, if the calendar has them.
+pub fn Site.season_in(self, year: Int) -> (Date, Date)? {
+  spans_new_year = (@closes.month, @closes.day) < (@opens.month, @opens.day)
+  closing_year = if spans_new_year { year + 1 } else { year }
+  (
+    try Date.of(year, @opens.month, @opens.day),
+    try Date.of(closing_year, @closes.month, @closes.day),
+  )
+}
+
+pub fn Site.demand_on(self, date: Date) -> Watts {
+  today = place(date.month, date.day, @opens)
+  period = @demand.last_where(each => each.from.place(@opens) <= today)
+    else panic("the first period begins on the opening day")
+  period.watts
+}

@@ -1,0 +1,59 @@
+import ./samples { date }
+
+// Gives each of these spans of days a flow of 5 L/s.
+fn flows_for(spans: [(Str, Str)]) -> Text {
+  var text = "date,flow_l_s\n"
+  for (first, last) in spans {
+    for day in date(first).through(date(last)) { text.add("{day},5\n") }
+  }
+
+  text
+}
+
+fn problem(text: Str) -> Text {
+  _ = read_history(text, samples.summer_hut()) catch e { return e.message }
+  "none"
+}
+
+test "keeps the open days in order, however the file is ordered and written" {
+  text = "date;flow_l_s\n4.7.2024;4,5\n02.07.2024;2\n2024-06-30;\n2024-07-01;1\n03.07.2024;0\n05.07.2024;9\n"
+  expect read_history(text, samples.summer_hut()).seasons.map(season => season.days) == [
+    [
+      Day { date: date("2024-07-01"), gauged: 1, demand: 500 },
+      Day { date: date("2024-07-02"), gauged: 2, demand: 500 },
+      Day { date: date("2024-07-03"), gauged: 0, demand: 900 },
+      Day { date: date("2024-07-04"), gauged: 4.5, demand: 900 },
+    ],
+  ]
+}
+
+test "a leap day lengthens a winter season" {
+  history = read_history(flows_for([("2022-12-30", "2024-03-01")]), samples.winter_hut())
+  expect history.seasons.map(season => season.days.size) == [62, 63]
+  expect history.left_out.is_empty()
+}
+
+test "a season that the flows begin in, end in or skip is left out, and named" {
+  text = flows_for([("2020-07-02", "2021-12-31"), ("2023-01-01", "2024-07-03")])
+  history = read_history(text, samples.summer_hut())
+  expect history.seasons.map(season => season.opens.year) == [2021, 2023]
+  expect history.left_out.map(span => span.0.year) == [2020, 2022, 2024]
+}
+
+test "refuses flows with a gap, a repeat or no whole season" {
+  gap = flows_for([("2024-07-01", "2024-07-02"), ("2024-07-04", "2024-07-04")])
+  expect problem(gap + each("", "2024-07-03,\n"))
+    == "the hut is open on 2024-07-03, which has no flow"
+  expect problem(gap + "2024-07-02,6\n") == "2024-07-02 has two flows"
+  expect problem(gap + "2024-07-03,-1\n") == "flow_l_s: must be from 0 to 1000000000, on line 5"
+  expect problem(gap + each("03.07.24,1\n", "2024-02-30,1\n"))
+    == "date: must be a date, as in 2024-06-15 or 15.06.2024, on line 5"
+  expect problem(flows_for([])) == "there are no flows"
+  expect problem(flows_for([("2024-07-01", "2024-07-03")]))
+    == "the flows from 2024-07-01 to 2024-07-03 cover no whole season, 07-01 to 07-04"
+}
+
+test "the calendar's first and last years can be read" {
+  text = flows_for([("0000-01-01", "0000-01-01"), ("9999-12-31", "9999-12-31")])
+  expect read_history(text, samples.winter_hut()) fails Invalid { .. }
+}

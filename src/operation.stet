@@ -1,0 +1,107 @@
+// Running a turbine: how many nozzles to open at each flow, and what the hut gets each day.
+import ./catalog { Nozzle }
+import ./hydraulics
+import ./penstock { Penstock }
+import ./seasons { Day, Season }
+import ./site { Site }
+import ./units { Flow, LitresPerSecond, Share, Watts }
+
+// What happens with some number of nozzles open. `speed` is in m/s, and `friction` in metres.
+pub data Step { draw: LitresPerSecond, watts: Watts, speed: F64, friction: F64 }
+
+// `steps[0]` is for one open nozzle, `steps[1]` for two, and so on.
+pub type Schedule { pub readonly steps: List<Step> }
+  // Each nozzle adds power.
+  claim every j in 0..@steps.size {
+    every i in 0..j { @steps[i].watts < @steps[j].watts }
+  }
+
+pub fn Schedule.new() -> Schedule { Schedule { steps: [] } }
+
+// Fits one more nozzle, unless the pipe can't feed it or friction would cancel what it adds.
+pub fn Schedule.add_nozzle(edit self, penstock: Penstock, nozzle: Nozzle, hut: Site) -> Bool {
+  jets = hydraulics.jets(penstock, nozzle, @steps.size + 1, hut.fittings) else return false
+
+  // Both round to the safe side: more water, and less power.
+  draw = LitresPerSecond.from_float(jets.flow * 1000.0, :ceiling) else panic("the flow is finite")
+  power =
+    (jets.power * F64(hut.efficiency) / 100.0).floor().to_int() else panic("the power is finite")
+  watts = Watts.of(power) else return false
+  if @steps.last() is some(last) and watts <= last.watts { return false }
+
+  @steps.push(Step { draw, watts, speed: jets.speed, friction: jets.friction })
+  true
+}
+
+// The stream at one intake: its share of the gauged flow, and what has to stay in it.
+pub data Stream { share: Share, reserve: Flow }
+
+// The flow that reaches the intake, rounded down.
+pub fn Stream.flow(self, gauged: Flow) -> LitresPerSecond {
+  claim result.units * 10_000 <= gauged.units * @share.units < (result.units + 1) * 10_000
+
+  LitresPerSecond.units(gauged.units * @share.units / 10_000)
+}
+
+// The least flow at the intake at which this step can run.
+pub fn Stream.needed_for(self, step: Step) -> LitresPerSecond { step.draw + @reserve }
+
+pub type Supply = full | partial | idle
+
+pub data Outcome { nozzles: Size, taken: LitresPerSecond, watts: Int, supply: Supply }
+
+// Opens as many nozzles as the day's water allows.
+pub fn Schedule.run(self, stream: Stream, day: Day) -> Outcome {
+  // The turbine takes nothing, or else leaves the whole reserve, with no help from rounding.
+  claim result.taken == 0 or leaves_reserve(result.taken, stream, day)
+
+  // The water and the power are those of the nozzles that are open.
+  claim if result.nozzles == 0 {
+    result.taken == 0 and result.watts == 0
+  } else {
+    result.nozzles <= @steps.size
+      and result.taken == @steps[result.nozzles - 1].draw
+      and result.watts == @steps[result.nozzles - 1].watts
+  }
+
+  // No other number of nozzles would give more power and still leave the reserve.
+  claim every step in @steps {
+    if leaves_reserve(step.draw, stream, day) { step.watts <= result.watts }
+  }
+
+  claim (result.supply == :full) == (result.watts >= day.demand)
+  claim (result.supply == :idle) == (result.nozzles == 0)
+
+  flow = stream.flow(day.gauged)
+  at = @steps.find_last_where(step => stream.needed_for(step) <= flow)
+    else return Outcome { nozzles: 0, taken: 0, watts: 0, supply: :idle }
+  open = @steps[at]
+  supply: Supply = if open.watts >= day.demand { :full } else { :partial }
+  Outcome { nozzles: at + 1, taken: open.draw, watts: open.watts, supply }
+}
+
+spec fn leaves_reserve(taken: LitresPerSecond, stream: Stream, day: Day) -> Bool {
+  day.gauged.units * stream.share.units - taken.units * 10_000 >= stream.reserve.units * 10_000
+}
+
+pub data Tally { full: Size, partial: Size, idle: Size }
+
+pub fn Schedule.tally(self, stream: Stream, season: Season) -> Tally {
+  claim result.full + result.partial + result.idle
+    == season.closes.day_number() - season.opens.day_number() + 1
+  claim result.full == season.days.count(day => @run(stream, day).supply == :full)
+  claim result.idle == season.days.count(day => @run(stream, day).supply == :idle)
+
+  var tally = Tally { full: 0, partial: 0, idle: 0 }
+  for done, day in season.days {
+    invariant tally.full + tally.partial + tally.idle == done
+
+    match @run(stream, day).supply {
+      :full => tally.full += 1
+      :partial => tally.partial += 1
+      :idle => tally.idle += 1
+    }
+  }
+
+  tally
+}

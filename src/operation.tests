@@ -1,0 +1,55 @@
+import ./samples
+import ./units { Diameter }
+
+fn schedule_of(jet: Diameter) -> Schedule {
+  var schedule = Schedule.new()
+  while schedule.add_nozzle(samples.steady_slope(), samples.nozzle(jet), samples.summer_hut()) {}
+  schedule
+}
+
+fn run(gauged: Flow, demand: Watts, share: Share = 100) -> Outcome {
+  day = Day { date: samples.date("2024-07-01"), gauged, demand }
+  schedule_of(6).run(Stream { share, reserve: 1 }, day)
+}
+
+test "nozzles are added only while they add power" {
+  expect schedule_of(6).steps.map(step => (step.draw, step.watts))
+    == [(1.269, 766), (2.288, 1123), (3.015, 1141)]
+  expect schedule_of(12).steps.size == 1
+}
+
+test "draw is rounded up, and power down" {
+  step = schedule_of(6).steps[0]
+  jets =
+    hydraulics.jets(samples.steady_slope(), samples.nozzle(6), 1, 10) else panic("it has a step")
+  expect 0.0 <= F64(step.draw) - jets.flow * 1000.0 < 0.001
+  expect 0.0 <= jets.power * 0.6 - F64(step.watts) < 1.0
+}
+
+test "a nozzle opens only when the reserve is left in full" {
+  step = schedule_of(6).steps[0]
+  expect run(each(0, 0.5, 1, step.draw + 0.999), 1)
+    == Outcome { nozzles: 0, taken: 0, watts: 0, supply: :idle }
+  expect run(step.draw + 1, 1)
+    == Outcome { nozzles: 1, taken: step.draw, watts: step.watts, supply: :full }
+  expect run(1000, 1).nozzles == 3
+}
+
+test "a high intake has only its share of the stream" {
+  needed = schedule_of(6).steps[0].draw + 1
+  expect run(needed * 2, 1, share: 50).nozzles == 1
+  expect run(needed * 2 - 0.001, 1, share: 50).nozzles == 0
+}
+
+test "a day that's one watt short is partly supplied" {
+  step = schedule_of(6).steps[0]
+  expect run(step.draw + 1, step.watts).supply == :full
+  expect run(step.draw + 1, step.watts + 1).supply == :partial
+}
+
+test "counts a season's days" {
+  flows = "date,flow_l_s\n2024-07-01,2.5\n2024-07-02,2\n2024-07-03,2.5\n2024-07-04,9\n"
+  season = seasons.read_history(flows, samples.summer_hut()).seasons[0]
+  expect schedule_of(6).tally(Stream { share: 100, reserve: 1 }, season)
+    == Tally { full: 2, partial: 1, idle: 1 }
+}

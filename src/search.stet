@@ -1,0 +1,103 @@
+// Tries every intake, pipe sizing, nozzle and number of nozzles. None can be skipped as plainly
+// worse: a narrow pipe loses power, but it also draws less, and so may run on a drier day.
+import ./bill { Bill }
+import ./catalog { Nozzle, Pipe }
+import ./operation { Schedule, Stream, Tally }
+import ./penstock { Penstock }
+import ./profile { Intake, Point, Route }
+import ./scoring { Scorer }
+import ./seasons { History }
+import ./shortlist { Entry, Rank, Shortlist }
+import ./site { Site }
+import ./units { Bar }
+
+pub data Project {
+  hut: Site,
+  history: History,
+  routes: List<Route>,
+  pipes: List<Pipe>,
+  nozzles: List<Nozzle>,
+}
+
+pub data Design {
+  penstock: Penstock,
+  nozzle: Nozzle,
+  stream: Stream,
+  schedule: Schedule,
+  bill: Bill,
+}
+
+// A listed design, with a tally for each of the project's seasons.
+pub data Proposal { design: Design, tallies: List<Tally> }
+
+// Why no design at an intake fully supplies the hut on any day.
+pub type Obstacle = barrier(Point) | pressure(Bar) | power(most_watts: Int) | water
+
+pub data Rejection { intake: Intake, obstacle: Obstacle }
+
+// The proposals go from the cheapest to the most dependable.
+pub data Study { proposals: List<Proposal>, rejections: List<Rejection> }
+
+pub fn study(project: Project) -> Study {
+  var best = Shortlist<Design>(), rejections = List<Rejection>()
+  for route in project.routes {
+    if try_route(edit best, project, Frozen.of(route)) is some(obstacle) {
+      rejections.push(Rejection { intake: route.intake, obstacle })
+    }
+  }
+
+  Study { proposals: best.entries.map(entry => proposal(entry, project.history)), rejections }
+}
+
+fn try_route(edit best: Shortlist<Design>, project: Project, route: Frozen<Route>) -> Obstacle? {
+  if route.first_barrier() is some(point) { return :barrier(point) }
+
+  hut = project.hut
+  stream = Stream { share: route.intake.share, reserve: hut.reserve }
+  scorer = Scorer(stream, project.history.seasons)
+  var is_laid = false, is_useful = false, most_watts = 0
+  for sizing in penstock.sizings(route, project.pipes) {
+    laid = penstock.lay(route, sizing, project.pipes, hut.surge) else continue
+    is_laid = true
+    works = bill.without_nozzles(laid, hut)
+
+    for nozzle in project.nozzles {
+      var schedule = Schedule.new()
+      while schedule.steps.size < hut.max_nozzles and schedule.add_nozzle(laid, nozzle, hut) {
+        count = schedule.steps.size
+        most_watts = max(most_watts, schedule.steps[count - 1].watts)
+        score = scorer.score(schedule)
+        if score.total == 0 { continue }
+        is_useful = true
+
+        // Nearly every candidate is beaten, so ask before copying it.
+        rank = Rank { cost: works.total + nozzle.price * count, score }
+        if best.covers(rank) { continue }
+        parts = works.with_nozzles(nozzle, count)
+        best.offer(rank, Design { penstock: laid, nozzle, stream, schedule, bill: parts })
+      }
+    }
+  }
+
+  if is_useful { return none }
+  if not is_laid {
+    return :pressure(penstock.needed_rating(route, 0, route.end(), hut.surge))
+  }
+
+  if hut.demand.all(period => period.watts > most_watts) { :power(most_watts) } else { :water }
+}
+
+// What's reported is counted again day by day, by the code that's proved to leave the reserve.
+fn proposal(entry: Entry<Design>, history: History) -> Proposal {
+  design = entry.design
+  tallies = history.seasons.map(season => design.schedule.tally(design.stream, season))
+  full_days = tallies.map(tally => tally.full)
+  score = entry.rank.score
+  if full_days.min() != score.worst
+      or full_days.sum() != score.total
+      or design.bill.total != entry.rank.cost {
+    panic("a design was ranked by its own cost and days")
+  }
+
+  Proposal { design, tallies }
+}

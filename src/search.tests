@@ -1,0 +1,163 @@
+import ./hydraulics
+import ./samples
+import ./units { Elevation, Flow, Pressure, Watts }
+
+const profile_text = """
+  point,slope_distance_m,elevation_m,intake_eur,flow_percent
+  Tarn,0,2120,1500,70
+  ,100,2095,,
+  Bridge,200,2060,1000,100
+  ,300,2025,,
+  Hut,400,2000,,
+  """
+
+// The flows are for 1 to 4 July of 2023, and then of 2024.
+fn sample_project(
+  flows: [Flow],
+  hut: Site = samples.summer_hut(),
+  hillside: Str = profile_text,
+) -> Project {
+  var text = "date,flow_l_s\n"
+  for i, flow in flows { text.add("{2023 + i / 4}-07-0{i % 4 + 1},{flow}\n") }
+  Project {
+    hut,
+    history: seasons.read_history(text, hut),
+    routes: profile.read_routes(hillside),
+    pipes: samples.pipes(),
+    nozzles: [
+      samples.nozzle(4),
+      Nozzle { ..samples.nozzle(7), price: 350 },
+      Nozzle { ..samples.nozzle(11), price: 420 },
+    ],
+  }
+}
+
+// A plain model, which shares only the jet solver and the laying of pipe with the search. It counts
+// in cents and millilitres, and goes through every day with every number of nozzles open.
+data Merit { cents: Int, worst: Int, total: Int }
+
+fn model_cents(project: Project, laid: Penstock, nozzle: Nozzle, count: Int) -> Int {
+  var cents =
+    laid.route.intake.price.units + project.hut.turbine_price.units + nozzle.price.units * count
+  for pipe in project.pipes {
+    centimetres = laid.sections.filter(section => section.pipe == pipe).sum(section => {
+      laid.route.points[section.to].distance.units - laid.route.points[section.from].distance.units
+    })
+
+    cents += centimetres.ceil_div(100) * pipe.price_per_metre.units
+  }
+
+  sizes = Set.of(laid.sections.map(section => section.pipe.size))
+  cents + (sizes.size - 1) * project.hut.reducer_price.units
+}
+
+fn model_merit(project: Project, laid: Penstock, nozzle: Nozzle, count: Int) -> Merit {
+  hut = project.hut
+  var choices = List<hydraulics.Jets>()
+  for open in 1..=count {
+    if hydraulics.jets(laid, nozzle, open, hut.fittings) is some(jets) { choices.push(jets) }
+  }
+
+  full_days = project.history.seasons.map(season => season.days.count(day => {
+    spare = day.gauged.units * laid.route.intake.share.units / 10_000 - hut.reserve.units
+    choices.any(jets => {
+      jets.flow * 1e6 <= F64(spare) and jets.power * F64(hut.efficiency) / 100.0 >= F64(day.demand)
+    })
+  }))
+
+  Merit {
+    cents: model_cents(project, laid, nozzle, count),
+    worst: full_days.min() else panic("there's a season"),
+    total: full_days.sum(),
+  }
+}
+
+fn model(project: Project) -> List<Merit> {
+  var all = List<Merit>()
+  for route in project.routes {
+    var sizings: List<penstock.Sizing> = [:uniform(50), :uniform(75)]
+    for at in 1..route.points.size - 1 { sizings.push(:reduced(75, 50, at)) }
+    for sizing in sizings {
+      laid = penstock.lay(Frozen.of(route), sizing, project.pipes, project.hut.surge) else continue
+      for nozzle in project.nozzles {
+        for count in 1..=project.hut.max_nozzles {
+          all.push(model_merit(project, laid, nozzle, count))
+        }
+      }
+    }
+  }
+
+  var listed = List<Merit>(), to_beat = (0, 0)
+  for merit in all.sorted_by(each => (each.cents, -each.worst, -each.total)) {
+    if (merit.worst, merit.total) <= to_beat { continue }
+    to_beat = (merit.worst, merit.total)
+    listed.push(merit)
+  }
+
+  listed
+}
+
+fn merits(found: Study) -> List<Merit> {
+  found.proposals.map(each => Merit {
+    cents: each.design.bill.total.units,
+    worst: each.tallies.map(tally => tally.full).min() else panic("there's a season"),
+    total: each.tallies.sum(tally => tally.full),
+  })
+}
+
+// Small numbers, so that the flows and demands lie where the designs differ.
+type Level = Int where 0 <= it <= 15
+
+test "lists the same costs and days as a plain model" (
+  levels: [Level; 8],
+  low: Level,
+  high: Level,
+  reserve: Level,
+  surge: Level,
+) {
+  sample = samples.summer_hut()
+  hut = Site {
+    ..sample,
+    demand: [
+      site.Period { ..sample.demand[0], watts: 100 + low * 60 },
+      site.Period { ..sample.demand[1], watts: 300 + high * 110 },
+    ],
+    reserve: units.LitresPerSecond.units(reserve * 100),
+    surge: Bar.units(surge * 400_000),
+  }
+
+  project = sample_project(levels.map(level => units.LitresPerSecond.units(500 + level * 450)), hut)
+  found = study(project)
+  expect merits(found) == model(project)
+
+  for listed in found.proposals {
+    expect listed.design.penstock.surge == hut.surge
+    expect listed.design.stream
+      == Stream { share: listed.design.penstock.route.intake.share, reserve: hut.reserve }
+  }
+}
+
+test "paying more buys a higher intake and more nozzles" {
+  project = sample_project([3.3, 2.7, 4.2, 6, 3, 2.8, 3.9, 9])
+  found = study(project)
+  expect merits(found) == model(project)
+  expect found.proposals.map(each => {
+    "{each.design.penstock.route.intake.name} {each.design.schedule.steps.size} {each.design.nozzle.name}"
+  }) == ["Bridge 2 N7", "Bridge 1 N11", "Tarn 1 N7", "Tarn 3 N4"]
+}
+
+fn obstacles(project: Project) -> List<Obstacle> {
+  study(project).rejections.map(rejection => rejection.obstacle)
+}
+
+test "says why an intake is of no use" {
+  hut = samples.summer_hut()
+  plenty: List<Flow> = [9, 9, 9, 9]
+  expect obstacles(sample_project(plenty)) == []
+  expect obstacles(sample_project([1, 1, 0, 1])) == [:water, :water]
+  expect obstacles(sample_project(plenty, Site { ..hut, surge: 5 })) == [:pressure(16.772)]
+  expect obstacles(sample_project(plenty, hut, profile_text.replace("2025", "2061")))
+    == [:barrier(Point { distance: 300, elevation: 2061 })]
+  expect obstacles(sample_project(plenty, Site { ..hut, efficiency: 1 }))
+    == [:power(24), :power(32)]
+}

@@ -30,6 +30,10 @@ pub data Design {
 // A listed design, with a tally for each of the project's seasons.
 pub data Proposal { design: Design, tallies: List<Tally> }
 
+pub fn Proposal.worst_season(self) -> Tally {
+  @tallies.min_by(tally => (tally.full, -tally.idle)) else panic("there's a season")
+}
+
 // Why no design at an intake fully supplies the hut on any day.
 pub type Obstacle = barrier(Point) | pressure(Bar) | power(most_watts: Int) | water
 

@@ -60,7 +60,9 @@ fn run(options: Options) {
     fail Failure { trouble: :no_design, message: "no design fully supplies the hut on any day" }
   }
 
+  number = study.proposals.size
   print(report.design_list(study.proposals))
+  print(report.design_details(number, study.proposals[number - 1], project))
 }
 
 fn main() -> u8 {

@@ -1,17 +1,23 @@
 // The study as text for the association to read.
 import printf
 import unicode
-import ./search { Obstacle, Project, Proposal, Rejection }
+import ./bill { Bill }
+import ./operation { Tally }
+import ./penstock { Penstock }
+import ./seasons { Season }
+import ./search { Design, Obstacle, Project, Proposal, Rejection }
 import ./units { Bar, Euros }
 
 type Hundredths = Decimal(2)
 
 fn euros(amount: Euros) -> Text { amount.text().with_commas() }
 
-// Rounds up, so that a pressure is never shown as less than it is.
-fn bar(pressure: Bar) -> Text {
-  hundredths = Hundredths.from_decimal(pressure, :ceiling) else panic("a pressure is small")
-  hundredths.text()
+fn bar(pressure: Bar) -> Text { pressure.text().without_trailing_zeros() }
+
+// A pressure that a pipe has to hold is never shown as less than it is.
+fn bar_rounded_up(pressure: Bar) -> Text {
+  rounded = Hundredths.from_decimal(pressure, :ceiling) else panic("dropping places can't overflow")
+  rounded.text()
 }
 
 pub fn seasons_studied(project: Project) -> Text {
@@ -28,7 +34,7 @@ pub fn seasons_studied(project: Project) -> Text {
 fn explanation(obstacle: Obstacle) -> Text {
   match obstacle {
     :barrier(point) => "the ground at {point.distance} m isn't below it"
-    :pressure(needed) => "no pipe in the catalog is rated for {bar(needed)} bar"
+    :pressure(needed) => "no pipe in the catalog is rated for {bar_rounded_up(needed)} bar"
     :power(most_watts) => "it gives at most {most_watts} W, which is less than the demand"
     :water => "the stream never has enough water above the reserve"
   }
@@ -77,4 +83,93 @@ pub fn design_list(proposals: [Proposal]) -> Text {
     :right,
     :right,
   ])
+}
+
+pub fn design_details(number: Int, proposal: Proposal, project: Project) -> Text {
+  design = proposal.design
+  route = design.penstock.route
+  name = printf.replace_control_chars(route.intake.name)
+  fall = route.drop(route.end())
+  length = route.length(0, route.end())
+  "\nDesign {number}: intake {name}, with a fall of {fall} m over {length} m of pipe\n"
+    + sections(design.penstock)
+    + nozzle_schedule(design)
+    + season_tallies(proposal.tallies, project.history.seasons)
+    + materials(design.bill)
+}
+
+fn sections(laid: Penstock) -> Text {
+  points = laid.route.points
+  var rows: List<List<Text>> = [["Pipe", "From m", "To m", "Needs bar", "Rated bar"]]
+  for section in laid.sections {
+    rows.push([
+      section.pipe.label(),
+      "{points[section.from].distance}",
+      "{points[section.to].distance}",
+      bar_rounded_up(penstock.needed_rating(laid.route, section.from, section.to, laid.surge)),
+      bar(section.pipe.rating),
+    ])
+  }
+
+  labeled_figures("Pipe sections, allowing {bar(laid.surge)} bar for surge", rows)
+}
+
+fn nozzle_schedule(design: Design) -> Text {
+  var rows: List<List<Text>> = [
+    ["Open", "Stream from L/s", "Takes L/s", "Friction m", "Jet m/s", "Watts"],
+  ]
+  for i, step in design.schedule.steps {
+    rows.push([
+      "{i + 1}",
+      "{design.stream.needed_for(step)}",
+      "{step.draw}",
+      step.friction.to_fixed(1),
+      step.speed.to_fixed(1),
+      "{step.watts}",
+    ])
+  }
+
+  reserve = design.stream.reserve.text().without_trailing_zeros()
+  labeled_figures(
+    "Nozzles to open by the flow at the intake, leaving {reserve} L/s in the stream",
+    rows,
+  )
+}
+
+fn season_tallies(tallies: [Tally], seasons: [Season]) -> Text {
+  var rows: List<List<Text>> = [["Opening", "Full", "Partly", "Idle", "Days"]]
+  for i, season in seasons {
+    tally = tallies[i]
+    rows.push([
+      "{season.opens}",
+      "{tally.full}",
+      "{tally.partial}",
+      "{tally.idle}",
+      "{season.days.size}",
+    ])
+  }
+
+  labeled_figures("Days supplied in each season", rows)
+}
+
+fn materials(bill: Bill) -> Text {
+  var rows: List<List<Text>> = [["Item", "Quantity", "EUR each", "EUR"]]
+  for line in bill.lines {
+    quantity = match line.unit {
+      :piece => "{line.quantity}"
+      :metre => "{line.quantity} m"
+    }
+
+    rows.push([line.item, quantity, euros(line.price), euros(line.amount())])
+  }
+
+  rows.push(["Total", "", "", euros(bill.total)])
+  labeled_figures("Bill of materials", rows)
+}
+
+// A table whose first column has labels, and whose others have numbers.
+fn labeled_figures(title: Str, rows: [List<Text>]) -> Text {
+  var alignments = List.filled(rows[0].size, unicode.Align.right)
+  alignments[0] = :left
+  "\n{title}\n{unicode.format_table(rows, alignments)}"
 }

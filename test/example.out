@@ -12,3 +12,35 @@ No.        EUR  Intake      Pipe mm  Nozzles  Full  Partly  Idle  Full in all
   8  25,846.00  Gorge       75       2 x N8     87      11    15          305
   9  27,640.00  Gorge       90/75    3 x N6     89      24     0          311
  10  30,901.00  Tarn        75/63    2 x N6     90      10    13          310
+
+Design 10: intake Tarn, with a fall of 194.00 m over 740.00 m of pipe
+
+Pipe sections, allowing 3 bar for surge
+Pipe              From m    To m  Needs bar  Rated bar
+75 mm PE100 PN10    0.00  240.00       8.69         10
+75 mm PE100 PN16  240.00  450.00      15.46         16
+75 mm PE100 PN25  450.00  590.00      19.68         25
+63 mm PE100 PN25  590.00  740.00      22.04         25
+
+Nozzles to open by the flow at the intake, leaving 1.2 L/s in the stream
+Open  Stream from L/s  Takes L/s  Friction m  Jet m/s  Watts
+1               2.835      1.635         9.2     57.8   1693
+2               4.287      3.087        29.2     54.6   2851
+
+Days supplied in each season
+Opening     Full  Partly  Idle  Days
+2023-06-10   107       6     0   113
+2024-06-10   113       0     0   113
+2025-06-10    90      10    13   113
+
+Bill of materials
+Item                   Quantity   EUR each        EUR
+Intake Tarn                   1   6,500.00   6,500.00
+Pipe 75 mm PE100 PN10     240 m      10.20   2,448.00
+Pipe 75 mm PE100 PN16     210 m      13.20   2,772.00
+Pipe 75 mm PE100 PN25     140 m      16.90   2,366.00
+Pipe 63 mm PE100 PN25     150 m      13.10   1,965.00
+Reducer                       1      90.00      90.00
+Turbine                       1  14,000.00  14,000.00
+Nozzle N6                     2     380.00     760.00
+Total                                       30,901.00

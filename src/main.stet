@@ -5,17 +5,24 @@ import system
 import ./catalog
 import ./profile
 import ./report
-import ./search { Project }
+import ./search { Project, Proposal }
 import ./seasons
 import ./sheet { Invalid }
 import ./site
+import ./units { Price }
 
 // Chooses the intake, pipes and nozzles for a mountain hut's water turbine.
 data Options {
-  folder: cli.File,  // holds hut.json, flows.csv, profile.csv, pipes.csv and nozzles.csv
+  folder: cli.File,       // holds hut.json, flows.csv, profile.csv, pipes.csv and nozzles.csv
+  budget: Price?,         // list only the designs that cost no more than this
+  design: DesignNumber?,  // show this design from the list, and not the most dependable
 }
 
-Options is cli.Cli { folder as "FOLDER" }
+type DesignNumber = Int where it >= 1, "must be at least 1"
+
+Options is cli.Cli {
+  folder as "FOLDER", budget as "--budget EUR", design as "--design NUMBER"
+}
 
 table Trouble | exit_code: u8 {
   no_design   | 1
@@ -52,17 +59,36 @@ fn print(text: Str) {
   }
 }
 
+// The list is in order of cost, so a design has the same number under any budget.
+fn affordable(proposals: [Proposal], budget: Price?) -> [Proposal] {
+  cheapest = proposals.first() else fail Failure {
+    trouble: :no_design,
+    message: "no design fully supplies the hut on any day",
+  }
+
+  limit = budget else return proposals
+  if cheapest.design.bill.total > limit {
+    cost = report.euros(cheapest.design.bill.total)
+    fail Failure {
+      trouble: :no_design,
+      message: "the cheapest design costs {cost} EUR, which is over the budget",
+    }
+  }
+
+  proposals[..proposals.partition_point(proposal => proposal.design.bill.total <= limit)]
+}
+
 fn run(options: Options) {
   project = load_project(options.folder.path())
   study = search.study(project)
   print(report.seasons_studied(project) + report.rejections(study.rejections))
-  if study.proposals.is_empty() {
-    fail Failure { trouble: :no_design, message: "no design fully supplies the hut on any day" }
-  }
 
-  number = study.proposals.size
-  print(report.design_list(study.proposals))
-  print(report.design_details(number, study.proposals[number - 1], project))
+  listed = affordable(study.proposals, options.budget)
+  number = options.design else listed.size
+  chosen = listed.get(number - 1)
+    else fail Failure { trouble: :bad_input, message: "--design: the list ends at {listed.size}" }
+
+  print(report.design_list(listed) + report.design_details(number, chosen, project))
 }
 
 fn main() -> u8 {

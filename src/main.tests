@@ -27,6 +27,31 @@ test "prints the example's report" with scenarios {
   })
 }
 
+test "a budget ends the list, and its last design is shown" with scenarios {
+  with_example(() => {
+    exact = run_command("hut --budget 25846").stdout
+    expect exact.contains("\nDesign 8: intake Gorge") and not exact.contains("27,640.00")
+    expect run_command("hut --budget 25845.99").stdout.contains("\nDesign 7: ")
+
+    too_low = run_command("hut --budget 20077.99")
+    expect too_low.exit_code == 1
+    expect too_low.stderr
+      == "hut-turbine: the cheapest design costs 20,078.00 EUR, which is over the budget\n"
+  })
+}
+
+test "any listed design can be shown" with scenarios {
+  with_example(() => {
+    expect run_command("hut --design 10") == run_command("hut")
+    first = run_command("hut --design 1").stdout
+    expect first.contains("\nDesign 1: intake Footbridge") and first.ends_with(" 20,078.00\n")
+
+    beyond = run_command("hut --design 9 --budget 25846")
+    expect beyond.exit_code == 2 and beyond.stderr == "hut-turbine: --design: the list ends at 8\n"
+    expect run_command("hut --design 0").exit_code == 2
+  })
+}
+
 test "a mistake is reported with its file" with scenarios {
   with_example(() => {
     expect run_command("nowhere") == refusal("nowhere/hut.json: no such file or folder")

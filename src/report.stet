@@ -10,7 +10,7 @@ import ./units { Bar, Euros }
 
 type Hundredths = Decimal(2)
 
-fn euros(amount: Euros) -> Text { amount.text().with_commas() }
+pub fn euros(amount: Euros) -> Text { amount.text().with_commas() }
 
 fn bar(pressure: Bar) -> Text { pressure.text().without_trailing_zeros() }
 

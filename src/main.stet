@@ -3,6 +3,7 @@ import cli
 import io
 import system
 import ./catalog
+import ./diary
 import ./profile
 import ./report
 import ./search { Project, Proposal }
@@ -16,6 +17,7 @@ data Options {
   folder: cli.File,       // holds hut.json, flows.csv, profile.csv, pipes.csv and nozzles.csv
   budget: Price?,         // list only the designs that cost no more than this
   design: DesignNumber?,  // show this design from the list, and not the most dependable
+  days: Bool,             // print the design's days as CSV, in place of the report
 }
 
 type DesignNumber = Int where it >= 1, "must be at least 1"
@@ -81,14 +83,19 @@ fn affordable(proposals: [Proposal], budget: Price?) -> [Proposal] {
 fn run(options: Options) {
   project = load_project(options.folder.path())
   study = search.study(project)
-  print(report.seasons_studied(project) + report.rejections(study.rejections))
+  summary = report.seasons_studied(project) + report.rejections(study.rejections)
+  if options.days { io.print_error(summary.trim_end()) } else { print(summary) }
 
   listed = affordable(study.proposals, options.budget)
   number = options.design else listed.size
   chosen = listed.get(number - 1)
     else fail Failure { trouble: :bad_input, message: "--design: the list ends at {listed.size}" }
 
-  print(report.design_list(listed) + report.design_details(number, chosen, project))
+  if options.days {
+    print(diary.text(chosen.design, project.history.seasons))
+  } else {
+    print(report.design_list(listed) + report.design_details(number, chosen, project))
+  }
 }
 
 fn main() -> u8 {

@@ -1,4 +1,5 @@
 // These tests run the real main on a simulated machine.
+import csv
 import server/scenarios { CommandResult, run_command, start_command, write_file }
 
 const example_files: [(Str, [u8])] = embed "../example/"
@@ -49,6 +50,38 @@ test "any listed design can be shown" with scenarios {
     beyond = run_command("hut --design 9 --budget 25846")
     expect beyond.exit_code == 2 and beyond.stderr == "hut-turbine: --design: the list ends at 8\n"
     expect run_command("hut --design 0").exit_code == 2
+  })
+}
+
+data DayRow {
+  stream_l_s: units.Flow,
+  taken_l_s: units.Flow,
+  left_l_s: units.Flow,
+  watts: Int,
+  demand_watts: Int,
+  supply: Text,
+}
+
+DayRow is csv.Csv
+
+test "every listed design's days leave the reserve, and agree with the list" with scenarios {
+  number = each(1..=10)
+  with_example(() => {
+    printed = run_command("hut --days --design {number}")
+    expect printed.stderr == "Open from 06-10 to 09-30, with flows for 3 seasons.\n"
+    days = csv.decode<DayRow>(printed.stdout, ',')
+    expect days.size == 3 * 113
+    for day in days {
+      expect day.left_l_s >= 1.2 and day.left_l_s + day.taken_l_s == day.stream_l_s
+      expect (day.supply == "full") == (day.watts >= day.demand_watts)
+      expect (day.supply == "idle") == (day.taken_l_s == 0)
+    }
+
+    list_row = expected_report.utf8_lossy()
+        .lines()
+        .first_where(line => line.words().first() == "{number}")
+      else panic("the design is listed")
+    expect list_row.ends_with(" {days.count(day => day.supply == "full")}")
   })
 }
 

@@ -1,0 +1,110 @@
+#!/usr/bin/env python3
+"""Runs the built program on a large project, and checks what it prints against the input files.
+
+The only argument, which is optional, is the number of surveyed points.
+"""
+import csv, datetime, json, math, os, random, re, subprocess, sys
+from collections import Counter
+from decimal import Decimal
+
+POINTS = int(sys.argv[1]) if len(sys.argv) > 1 else 100
+YEARS, RESERVE, SURGE = 40, Decimal("1.5"), Decimal("2.5")
+random.seed(1)
+
+
+def write(name, header, rows):
+    with open(name, "w") as file:
+        file.write(header + "\n")
+        csv.writer(file).writerows(rows)
+
+
+def run(*options):
+    command = [os.environ["PROGRAM"], ".", *options]
+    return subprocess.run(command, check=True, capture_output=True, text=True).stdout
+
+
+def table(report, title):
+    """The rows under a title and its header, split into cells."""
+    block = next(block for block in report.split("\n\n") if block.startswith(title))
+    return [re.split(r"  +", line.strip()) for line in block.splitlines()[2:]]
+
+
+def euros(cell):
+    return Decimal(cell.replace(",", ""))
+
+
+# An uneven hillside of 2 km, with 10 intakes in its upper half.
+elevations, shares, profile = {}, {}, []
+for i in range(POINTS):
+    distance = Decimal(200_000 * i // POINTS) / 100
+    height = 2300 - float(distance) / 9 + 6 * math.sin(float(distance) / 45)
+    elevations[distance] = Decimal(f"{height:.2f}")
+    intake = ["", ""]
+    if i % (POINTS // 20) == 0 and len(shares) < 10:
+        shares[f"P{i}"] = 73 + 3 * len(shares)
+        intake = [random.randrange(2000, 7000), shares[f"P{i}"]]
+    profile.append([f"P{i}", distance, elevations[distance], *intake])
+write("profile.csv", "point,slope_distance_m,elevation_m,intake_eur,flow_percent", profile)
+
+ratings, pipes = {}, []
+for size in (40, 50, 63, 75, 90, 110, 125, 140, 160, 180):
+    for rating, ratio in ((6, 26), (10, 17), (16, 11), (20, 9), (25, 7.4)):
+        wall = size / ratio
+        ratings[f"{size} mm PN{rating}"] = rating
+        price = 4 + wall * (size - wall) / 50
+        pipes.append([size, f"PN{rating}", f"{size - 2 * wall:.1f}", rating, 0.03, f"{price:.2f}"])
+write("pipes.csv", "size_mm,grade,bore_mm,rating_bar,roughness_mm,eur_per_m", pipes)
+
+nozzles = [[f"N{jet}", jet, 0.97, 300 + 10 * jet] for jet in range(4, 19)]
+write("nozzles.csv", "name,jet_mm,velocity_coefficient,eur", nozzles)
+
+gauged = {}
+for offset in range(YEARS * 365):
+    date = datetime.date(1985, 1, 1) + datetime.timedelta(offset)
+    melt = 25 * math.exp(-(((date.timetuple().tm_yday - 170) / 45) ** 2))
+    gauged[str(date)] = Decimal(f"{(4 + melt) * random.lognormvariate(0, 0.3):.3f}")
+write("flows.csv", "date,flow_l_s", gauged.items())
+
+demand = {"06-01": 2000, "07-01": 4500, "09-01": 3000, "09-20": 1200}
+with open("hut.json", "w") as file:
+    json.dump({
+        "opens": "06-01", "closes": "10-15",
+        "demand": [{"from": day, "watts": watts} for day, watts in demand.items()],
+        "reserved_flow_l_s": float(RESERVE), "surge_allowance_bar": float(SURGE),
+        "fittings_percent": 10, "efficiency_percent": 62, "max_nozzles": 6,
+        "turbine_eur": 14000, "reducer_eur": 90,
+    }, file)
+
+report = run()
+intake = re.search(r"^Design \d+: intake (\w+),", report, re.M)[1]
+_, reached, level, *_ = next(row for row in profile if row[0] == intake)
+
+lengths = Counter()
+for pipe, start, end, _, _ in table(report, "Pipe sections"):
+    start, end = Decimal(start), Decimal(end)
+    assert start == reached, "the sections have no gap"
+    lowest = min(height for at, height in elevations.items() if start <= at <= end)
+    assert ratings[pipe] >= (level - lowest) * Decimal("0.0981") + SURGE, f"{pipe} is too weak"
+    lengths[f"Pipe {pipe}"] += end - start
+    reached = end
+assert reached == max(elevations), "the pipe reaches the turbine"
+
+*lines, total = table(report, "Bill of materials")
+bought = {item: int(quantity.split()[0]) for item, quantity, _, _ in lines}
+assert all(bought[item] == math.ceil(length) for item, length in lengths.items())
+assert sum(bought[item] * euros(price) for item, _, price, _ in lines) == euros(total[-1])
+assert table(report, "Designs by cost")[-1][1] == total[-1]
+
+supply = Counter()
+for day in csv.DictReader(run("--days").splitlines()):
+    taken = Decimal(day["taken_l_s"])
+    left = gauged[day["date"]] * shares[intake] / 100 - taken
+    assert taken == 0 or left >= RESERVE, f"the reserve is taken on {day['date']}"
+    supply[day["date"][:4], day["supply"]] += 1
+
+seasons = table(report, "Days supplied")
+assert len(seasons) == YEARS
+for opening, *counts, days in seasons:
+    counts = [int(count) for count in counts]
+    assert counts == [supply[opening[:4], kind] for kind in ("full", "partial", "idle")]
+    assert sum(counts) == int(days) == 137

@@ -35,6 +35,7 @@ fn explanation(obstacle: Obstacle) -> Text {
   match obstacle {
     :barrier(point) => "the ground at {point.distance} m isn't below it"
     :pressure(needed) => "no pipe in the catalog is rated for {bar_rounded_up(needed)} bar"
+    :no_jet => "every pipe would suck air, be narrower than the jet or give no power"
     :power(most_watts) => "it gives at most {most_watts} W, which is less than the demand"
     :water => "the stream never has enough water above the reserve"
   }

@@ -35,7 +35,7 @@ pub fn Proposal.worst_season(self) -> Tally {
 }
 
 // Why no design at an intake fully supplies the hut on any day.
-pub type Obstacle = barrier(Point) | pressure(Bar) | power(most_watts: Int) | water
+pub type Obstacle = barrier(Point) | pressure(Bar) | no_jet | power(most_watts: Int) | water
 
 pub data Rejection { intake: Intake, obstacle: Obstacle }
 
@@ -88,6 +88,7 @@ fn try_route(edit best: Shortlist<Design>, project: Project, route: Frozen<Route
     return :pressure(penstock.needed_rating(route, 0, route.end(), hut.surge))
   }
 
+  if most_watts == 0 { return :no_jet }
   if hut.demand.all(period => period.watts > most_watts) { :power(most_watts) } else { :water }
 }
 

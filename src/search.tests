@@ -161,3 +161,8 @@ test "says why an intake is of no use" {
   expect obstacles(sample_project(plenty, Site { ..hut, efficiency: 1 }))
     == [:power(24), :power(32)]
 }
+
+test "a pipe that would suck air is told apart from too little power" {
+  flat_start = profile_text.replace("2095", "2119.99")
+  expect obstacles(sample_project([9, 9, 9, 9], samples.summer_hut(), flat_start)) == [:no_jet]
+}

@@ -117,6 +117,40 @@ test "says what's left out, and why nothing works" with scenarios {
   })
 }
 
+test "the largest numbers that the files allow don't overflow" with scenarios {
+  with_example(() => {
+    write_file(
+      "hut/profile.csv",
+      """
+        point,slope_distance_m,elevation_m,intake_eur,flow_percent
+        Top,0,10000,1000000000,100
+        Foot,1000000,-10000,,
+        """,
+    )
+    write_file(
+      "hut/pipes.csv",
+      """
+        size_mm,grade,bore_mm,rating_bar,roughness_mm,eur_per_m
+        9223372036854775807,Huge,10000,10000,500,1000000000
+        """,
+    )
+    write_file("hut/nozzles.csv", "name,jet_mm,velocity_coefficient,eur\nHuge,9999,1,1000000000")
+    write_file("hut/flows.csv", "date,flow_l_s\n9999-12-31,1000000000")
+    write_file(
+      "hut/hut.json",
+      """
+        \{
+          "opens": "12-31", "closes": "12-31", "demand": [\{"from": "12-31", "watts": 1}],
+          "reserved_flow_l_s": 0, "surge_allowance_bar": 8038, "fittings_percent": 1000,
+          "efficiency_percent": 100, "max_nozzles": 100,
+          "turbine_eur": 1000000000, "reducer_eur": 1000000000
+        }
+        """,
+    )
+    expect run_command("hut").stdout.ends_with(" 1,000,003,000,000,000.00\n")
+  })
+}
+
 // Changes one byte of one file, or cuts the file off there.
 test "a damaged file is refused or studied, and never causes a panic" (
   file: u8,

@@ -25,13 +25,16 @@ spec fn reaches(sections: [Section], end: Int) -> Bool {
     and every i in 1..sections.size { sections[i].from == sections[i - 1].to }
 }
 
-// The ground is straight between points, so no place has more pressure than the lowest of them. A
-// centimetre of water is 981 millionths of a bar.
+// A centimetre of water is 981 millionths of a bar.
+spec fn holds(pipe: Pipe, route: Route, at: Int, surge: Pressure) -> Bool {
+  pipe.rating.units
+    >= (route.points[0].elevation.units - route.points[at].elevation.units) * 981 + surge.units
+}
+
+// The ground is straight between points, so no place has more pressure than the lowest of them.
 spec fn is_rated(section: Section, route: Route, surge: Pressure) -> Bool {
-  section.from < section.to < route.points.size and every at in section.from..=section.to {
-    section.pipe.rating.units
-      >= (route.points[0].elevation.units - route.points[at].elevation.units) * 981 + surge.units
-  }
+  section.from < section.to < route.points.size
+    and every at in section.from..=section.to { holds(section.pipe, route, at, surge) }
 }
 
 // The rating that a pipe needs to run between two points.
@@ -73,14 +76,25 @@ fn Sizing.size_below(self, from: Size) -> PipeSize {
   }
 }
 
+spec fn has_grade(route: Route, from: Int, sizing: Sizing, pipes: [Pipe], surge: Pressure) -> Bool {
+  any pipe in pipes {
+    pipe.size == sizing.size_below(from)
+      and holds(pipe, route, from, surge)
+      and holds(pipe, route, from + 1, surge)
+  }
+}
+
 // Returns none if some stretch has more pressure than any grade of its size is rated for.
 pub fn lay(route: Frozen<Route>, sizing: Sizing, pipes: [Pipe], surge: Pressure) -> Penstock? {
   claim if result is some(penstock) { penstock.route == route and penstock.surge == surge }
+  claim (result is not none)
+    == every from in 0..route.points.size - 1 { has_grade(route, from, sizing, pipes, surge) }
 
   var sections = List<Section>()
   for from in 0..route.end() {
     invariant if from == 0 { sections.size == 0 } else { reaches(sections, from) }
     invariant every section in sections { is_rated(section, route, surge) }
+    invariant every above in 0..from { has_grade(route, above, sizing, pipes, surge) }
 
     to = from + 1
     rating = needed_rating(route, from, to, surge)

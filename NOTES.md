@@ -24,3 +24,21 @@ The spec is silent on these. Each says what the program does until the owner dec
 5. No design is listed if another costs no more and is more dependable, and no design is left out
    unless a listed one is at least as good on both counts.
 6. A design's cost is the sum of its bill of materials, and the bill has enough pipe to lay it.
+
+## Other rules
+- A gap in a season's flows, or two flows for one date, is an error. A season that the flows begin
+  in, end in or skip entirely is left out, and the report names it. A blank flow counts as none.
+- A season or a demand period can't begin or end on 29 February.
+- An intake is ruled out if any later point is as high as it is, so there are no siphons.
+- A nozzle is added only while it adds power, the jets together are narrower than the pipe, and
+  friction leaves the water above air pressure at every surveyed point.
+- The flow at an intake is rounded down and the draw up, to 0.001 L/s. Power is rounded down to a
+  watt. Each kind of pipe is bought by the whole metre, with nothing added for waste.
+- A design that never fully supplies a day isn't listed. Of designs with the same cost and days, the
+  first found stays: the earlier intake, then pipe of one size, then the earlier nozzle. Of grades
+  with the same price, the earlier in the catalog is used.
+- Partly supplied days don't count toward dependability.
+- A number with too many decimal places is refused and not rounded: lengths, percentages and euros
+  have 2, flows 3, millimetres and coefficients 4, and pressures 6. So is one far outside any real
+  range, such as a jet under 1 mm, over 100 nozzles, or roughness above a twentieth of the bore.
+- With `--days`, the notes on seasons and intakes go to standard error.

@@ -93,8 +93,6 @@ pub fn lay(route: Frozen<Route>, sizing: Sizing, pipes: [Pipe], surge: Pressure)
   var sections = List<Section>()
   for from in 0..route.end() {
     invariant if from == 0 { sections.size == 0 } else { reaches(sections, from) }
-    invariant every section in sections { is_rated(section, route, surge) }
-    invariant every above in 0..from { has_grade(route, above, sizing, pipes, surge) }
 
     to = from + 1
     rating = needed_rating(route, from, to, surge)

@@ -21,8 +21,8 @@ The spec is silent on these. Each says what the program does until the owner dec
    reach from the intake to the turbine with no gap.
 3. Fully supplied, partly supplied and idle days add up exactly to the season's length.
 4. A day counts as fully supplied only if the jets, slowed by the pipe's friction, meet the demand.
-5. No design is listed if another costs no more and is more dependable, and no design is left out
-   unless a listed one is at least as good on both counts.
+5. No design is listed if another costs no more and is more dependable, and no useful design within
+   the budget is left out unless a listed one is at least as good on both counts.
 6. A design's cost is the sum of its bill of materials, and the bill has enough pipe to lay it.
 
 ## Other rules

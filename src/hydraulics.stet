@@ -90,14 +90,24 @@ fn stays_full(penstock: Penstock, flow: F64, fittings: Extra) -> Bool {
   true
 }
 
+// Whether the jets together have less area than the bore. Floats could round a tie either way.
+fn is_narrower(nozzle: Nozzle, count: Int, pipe: Pipe) -> Bool {
+  i128(count) * (nozzle.jet.units * nozzle.jet.units) < pipe.bore.units * pipe.bore.units
+}
+
 // Returns none if the pipe can't feed this many nozzles: the turbine isn't below the intake, the
 // jets together are as wide as the pipe, or the pipe would suck air.
 pub fn jets(penstock: Penstock, nozzle: Nozzle, count: Int, fittings: Extra) -> Jets? {
   require count >= 1
+  claim if result is not none {
+    every section in penstock.sections {
+      count * nozzle.jet.units * nozzle.jet.units
+        < section.pipe.bore.units * section.pipe.bore.units
+    }
+  }
 
   if penstock.route.drop(penstock.route.end()) <= 0 { return none }
-  area = F64(count) * circle_area(nozzle.jet)
-  if penstock.sections.any(section => circle_area(section.pipe.bore) <= area) { return none }
+  if not penstock.sections.all(section => is_narrower(nozzle, count, section.pipe)) { return none }
 
   solved = solve(penstock, nozzle, count, fittings)
   if stays_full(penstock, solved.flow, fittings) { solved } else { none }

@@ -83,3 +83,20 @@ test "there are no jets uphill, or as wide as the pipe" {
   expect jets(single_pipe(50, 100, 40, 0), samples.nozzle(20), 3, 0) is not none
   expect jets(single_pipe(50, 100, 40, 0), samples.nozzle(20), 4, 0) is none
 }
+
+// As floats, the areas of these jets add up to a hair less than the pipe's.
+test "jets that are exactly as wide as the pipe are refused" {
+  (bore, jet, count) = each((33, 11, 9), (57, 19, 9), (55, 11, 25))
+  line = single_pipe(50, 100, Millimetres(bore), 0)
+  expect jets(line, samples.nozzle(Millimetres(jet)), count - 1, 0) is not none
+  expect jets(line, samples.nozzle(Millimetres(jet)), count, 0) is none
+}
+
+// The pipe is steep enough to stay full, and its second half has a bore of 44 mm.
+test "the narrowest section limits the jets" {
+  route = samples.route([(0, 2040), (20, 2020), (40, 2000)])
+  line = penstock.lay(route, :reduced(75, 50, 1), samples.pipes(), 0) else panic("PN10 is enough")
+  expect jets(line, samples.nozzle(43.9999), 1, 0) is not none
+  expect jets(line, samples.nozzle(44), 1, 0) is none
+  expect jets(line, samples.nozzle(22), 4, 0) is none
+}

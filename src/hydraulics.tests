@@ -1,6 +1,6 @@
 import ./catalog { VelocityCoefficient }
 import ./samples
-import ./units { Diameter, Distance, Elevation, Metres }
+import ./units { Diameter, Distance, Elevation, Metres, Pressure }
 
 fn is_near(actual: F64, expected: F64, tolerance: F64) -> Bool {
   (actual / expected - 1.0).abs() <= tolerance
@@ -99,4 +99,49 @@ test "the narrowest section limits the jets" {
   expect jets(line, samples.nozzle(43.9999), 1, 0) is not none
   expect jets(line, samples.nozzle(44), 1, 0) is none
   expect jets(line, samples.nozzle(22), 4, 0) is none
+}
+
+// Three sections of 100 m lead to a ledge, from which the pipe falls to the turbine.
+fn over_ledge(depth: Metres) -> Penstock {
+  route = samples.route([(0, 100), (100, 92), (200, 86), (300, 100 - depth), (400, 0)])
+  pipes = [(Pressure(0.8), Diameter(46)), (1.4, 44), (3, 42), (10, 40)].map(((rating, bore)) => {
+    Pipe { size: 50, grade: "PN{rating}", bore, rating, roughness: 0.01, price_per_metre: 1 }
+  })
+
+  penstock.lay(route, :uniform(50), pipes, 0) else panic("the last grade is strong enough")
+}
+
+// Worked out apart from this program, 2.5 L/s loses 5.53, 6.86 and 8.59 m in the three sections.
+test "the friction of every section above a point counts against it" {
+  expect over_ledge(21).sections.size == 4
+  expect stays_full(over_ledge(21.1), 0.0025, 0)
+  expect not stays_full(over_ledge(20.8), 0.0025, 0)
+}
+
+type Fall = Int where -5 <= it <= 20
+type FlowLevel = Int where 1 <= it <= 40
+
+// The model goes from point to point, where the code goes from section to section.
+test "a pipe stays full just when no point has lost more head than it has dropped" (
+  falls: [Fall; 6],
+  narrows_at: u8,
+  level: FlowLevel,
+) {
+  var points: List<(Distance, Elevation)> = [(0, 2000)]
+  for i, fall in falls {
+    points.push((points[i].0 + Metres(40 + 10 * i), points[i].1 - Metres(fall)))
+  }
+
+  route = samples.route(points)
+  line = penstock.lay(route, :reduced(75, 50, narrows_at % 6), samples.pipes(), 4) else return
+  flow = F64(level) / 10_000.0
+
+  var lost = 0.0, is_full = true
+  for at in 1..route.end() {
+    section = line.sections.first_where(each => each.from < at <= each.to) else panic("no gap")
+    lost += loss_per_metre(section.pipe, flow, 10) * F64(points[at].0 - points[at - 1].0)
+    if lost > F64(points[0].1 - points[at].1) { is_full = false }
+  }
+
+  expect stays_full(line, flow, 10) == is_full
 }

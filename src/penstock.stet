@@ -44,16 +44,17 @@ pub fn needed_rating(route: Route, from: Size, to: Size, surge: Pressure) -> Bar
   deepest + surge
 }
 
-// Returns the position of the cheapest pipe of this size that has the rating.
+// Returns the position of the cheapest pipe of this size that has the rating, or the first of a
+// tie.
 fn cheapest_grade(pipes: [Pipe], size: PipeSize, rating: Bar) -> Size? {
   claim (result is none) == not pipes.any(pipe => pipe.size == size and pipe.rating >= rating)
   claim if result is some(chosen) {
     chosen < pipes.size
       and pipes[chosen].size == size
       and pipes[chosen].rating >= rating
-      and every pipe in pipes {
+      and every i, pipe in pipes {
         if pipe.size == size and pipe.rating >= rating {
-          pipes[chosen].price_per_metre <= pipe.price_per_metre
+          (pipes[chosen].price_per_metre, chosen) <= (pipe.price_per_metre, i)
         }
       }
   }
@@ -76,11 +77,35 @@ fn Sizing.size_below(self, from: Size) -> PipeSize {
   }
 }
 
+// The pipe has the size and the rating for the stretch that leaves the point `from`.
+spec fn suits(pipe: Pipe, route: Route, from: Int, sizing: Sizing, surge: Pressure) -> Bool {
+  has_size = match sizing {
+    :uniform(size) => pipe.size == size
+    :reduced(upper, lower, at) => pipe.size == if from + 1 <= at { upper } else { lower }
+  }
+
+  has_size and holds(pipe, route, from, surge) and holds(pipe, route, from + 1, surge)
+}
+
 spec fn has_grade(route: Route, from: Int, sizing: Sizing, pipes: [Pipe], surge: Pressure) -> Bool {
-  any pipe in pipes {
-    pipe.size == sizing.size_below(from)
-      and holds(pipe, route, from, surge)
-      and holds(pipe, route, from + 1, surge)
+  any pipe in pipes { suits(pipe, route, from, sizing, surge) }
+}
+
+// Of the catalog's pipes that suit the stretch, this is the cheapest, and the first at that price.
+spec fn is_best_grade(
+  chosen: Pipe,
+  route: Route,
+  from: Int,
+  sizing: Sizing,
+  pipes: [Pipe],
+  surge: Pressure,
+) -> Bool {
+  suits(chosen, route, from, sizing, surge) and any i, pipe in pipes {
+    pipe == chosen and every j, other in pipes {
+      if suits(other, route, from, sizing, surge) {
+        (pipe.price_per_metre, i) <= (other.price_per_metre, j)
+      }
+    }
   }
 }
 
@@ -89,6 +114,13 @@ pub fn lay(route: Frozen<Route>, sizing: Sizing, pipes: [Pipe], surge: Pressure)
   claim if result is some(penstock) { penstock.route == route and penstock.surge == surge }
   claim (result is not none)
     == every from in 0..route.points.size - 1 { has_grade(route, from, sizing, pipes, surge) }
+  claim if result is some(penstock) {
+    every section in penstock.sections {
+      every from in section.from..section.to {
+        is_best_grade(section.pipe, route, from, sizing, pipes, surge)
+      }
+    }
+  }
 
   var sections = List<Section>()
   for from in 0..route.end() {
@@ -107,17 +139,79 @@ pub fn lay(route: Frozen<Route>, sizing: Sizing, pipes: [Pipe], surge: Pressure)
   Penstock { route, surge, sections }
 }
 
+// The pipe keeps one of the catalog's sizes, or narrows to any smaller one at an inner point.
+pub spec fn is_candidate(sizing: Sizing, route: Route, pipes: [Pipe]) -> Bool {
+  match sizing {
+    :uniform(size) => is_sold(size, pipes)
+    :reduced(upper, lower, at) => is_sold(upper, pipes)
+      and is_sold(lower, pipes)
+      and lower < upper
+      and 0 < at < route.points.size - 1
+  }
+}
+
+spec fn is_sold(size: PipeSize, pipes: [Pipe]) -> Bool {
+  any pipe in pipes { pipe.size == size }
+}
+
 // Every way to size a route's pipe from the catalog.
 pub fn sizings(route: Route, pipes: [Pipe]) -> List<Sizing> {
-  sizes = Set.of(pipes.map(pipe => pipe.size)).keys().sorted()
+  claim every sizing in result { is_candidate(sizing, route, pipes) }
+  claim every sizing: Sizing {
+    if is_candidate(sizing, route, pipes) { result.has(sizing) }
+  }
+
+  sizes = sizes_sold(pipes)
   var all: List<Sizing> = sizes.map(size => Sizing.uniform(size))
   for i, upper in sizes {
-    for lower in sizes[..i] {
-      for at in 1..route.end() { all.push(:reduced(upper, lower, at)) }
+    invariant every sizing in all { is_candidate(sizing, route, pipes) }
+    invariant every size in sizes { all.has(:uniform(size)) }
+    invariant every u in 0..i {
+      every l in 0..u {
+        every at: Size {
+          if 0 < at < route.points.size - 1 { all.has(:reduced(sizes[u], sizes[l], at)) }
+        }
+      }
     }
+
+    all.append(narrowings(route, upper, sizes[..i]))
   }
 
   all
+}
+
+// Every way to narrow from one size to one of some others.
+fn narrowings(route: Route, upper: PipeSize, lowers: [PipeSize]) -> List<Sizing> {
+  claim every sizing in result {
+    sizing is :reduced(wide, lower, at)
+      and wide == upper
+      and lowers.has(lower)
+      and 0 < at < route.points.size - 1
+  }
+
+  claim every lower in lowers {
+    every at: Size {
+      if 0 < at < route.points.size - 1 { result.has(:reduced(upper, lower, at)) }
+    }
+  }
+
+  var all = List<Sizing>()
+  for lower in lowers {
+    for at in 1..route.end() { all.push(:reduced(upper, lower, at)) }
+  }
+
+  all
+}
+
+// Each of the catalog's sizes once, from the narrowest.
+fn sizes_sold(pipes: [Pipe]) -> List<PipeSize> {
+  claim every size in result { is_sold(size, pipes) }
+  claim every pipe in pipes { result.has(pipe.size) }
+  claim every j in 0..result.size {
+    every i in 0..j { result[i] < result[j] }
+  }
+
+  Set.of(pipes.map(pipe => pipe.size)).keys().sorted()
 }
 
 pub fn Penstock.length(self, section: Section) -> Metres { @route.length(section.from, section.to) }

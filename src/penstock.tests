@@ -29,3 +29,23 @@ test "a pipe keeps its size or narrows at one inner point" {
   expect sizings(route, samples.pipes())
     == [:uniform(50), :uniform(75), :reduced(75, 50, 1), :reduced(75, 50, 2)]
 }
+
+test "a pipe may narrow to any smaller size, however the catalog is ordered" {
+  route = samples.route([(0, 20), (100, 10), (200, 0)])
+  pipes = [63, 90, 50, 90].map(size => Pipe { ..samples.pipes()[0], size })
+  expect sizings(route, pipes) == [
+    :uniform(50),
+    :uniform(63),
+    :uniform(90),
+    :reduced(63, 50, 1),
+    :reduced(90, 50, 1),
+    :reduced(90, 63, 1),
+  ]
+}
+
+test "of two grades with the same price, the earlier is used" {
+  route = samples.route([(0, 2050), (200, 2000)])
+  pipes = samples.pipes().map(pipe => Pipe { ..pipe, price_per_metre: 7 })
+  expect lay(route, :uniform(50), pipes, 0)?.sections[0].pipe.grade == "PN16"
+  expect lay(route, :uniform(50), pipes.reversed(), 0)?.sections[0].pipe.grade == "PN10"
+}

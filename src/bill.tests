@@ -8,7 +8,7 @@ fn bill_for(route: Frozen<Route>, sizing: Sizing) -> Bill {
 }
 
 fn Bill.summary(self) -> List<Text> {
-  @lines.map(line => "{line.quantity} {line.item} {line.amount()}")
+  @lines.map(line => "{line.quantity} {line.item.label()} {line.amount()}")
 }
 
 test "sections of one grade are ordered together, and rounded up once" {

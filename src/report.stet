@@ -156,12 +156,8 @@ fn season_tallies(tallies: [Tally], seasons: [Season]) -> Text {
 fn materials(bill: Bill) -> Text {
   var rows: List<List<Text>> = [["Item", "Quantity", "EUR each", "EUR"]]
   for line in bill.lines {
-    quantity = match line.unit {
-      :piece => "{line.quantity}"
-      :metre => "{line.quantity} m"
-    }
-
-    rows.push([line.item, quantity, euros(line.price), euros(line.amount())])
+    quantity = if line.item is :pipe(_) { "{line.quantity} m" } else { "{line.quantity}" }
+    rows.push([line.item.label(), quantity, euros(line.price), euros(line.amount())])
   }
 
   rows.push(["Total", "", "", euros(bill.total)])

@@ -18,18 +18,40 @@ pub type Schedule { pub readonly steps: List<Step> }
 
 pub fn Schedule.new() -> Schedule { Schedule { steps: [] } }
 
-// Fits one more nozzle, unless the pipe can't feed it or friction would cancel what it adds.
-pub fn Schedule.add_nozzle(edit self, penstock: Penstock, nozzle: Nozzle, hut: Site) -> Bool {
-  jets = hydraulics.jets(penstock, nozzle, @steps.size + 1, hut.fittings) else return false
+// Returns none if the pipe can't feed this many nozzles, or they give less than a watt.
+fn step_with(count: Int, penstock: Penstock, nozzle: Nozzle, hut: Site) -> Step? {
+  jets = try hydraulics.jets(penstock, nozzle, count, hut.fittings)
 
   // Both round to the safe side: more water, and less power.
   draw = LitresPerSecond.from_float(jets.flow * 1000.0, :ceiling) else panic("the flow is finite")
   power =
     (jets.power * F64(hut.efficiency) / 100.0).floor().to_int() else panic("the power is finite")
-  watts = Watts.of(power) else return false
-  if @steps.last() is some(last) and watts <= last.watts { return false }
+  Step { draw, watts: try Watts.of(power), speed: jets.speed, friction: jets.friction }
+}
 
-  @steps.push(Step { draw, watts, speed: jets.speed, friction: jets.friction })
+// Each step was solved for its own number of these nozzles, against this pipe's friction.
+pub spec fn is_solved(schedule: Schedule, penstock: Penstock, nozzle: Nozzle, hut: Site) -> Bool {
+  every i, step in schedule.steps {
+    step_with(i + 1, penstock, nozzle, hut) is some(solved) and identical(step, solved)
+  }
+}
+
+// Fits one more nozzle, unless the pipe can't feed it or friction would cancel what it adds.
+pub fn Schedule.add_nozzle(edit self, penstock: Penstock, nozzle: Nozzle, hut: Site) -> Bool {
+  claim if result { @steps.size == (old @steps).size + 1 } else { identical(self, old self) }
+  claim if is_solved(old self, penstock, nozzle, hut) { is_solved(self, penstock, nozzle, hut) }
+
+  // It's refused only if no schedule has more of these nozzles.
+  claim if not result and is_solved(self, penstock, nozzle, hut) {
+    every other: Schedule {
+      if is_solved(other, penstock, nozzle, hut) { other.steps.size <= @steps.size }
+    }
+  }
+
+  step = step_with(@steps.size + 1, penstock, nozzle, hut) else return false
+  if @steps.last() is some(last) and step.watts <= last.watts { return false }
+
+  @steps.push(step)
   true
 }
 
@@ -44,7 +66,11 @@ pub fn Stream.flow(self, gauged: Flow) -> LitresPerSecond {
 }
 
 // The least flow at the intake at which this step can run.
-pub fn Stream.needed_for(self, step: Step) -> LitresPerSecond { step.draw + @reserve }
+pub fn Stream.needed_for(self, step: Step) -> LitresPerSecond {
+  claim result.units - step.draw.units == @reserve.units
+
+  step.draw + @reserve
+}
 
 pub type Supply = full | partial | idle
 
@@ -70,6 +96,7 @@ pub fn Schedule.run(self, stream: Stream, day: Day) -> Outcome {
   }
 
   claim (result.supply == :full) == (result.watts >= day.demand)
+  claim (result.supply == :full) == can_supply(self, stream, day)
   claim (result.supply == :idle) == (result.nozzles == 0)
 
   flow = stream.flow(day.gauged)
@@ -84,17 +111,30 @@ spec fn leaves_reserve(taken: LitresPerSecond, stream: Stream, day: Day) -> Bool
   day.gauged.units * stream.share.units - taken.units * 10_000 >= stream.reserve.units * 10_000
 }
 
+// Some number of nozzles meets the day's demand, and leaves the reserve.
+pub spec fn can_supply(schedule: Schedule, stream: Stream, day: Day) -> Bool {
+  any step in schedule.steps {
+    step.watts >= day.demand and leaves_reserve(step.draw, stream, day)
+  }
+}
+
+pub spec fn days_supplied(schedule: Schedule, stream: Stream, season: Season) -> Int {
+  season.days.count(day => can_supply(schedule, stream, day))
+}
+
 pub data Tally { full: Size, partial: Size, idle: Size }
 
 pub fn Schedule.tally(self, stream: Stream, season: Season) -> Tally {
   claim result.full + result.partial + result.idle
     == season.closes.day_number() - season.opens.day_number() + 1
+  claim result.full == days_supplied(self, stream, season)
   claim result.full == season.days.count(day => @run(stream, day).supply == :full)
   claim result.idle == season.days.count(day => @run(stream, day).supply == :idle)
 
   var tally = Tally { full: 0, partial: 0, idle: 0 }
   for done, day in season.days {
     invariant tally.full + tally.partial + tally.idle == done
+    invariant tally.full == season.days[..done].count(each => can_supply(self, stream, each))
 
     match @run(stream, day).supply {
       :full => tally.full += 1

@@ -53,3 +53,17 @@ test "counts a season's days" {
   expect schedule_of(6).tally(Stream { share: 100, reserve: 1 }, season)
     == Tally { full: 2, partial: 1, idle: 1 }
 }
+
+test "a nozzle that gives less than a watt isn't fitted" {
+  var schedule = Schedule.new()
+  hut = Site { ..samples.summer_hut(), efficiency: 0.01 }
+  expect not schedule.add_nozzle(samples.steady_slope(), samples.nozzle(6), hut)
+}
+
+// At this efficiency, two nozzles and three both round down to 18 W.
+test "a nozzle that adds no whole watt isn't fitted" {
+  var schedule = Schedule.new()
+  hut = Site { ..samples.summer_hut(), efficiency: 0.98 }
+  while schedule.add_nozzle(samples.steady_slope(), samples.nozzle(6), hut) {}
+  expect schedule.steps.map(step => step.watts) == [12, 18]
+}

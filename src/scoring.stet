@@ -1,33 +1,129 @@
 // Counts a schedule's fully supplied days by binary search, since going through every day for
 // every candidate would take too long.
-import ./operation { Schedule, Stream }
-import ./seasons { Season }
+import ./operation { Schedule, Stream, can_supply, days_supplied }
+import ./seasons { Day, Season }
 import ./shortlist { Score }
 import ./units { LitresPerSecond, Watts }
 
-// The days of one season that have the same demand, with their flows at the intake in order.
-data Group { demand: Watts, flows: List<LitresPerSecond> }
-
-pub type Scorer { stream: Stream, seasons: List<List<Group>> }
-
-pub fn Scorer.new(stream: Stream, seasons: [Season]) -> Scorer {
-  Scorer { stream, seasons: seasons.map(season => groups(stream, season)) }
+// The score is what counting every day of every season gives.
+pub spec fn is_score(score: Score, schedule: Schedule, stream: Stream, seasons: [Season]) -> Bool {
+  score.total == seasons.sum(season => days_supplied(schedule, stream, season))
+    and every season in seasons { score.worst <= days_supplied(schedule, stream, season) }
+    and any season in seasons { score.worst == days_supplied(schedule, stream, season) }
 }
 
-fn groups(stream: Stream, season: Season) -> List<Group> {
-  season.days.group_by(day => day.demand).map((demand, days) => {
-    Group { demand, flows: days.map(day => stream.flow(day.gauged)).sorted() }
+// The days of one season that have the same demand, with their flows at the intake in order.
+type Group { demand: Watts, flows: List<LitresPerSecond> }
+  claim @flows.is_sorted()
+
+spec fn supplied_in(group: Group, schedule: Schedule, stream: Stream) -> Int {
+  group.flows.count(flow => any step in schedule.steps {
+    step.watts >= group.demand and step.draw.units + stream.reserve.units <= flow.units
   })
 }
 
+spec fn stands_for(groups: [Group], stream: Stream, season: Season) -> Bool {
+  every schedule: Schedule {
+    groups.sum(group => supplied_in(group, schedule, stream))
+      == days_supplied(schedule, stream, season)
+  }
+}
+
+pub type Scorer {
+  pub readonly stream: Stream,
+  pub readonly seasons: ProofOnly<List<Season>>,
+  groups: List<List<Group>>,
+}
+  claim @groups.size == @seasons.size
+  claim every i, season in @seasons { stands_for(@groups[i], @stream, season) }
+
+pub fn Scorer.new(stream: Stream, seasons: List<Season>) -> Scorer {
+  claim result.stream == stream and result.seasons == seasons
+
+  Scorer {
+    stream,
+    seasons: proof_only(seasons),
+    groups: seasons.map(season => groups(stream, season)),
+  }
+}
+
+fn groups(stream: Stream, season: Season) -> List<Group> {
+  claim stands_for(result, stream, season)
+
+  by_demand = season.days.group_by(day => day.demand)
+  all = by_demand.entry_list().map(entry => group(stream, entry.key, entry.value))
+  prove every schedule: Schedule {
+    all.sum(each => supplied_in(each, schedule, stream)) == days_supplied(schedule, stream, season)
+  } by {
+    sum_by_groups(
+      season.days,
+      day => day.demand,
+      by_demand,
+      day => Int(can_supply(schedule, stream, day)),
+    )
+    prove every i, entry in by_demand.entry_list() {
+      supplied_in(all[i], schedule, stream)
+        == entry.value.sum(day => Int(can_supply(schedule, stream, day)))
+    }
+
+    prove all.sum(each => supplied_in(each, schedule, stream)) == by_demand.entry_list()
+      .sum(entry => entry.value.sum(day => Int(can_supply(schedule, stream, day))))
+  }
+
+  all
+}
+
+fn group(stream: Stream, demand: Watts, days: [Day]) -> Group {
+  claim if days.all(day => day.demand == demand) {
+    every schedule: Schedule {
+      supplied_in(result, schedule, stream) == days.count(day => can_supply(schedule, stream, day))
+    }
+  }
+
+  Group { demand, flows: days.map(day => stream.flow(day.gauged)).sorted() }
+}
+
 pub fn Scorer.score(self, schedule: Schedule) -> Score {
-  counts = @seasons.map(season => season.sum(group => @full_days(schedule, group)))
+  claim is_score(result, schedule, @stream, @seasons)
+
+  counts = @groups.map(season => season_days(season, schedule, @stream))
+  prove every i, season in @seasons { counts[i] == days_supplied(schedule, @stream, season) }
   Score { worst: counts.min() else panic("there's a season"), total: counts.sum() }
 }
 
-// More power takes more water, so the first step that meets the demand needs the least.
-fn Scorer.full_days(self, schedule: Schedule, group: Group) -> Size {
-  enough = schedule.steps.first_where(step => step.watts >= group.demand) else return 0
-  needed = @stream.needed_for(enough)
+fn season_days(groups: [Group], schedule: Schedule, stream: Stream) -> Size {
+  claim result == groups.sum(group => supplied_in(group, schedule, stream))
+
+  var days = 0
+  for group in groups { days += full_days(group, schedule, stream) }
+  days
+}
+
+fn full_days(group: Group, schedule: Schedule, stream: Stream) -> Size {
+  claim result == supplied_in(group, schedule, stream)
+
+  needed = least_flow(schedule, stream, group.demand) else return 0
   group.flows.size - group.flows.partition_point(flow => flow < needed)
+}
+
+// The least flow at the intake at which the demand is met.
+fn least_flow(schedule: Schedule, stream: Stream, demand: Watts) -> LitresPerSecond? {
+  claim (result is none) == not schedule.steps.any(step => step.watts >= demand)
+  claim if result is some(least) {
+    (any step in schedule.steps {
+      step.watts >= demand and least.units == step.draw.units + stream.reserve.units
+    })
+      and every step in schedule.steps {
+        if step.watts >= demand { least.units <= step.draw.units + stream.reserve.units }
+      }
+  }
+
+  var least: LitresPerSecond? = none
+  for step in schedule.steps {
+    if step.watts < demand { continue }
+    needed = stream.needed_for(step)
+    least = min(least else needed, needed)
+  }
+
+  least
 }

@@ -35,7 +35,7 @@ fn Bill.add(edit self, take line: Line) {
 }
 
 // How much of an item the bill buys, on all of its lines.
-pub spec fn bought(bill: Bill, item: Item) -> Int {
+spec fn bought(bill: Bill, item: Item) -> Int {
   bill.lines.sum(line => if line.item == item { line.quantity } else { 0 })
 }
 
@@ -61,7 +61,7 @@ spec fn price_of(item: Item, hut: Site) -> Price {
 }
 
 // Apart from nozzles, the bill has just what this penstock needs, and all at the files' prices.
-pub spec fn has_works(bill: Bill, penstock: Penstock, hut: Site) -> Bool {
+spec fn has_works(bill: Bill, penstock: Penstock, hut: Site) -> Bool {
   changes_size = any upper in penstock.sections {
     any lower in penstock.sections { upper.pipe.size != lower.pipe.size }
   }
@@ -73,6 +73,20 @@ pub spec fn has_works(bill: Bill, penstock: Penstock, hut: Site) -> Bool {
     and bought(bill, :reducer) == Int(changes_size)
     and bought(bill, :turbine) == 1
     and every line in bill.lines { line.price == price_of(line.item, hut) }
+}
+
+// The bill has just what's needed to build this design.
+pub spec fn has_parts(
+  bill: Bill,
+  penstock: Penstock,
+  nozzle: Nozzle,
+  count: Int,
+  hut: Site,
+) -> Bool {
+  opaque
+  has_works(bill, penstock, hut) and every kind: Nozzle {
+    bought(bill, :nozzle(kind)) == if kind == nozzle { count } else { 0 }
+  }
 }
 
 // There's enough of each kind of pipe to lay it, with less than a metre left over.
@@ -96,8 +110,7 @@ fn metres_to_buy(penstock: Penstock, pipe: Pipe) -> Size {
 
 // Everything but the nozzles, since many choices of those share one penstock.
 pub fn without_nozzles(penstock: Penstock, hut: Site) -> Bill {
-  claim has_works(result, penstock, hut)
-  claim every nozzle: Nozzle { bought(result, :nozzle(nozzle)) == 0 }
+  claim every nozzle: Nozzle { has_parts(result, penstock, nozzle, 0, hut) }
 
   intake = penstock.route.intake
   var bill = Bill { lines: [], total: 0 }
@@ -134,8 +147,13 @@ pub fn without_nozzles(penstock: Penstock, hut: Site) -> Bill {
 
 pub fn Bill.with_nozzles(take self, nozzle: Nozzle, count: Size) -> Bill {
   claim result.total.units == (old @total).units + nozzle.price.units * count
-  claim result.lines
-    == old @lines + [Line { item: :nozzle(nozzle), quantity: count, price: nozzle.price }]
+  claim every penstock: Penstock {
+    every hut: Site {
+      if has_parts(old self, penstock, nozzle, 0, hut) {
+        has_parts(result, penstock, nozzle, count, hut)
+      }
+    }
+  }
 
   @add(Line { item: :nozzle(nozzle), quantity: count, price: nozzle.price })
   self

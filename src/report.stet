@@ -69,7 +69,7 @@ pub fn design_list(proposals: [Proposal]) -> Text {
       "{worst.full}",
       "{worst.partial}",
       "{worst.idle}",
-      "{proposal.tallies.sum(tally => tally.full)}",
+      "{proposal.score.total}",
     ])
   }
 

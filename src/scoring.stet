@@ -7,6 +7,7 @@ import ./units { LitresPerSecond, Watts }
 
 // The score is what counting every day of every season gives.
 pub spec fn is_score(score: Score, schedule: Schedule, stream: Stream, seasons: [Season]) -> Bool {
+  opaque
   score.total == seasons.sum(season => days_supplied(schedule, stream, season))
     and every season in seasons { score.worst <= days_supplied(schedule, stream, season) }
     and any season in seasons { score.worst == days_supplied(schedule, stream, season) }

@@ -1,5 +1,7 @@
 // Tries every intake, pipe sizing, nozzle and number of nozzles. None can be skipped as plainly
 // worse: a narrow pipe loses power, but it also draws less, and so may run on a drier day.
+part promises
+
 import ./bill { Bill }
 import ./catalog { Nozzle, Pipe }
 import ./operation { Schedule, Stream, Tally }
@@ -7,7 +9,7 @@ import ./penstock { Penstock }
 import ./profile { Intake, Point, Route }
 import ./scoring { Scorer }
 import ./seasons { History }
-import ./shortlist { Entry, Rank, Shortlist }
+import ./shortlist { Entry, Rank, Score, Shortlist }
 import ./site { Site }
 import ./units { Bar }
 
@@ -28,7 +30,7 @@ pub data Design {
 }
 
 // A listed design, with a tally for each of the project's seasons.
-pub data Proposal { design: Design, tallies: List<Tally> }
+pub data Proposal { design: Design, score: Score, tallies: List<Tally> }
 
 pub fn Proposal.worst_season(self) -> Tally {
   @tallies.min_by(tally => (tally.full, -tally.idle)) else panic("there's a season")
@@ -43,8 +45,12 @@ pub data Rejection { intake: Intake, obstacle: Obstacle }
 pub data Study { proposals: List<Proposal>, rejections: List<Rejection> }
 
 pub fn study(project: Project) -> Study {
+  claim every listed in result.proposals { is_honest(listed, project) }
+
   var best = Shortlist<Design>(), rejections = List<Rejection>()
   for route in project.routes {
+    invariant is_sound(best, project)
+
     if try_route(edit best, project, Frozen.of(route)) is some(obstacle) {
       rejections.push(Rejection { intake: route.intake, obstacle })
     }
@@ -53,43 +59,92 @@ pub fn study(project: Project) -> Study {
   Study { proposals: best.entries.map(entry => proposal(entry, project.history)), rejections }
 }
 
+// What an intake's candidates came to, which says why it's ruled out if none was useful.
+data Findings { is_laid: Bool = false, is_useful: Bool = false, most_watts: Int = 0 }
+
 fn try_route(edit best: Shortlist<Design>, project: Project, route: Frozen<Route>) -> Obstacle? {
+  proved require project.routes.has(route), is_sound(best, project)
+  claim is_sound(best, project)
+
   if route.first_barrier() is some(point) { return :barrier(point) }
 
   hut = project.hut
-  stream = Stream { share: route.intake.share, reserve: hut.reserve }
-  scorer = Scorer(stream, project.history.seasons)
-  var is_laid = false, is_useful = false, most_watts = 0
+  scorer =
+    Scorer(Stream { share: route.intake.share, reserve: hut.reserve }, project.history.seasons)
+  var found = Findings {}
   for sizing in penstock.sizings(route, project.pipes) {
+    invariant is_sound(best, project)
+
     laid = penstock.lay(route, sizing, project.pipes, hut.surge) else continue
-    is_laid = true
-    works = bill.without_nozzles(laid, hut)
-
-    for nozzle in project.nozzles {
-      var schedule = Schedule.new()
-      while schedule.steps.size < hut.max_nozzles and schedule.add_nozzle(laid, nozzle, hut) {
-        count = schedule.steps.size
-        most_watts = max(most_watts, schedule.steps[count - 1].watts)
-        score = scorer.score(schedule)
-        if score.total == 0 { continue }
-        is_useful = true
-
-        // Nearly every candidate is beaten, so ask before copying it.
-        rank = Rank { cost: works.total + nozzle.price * count, score }
-        if best.covers(rank) { continue }
-        parts = works.with_nozzles(nozzle, count)
-        best.offer(rank, Design { penstock: laid, nozzle, stream, schedule, bill: parts })
-      }
-    }
+    found.is_laid = true
+    try_penstock(edit best, edit found, project, laid, scorer)
   }
 
-  if is_useful { return none }
-  if not is_laid {
+  if found.is_useful { return none }
+  if not found.is_laid {
     return :pressure(penstock.needed_rating(route, 0, route.end(), hut.surge))
   }
 
+  most_watts = found.most_watts
   if most_watts == 0 { return :no_jet }
   if hut.demand.all(period => period.watts > most_watts) { :power(most_watts) } else { :water }
+}
+
+fn try_penstock(
+  edit best: Shortlist<Design>,
+  edit found: Findings,
+  project: Project,
+  laid: Penstock,
+  scorer: Scorer,
+) {
+  proved require is_laid_for(laid, project),
+    scores_for(scorer, laid, project),
+    is_sound(best, project)
+  claim is_sound(best, project)
+
+  works = bill.without_nozzles(laid, project.hut)
+  for nozzle in project.nozzles {
+    invariant is_sound(best, project)
+
+    try_nozzle(edit best, edit found, project, laid, scorer, works, nozzle)
+  }
+}
+
+fn try_nozzle(
+  edit best: Shortlist<Design>,
+  edit found: Findings,
+  project: Project,
+  laid: Penstock,
+  scorer: Scorer,
+  works: Bill,
+  nozzle: Nozzle,
+) {
+  proved require is_laid_for(laid, project),
+    scores_for(scorer, laid, project),
+    is_sound(best, project)
+  proved require project.nozzles.has(nozzle), bill.has_parts(works, laid, nozzle, 0, project.hut)
+  claim is_sound(best, project)
+
+  hut = project.hut
+  var schedule = Schedule.new()
+  while schedule.steps.size < hut.max_nozzles and schedule.add_nozzle(laid, nozzle, hut) {
+    invariant is_sound(best, project)
+    invariant operation.is_solved(schedule, laid, nozzle, hut)
+
+    count = schedule.steps.size
+    found.most_watts = max(found.most_watts, schedule.steps[count - 1].watts)
+    score = scorer.score(schedule)
+    if score.total == 0 { continue }
+    found.is_useful = true
+
+    // Nearly every candidate is beaten, so ask before copying it.
+    rank = Rank { cost: works.total + nozzle.price * count, score }
+    if best.covers(rank) { continue }
+    parts = works.with_nozzles(nozzle, count)
+    design = Design { penstock: laid, nozzle, stream: scorer.stream, schedule, bill: parts }
+    prove is_design_for(design, project)
+    best.offer(rank, design)
+  }
 }
 
 // What's reported is counted again day by day, by the code that's proved to leave the reserve.
@@ -104,5 +159,5 @@ fn proposal(entry: Entry<Design>, history: History) -> Proposal {
     panic("a design was ranked by its own cost and days")
   }
 
-  Proposal { design, tallies }
+  Proposal { design, score, tallies }
 }

@@ -41,6 +41,12 @@ pub fn Shortlist.offer(edit self, rank: Rank, take design: T) {
   claim @covers(rank)
   claim every entry in old @entries { @covers(entry.rank) }
 
+  // No design is made up, or given another's rank.
+  claim every entry in @entries {
+    (entry.rank == rank and identical(entry.design, old design))
+      or any earlier in old @entries { identical(entry, earlier) }
+  }
+
   if @covers(rank) { return }
   @entries.retain(entry => not rank.covers(entry.rank))
   at = @entries.find_where(entry => entry.rank.cost > rank.cost) else @entries.size

@@ -1,0 +1,62 @@
+// The terms in which the search's claims are written.
+part of search
+
+// The pipe follows one of the profile's routes, downhill from its intake. It's laid from the
+// catalog, with the hut's own surge allowance.
+spec fn is_laid_for(laid: Penstock, project: Project) -> Bool {
+  opaque
+  points = laid.route.points
+  project.routes.has(laid.route)
+    and every at in 1..points.size { points[at].elevation < points[0].elevation }
+    and laid.surge == project.hut.surge
+    and any sizing: penstock.Sizing {
+      penstock.is_candidate(sizing, laid.route, project.pipes)
+        and penstock.lay(laid.route, sizing, project.pipes, project.hut.surge) == laid
+    }
+}
+
+// The stream has this intake's share of the flow, and the hut's own reserve.
+spec fn is_stream_for(stream: Stream, laid: Penstock, project: Project) -> Bool {
+  stream.share == laid.route.intake.share and stream.reserve == project.hut.reserve
+}
+
+spec fn is_design_for(design: Design, project: Project) -> Bool {
+  opaque
+  count = design.schedule.steps.size
+  is_laid_for(design.penstock, project)
+    and is_stream_for(design.stream, design.penstock, project)
+    and project.nozzles.has(design.nozzle)
+    and 1 <= count <= project.hut.max_nozzles
+    and operation.is_solved(design.schedule, design.penstock, design.nozzle, project.hut)
+    and bill.has_parts(design.bill, design.penstock, design.nozzle, count, project.hut)
+}
+
+spec fn is_score_of(score: Score, design: Design, project: Project) -> Bool {
+  scoring.is_score(score, design.schedule, design.stream, project.history.seasons)
+}
+
+// It's one of the project's designs, and is listed with its own days, of which some are supplied.
+spec fn is_honest(listed: Proposal, project: Project) -> Bool {
+  design = listed.design
+  is_design_for(design, project)
+    and is_score_of(listed.score, design, project)
+    and listed.score.total > 0
+    and listed.tallies.size == project.history.seasons.size
+    and every i, season in project.history.seasons {
+      listed.tallies[i] == design.schedule.tally(design.stream, season)
+    }
+}
+
+spec fn scores_for(scorer: Scorer, laid: Penstock, project: Project) -> Bool {
+  is_stream_for(scorer.stream, laid, project) and scorer.seasons == project.history.seasons
+}
+
+// Each entry is one of the project's designs, ranked by its own cost and days.
+spec fn is_sound(best: Shortlist<Design>, project: Project) -> Bool {
+  every entry in best.entries {
+    is_design_for(entry.design, project)
+      and is_score_of(entry.rank.score, entry.design, project)
+      and entry.rank.score.total > 0
+      and entry.rank.cost == entry.design.bill.total
+  }
+}

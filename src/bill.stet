@@ -1,4 +1,6 @@
 // The bill of materials.
+part proofs/bill
+
 import ./catalog { Nozzle, Pipe }
 import ./penstock { Penstock }
 import ./profile { Intake }
@@ -34,9 +36,9 @@ fn Bill.add(edit self, take line: Line) {
   @lines.push(line)
 }
 
-// How much of an item the bill buys, on all of its lines.
-spec fn bought(bill: Bill, item: Item) -> Int {
-  bill.lines.sum(line => if line.item == item { line.quantity } else { 0 })
+// How much of an item these lines buy.
+spec fn bought(lines: [Line], item: Item) -> Int {
+  lines.sum(line => if line.item == item { line.quantity } else { 0 })
 }
 
 spec fn centimetres_laid(penstock: Penstock, pipe: Pipe) -> Int {
@@ -68,10 +70,10 @@ spec fn has_works(bill: Bill, penstock: Penstock, hut: Site) -> Bool {
 
   has_pipe(bill, penstock)
     and every intake: Intake {
-      bought(bill, :intake(intake)) == Int(intake == penstock.route.intake)
+      bought(bill.lines, :intake(intake)) == Int(intake == penstock.route.intake)
     }
-    and bought(bill, :reducer) == Int(changes_size)
-    and bought(bill, :turbine) == 1
+    and bought(bill.lines, :reducer) == Int(changes_size)
+    and bought(bill.lines, :turbine) == 1
     and every line in bill.lines { line.price == price_of(line.item, hut) }
 }
 
@@ -85,14 +87,14 @@ pub spec fn has_parts(
 ) -> Bool {
   opaque
   has_works(bill, penstock, hut) and every kind: Nozzle {
-    bought(bill, :nozzle(kind)) == if kind == nozzle { count } else { 0 }
+    bought(bill.lines, :nozzle(kind)) == if kind == nozzle { count } else { 0 }
   }
 }
 
 // There's enough of each kind of pipe to lay it, with less than a metre left over.
 spec fn has_pipe(bill: Bill, penstock: Penstock) -> Bool {
   every pipe: Pipe {
-    0 <= bought(bill, :pipe(pipe)) * 100 - centimetres_laid(penstock, pipe) < 100
+    0 <= bought(bill.lines, :pipe(pipe)) * 100 - centimetres_laid(penstock, pipe) < 100
   }
 }
 
@@ -119,14 +121,14 @@ pub fn without_nozzles(penstock: Penstock, hut: Site) -> Bill {
   for i, section in penstock.sections {
     invariant every pipe: Pipe {
       if penstock.sections[..i].any(above => above.pipe == pipe) {
-        0 <= bought(bill, :pipe(pipe)) * 100 - centimetres_laid(penstock, pipe) < 100
+        0 <= bought(bill.lines, :pipe(pipe)) * 100 - centimetres_laid(penstock, pipe) < 100
       } else {
-        bought(bill, :pipe(pipe)) == 0
+        bought(bill.lines, :pipe(pipe)) == 0
       }
     }
 
     invariant every item: Item {
-      if item is not :pipe(_) { bought(bill, item) == Int(item == :intake(intake)) }
+      if item is not :pipe(_) { bought(bill.lines, item) == Int(item == :intake(intake)) }
     }
 
     invariant every line in bill.lines { line.price == price_of(line.item, hut) }

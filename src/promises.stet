@@ -47,16 +47,7 @@ spec fn is_honest(listed: Proposal, project: Project) -> Bool {
     }
 }
 
-spec fn scores_for(scorer: Scorer, laid: Penstock, project: Project) -> Bool {
-  is_stream_for(scorer.stream, laid, project) and scorer.seasons == project.history.seasons
-}
-
-// Each entry is one of the project's designs, ranked by its own cost and days.
-spec fn is_sound(best: Shortlist<Design>, project: Project) -> Bool {
-  every entry in best.entries {
-    is_design_for(entry.design, project)
-      and is_score_of(entry.rank.score, entry.design, project)
-      and entry.rank.score.total > 0
-      and entry.rank.cost == entry.design.bill.total
-  }
+// It's one of the project's designs, which has this score, and fully supplies at least one day.
+spec fn is_useful(design: Design, score: Score, project: Project) -> Bool {
+  is_design_for(design, project) and is_score_of(score, design, project) and score.total > 0
 }

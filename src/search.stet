@@ -1,6 +1,6 @@
 // Tries every intake, pipe sizing, nozzle and number of nozzles. None can be skipped as plainly
 // worse: a narrow pipe loses power, but it also draws less, and so may run on a drier day.
-part promises
+part promises, proofs/search
 
 import ./bill { Bill }
 import ./catalog { Nozzle, Pipe }
@@ -47,9 +47,24 @@ pub data Study { proposals: List<Proposal>, rejections: List<Rejection> }
 pub fn study(project: Project) -> Study {
   claim every listed in result.proposals { is_honest(listed, project) }
 
+  // A design that supplies any day is left out only for one that's at least as good.
+  claim every design: Design {
+    every score: Score {
+      if is_useful(design, score, project) {
+        any listed in result.proposals {
+          listed.design.bill.total <= design.bill.total
+            and (listed.score.worst, listed.score.total) >= (score.worst, score.total)
+        }
+      }
+    }
+  }
+
   var best = Shortlist<Design>(), rejections = List<Rejection>()
-  for route in project.routes {
+  for done, route in project.routes {
     invariant is_sound(best, project)
+    invariant every design: Design {
+      if project.routes[..done].has(design.penstock.route) { is_covered(design, best, project) }
+    }
 
     if try_route(edit best, project, Frozen.of(route)) is some(obstacle) {
       rejections.push(Rejection { intake: route.intake, obstacle })
@@ -65,6 +80,10 @@ data Findings { is_laid: Bool = false, is_useful: Bool = false, most_watts: Int 
 fn try_route(edit best: Shortlist<Design>, project: Project, route: Frozen<Route>) -> Obstacle? {
   proved require project.routes.has(route), is_sound(best, project)
   claim is_sound(best, project)
+  claim keeps_cover(old best, best)
+  claim every design: Design {
+    if design.penstock.route == route { is_covered(design, best, project) }
+  }
 
   if route.first_barrier() is some(point) { return :barrier(point) }
 
@@ -72,8 +91,16 @@ fn try_route(edit best: Shortlist<Design>, project: Project, route: Frozen<Route
   scorer =
     Scorer(Stream { share: route.intake.share, reserve: hut.reserve }, project.history.seasons)
   var found = Findings {}
-  for sizing in penstock.sizings(route, project.pipes) {
-    invariant is_sound(best, project)
+  sizings = penstock.sizings(route, project.pipes)
+  for done, sizing in sizings {
+    invariant is_sound(best, project) and keeps_cover(old best, best)
+    invariant every tried in sizings[..done] {
+      every design: Design {
+        if penstock.lay(route, tried, project.pipes, hut.surge) == design.penstock {
+          is_covered(design, best, project)
+        }
+      }
+    }
 
     laid = penstock.lay(route, sizing, project.pipes, hut.surge) else continue
     found.is_laid = true
@@ -101,10 +128,19 @@ fn try_penstock(
     scores_for(scorer, laid, project),
     is_sound(best, project)
   claim is_sound(best, project)
+  claim keeps_cover(old best, best)
+  claim every design: Design {
+    if design.penstock == laid { is_covered(design, best, project) }
+  }
 
   works = bill.without_nozzles(laid, project.hut)
-  for nozzle in project.nozzles {
-    invariant is_sound(best, project)
+  for done, nozzle in project.nozzles {
+    invariant is_sound(best, project) and keeps_cover(old best, best)
+    invariant every design: Design {
+      if design.penstock == laid and project.nozzles[..done].has(design.nozzle) {
+        is_covered(design, best, project)
+      }
+    }
 
     try_nozzle(edit best, edit found, project, laid, scorer, works, nozzle)
   }
@@ -124,16 +160,28 @@ fn try_nozzle(
     is_sound(best, project)
   proved require project.nozzles.has(nozzle), bill.has_parts(works, laid, nozzle, 0, project.hut)
   claim is_sound(best, project)
+  claim keeps_cover(old best, best)
+  claim every design: Design {
+    if design.penstock == laid and design.nozzle == nozzle { is_covered(design, best, project) }
+  }
 
   hut = project.hut
   var schedule = Schedule.new()
   while schedule.steps.size < hut.max_nozzles and schedule.add_nozzle(laid, nozzle, hut) {
-    invariant is_sound(best, project)
+    invariant is_sound(best, project) and keeps_cover(old best, best)
     invariant operation.is_solved(schedule, laid, nozzle, hut)
+    invariant every design: Design {
+      if design.penstock == laid
+          and design.nozzle == nozzle
+          and design.schedule.steps.size <= schedule.steps.size {
+        is_covered(design, best, project)
+      }
+    }
 
     count = schedule.steps.size
     found.most_watts = max(found.most_watts, schedule.steps[count - 1].watts)
     score = scorer.score(schedule)
+    proof ranked_alike(project, laid, works, nozzle, schedule, scorer.stream, score)
     if score.total == 0 { continue }
     found.is_useful = true
 
@@ -141,9 +189,9 @@ fn try_nozzle(
     rank = Rank { cost: works.total + nozzle.price * count, score }
     if best.covers(rank) { continue }
     parts = works.with_nozzles(nozzle, count)
-    design = Design { penstock: laid, nozzle, stream: scorer.stream, schedule, bill: parts }
-    prove is_design_for(design, project)
-    best.offer(rank, design)
+    candidate = Design { penstock: laid, nozzle, stream: scorer.stream, schedule, bill: parts }
+    prove is_design_for(candidate, project)
+    best.offer(rank, candidate)
   }
 }
 

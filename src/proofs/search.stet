@@ -1,0 +1,62 @@
+// What the search's loops keep true.
+part of search
+
+spec fn scores_for(scorer: Scorer, laid: Penstock, project: Project) -> Bool {
+  is_stream_for(scorer.stream, laid, project) and scorer.seasons == project.history.seasons
+}
+
+// Each entry is one of the project's designs, ranked by its own cost and days.
+spec fn is_sound(best: Shortlist<Design>, project: Project) -> Bool {
+  every entry in best.entries {
+    is_design_for(entry.design, project)
+      and is_score_of(entry.rank.score, entry.design, project)
+      and entry.rank.score.total > 0
+      and entry.rank.cost == entry.design.bill.total
+  }
+}
+
+// If the design is useful, the list has one that's at least as good.
+spec fn is_covered(design: Design, best: Shortlist<Design>, project: Project) -> Bool {
+  every score: Score {
+    if is_useful(design, score, project) { best.covers(Rank { cost: design.bill.total, score }) }
+  }
+}
+
+spec fn keeps_cover(before: Shortlist<Design>, after: Shortlist<Design>) -> Bool {
+  every rank: Rank {
+    if before.covers(rank) { after.covers(rank) }
+  }
+}
+
+// A design's pipe, nozzle and number of nozzles settle its cost and its score.
+proof fn ranked_alike(
+  project: Project,
+  laid: Penstock,
+  works: Bill,
+  nozzle: Nozzle,
+  schedule: Schedule,
+  stream: Stream,
+  score: Score,
+) {
+  require bill.has_parts(works, laid, nozzle, 0, project.hut)
+  require operation.is_solved(schedule, laid, nozzle, project.hut),
+    is_stream_for(stream, laid, project)
+  require scoring.is_score(score, schedule, stream, project.history.seasons)
+  claim every design: Design {
+    every other: Score {
+      if is_useful(design, other, project)
+          and design.penstock == laid
+          and design.nozzle == nozzle
+          and design.schedule.steps.size == schedule.steps.size {
+        other == score
+          and design.bill.total.units
+            == works.total.units + nozzle.price.units * schedule.steps.size
+      }
+    }
+  } by {
+    bill.nozzles_add_their_price(works, design.bill, laid, nozzle, schedule.steps.size, project.hut)
+    prove identical(design.schedule.steps, schedule.steps)
+    prove identical(design.schedule, schedule)
+    prove design.stream == stream
+  }
+}

@@ -37,7 +37,8 @@ The spec is silent on these. Each says what the program does until the owner dec
 - A design that never fully supplies a day isn't listed. Of designs with the same cost and days, the
   first found stays: the earlier intake, then pipe of one size, then the earlier nozzle. Of grades
   with the same price, the earlier in the catalog is used.
-- Partly supplied days don't count toward dependability.
+- Partly supplied days don't count toward dependability. Of seasons that tie for the fewest fully
+  supplied days, the list shows the one with the most idle days.
 - A number with too many decimal places is refused and not rounded: lengths, percentages and euros
   have 2, flows 3, millimetres and coefficients 4, and pressures 6. So is one far outside any real
   range, such as a jet under 1 mm, over 100 nozzles, or roughness above a twentieth of the bore.

@@ -6,7 +6,7 @@ import ./catalog
 import ./diary
 import ./profile
 import ./report
-import ./search { Project, Proposal }
+import ./search { Project, Proposal, Study }
 import ./seasons
 import ./sheet { Invalid }
 import ./site
@@ -61,8 +61,20 @@ fn print(text: Str) {
   }
 }
 
+spec fn is_within(listed: Proposal, budget: Price?) -> Bool {
+  if budget is some(limit) { listed.design.bill.total <= limit } else { true }
+}
+
 // The list is in order of cost, so a design has the same number under any budget.
-fn affordable(proposals: [Proposal], budget: Price?) -> [Proposal] {
+fn affordable(study: Study, budget: Price?) -> [Proposal] {
+  claim succeeds == any listed in study.proposals { is_within(listed, budget) }
+  claim if succeeds {
+    result.size <= study.proposals.size
+      and identical(result, study.proposals[..result.size])
+      and every i, listed in study.proposals { (i < result.size) == is_within(listed, budget) }
+  }
+
+  proposals = study.proposals
   cheapest = proposals.first() else fail Failure {
     trouble: :no_design,
     message: "no design fully supplies the hut on any day",
@@ -86,7 +98,7 @@ fn run(options: Options) {
   summary = report.seasons_studied(project) + report.rejections(study.rejections)
   if options.days { io.print_error(summary.trim_end()) } else { print(summary) }
 
-  listed = affordable(study.proposals, options.budget)
+  listed = affordable(study, options.budget)
   number = options.design else listed.size
   chosen = listed.get(number - 1)
     else fail Failure { trouble: :bad_input, message: "--design: the list ends at {listed.size}" }

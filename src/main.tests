@@ -33,6 +33,7 @@ test "a budget ends the list, and its last design is shown" with scenarios {
     exact = run_command("hut --budget 25846").stdout
     expect exact.contains("\nDesign 8: intake Gorge") and not exact.contains("27,640.00")
     expect run_command("hut --budget 25845.99").stdout.contains("\nDesign 7: ")
+    expect run_command("hut --budget 20078").stdout.contains("\nDesign 1: ")
 
     too_low = run_command("hut --budget 20077.99")
     expect too_low.exit_code == 1

@@ -51,3 +51,8 @@ spec fn is_honest(listed: Proposal, project: Project) -> Bool {
 spec fn is_useful(design: Design, score: Score, project: Project) -> Bool {
   is_design_for(design, project) and is_score_of(score, design, project) and score.total > 0
 }
+
+// The worst season decides, and all seasons together break a tie.
+spec fn is_better(score: Score, other: Score) -> Bool {
+  (score.worst, score.total) > (other.worst, other.total)
+}

@@ -32,7 +32,13 @@ pub data Design {
 // A listed design, with a tally for each of the project's seasons.
 pub data Proposal { design: Design, score: Score, tallies: List<Tally> }
 
+// The season with the fewest fully supplied days, and of those, the most idle ones.
 pub fn Proposal.worst_season(self) -> Tally {
+  claim @tallies.has(result)
+  claim every tally in @tallies {
+    result.full < tally.full or (result.full == tally.full and result.idle >= tally.idle)
+  }
+
   @tallies.min_by(tally => (tally.full, -tally.idle)) else panic("there's a season")
 }
 
@@ -41,8 +47,14 @@ pub type Obstacle = barrier(Point) | pressure(Bar) | no_jet | power(most_watts: 
 
 pub data Rejection { intake: Intake, obstacle: Obstacle }
 
-// The proposals go from the cheapest to the most dependable.
-pub data Study { proposals: List<Proposal>, rejections: List<Rejection> }
+pub type Study { pub readonly proposals: List<Proposal>, pub readonly rejections: List<Rejection> }
+  // The proposals go from the cheapest to the most dependable.
+  claim every j in 0..@proposals.size {
+    every i in 0..j {
+      @proposals[i].design.bill.total < @proposals[j].design.bill.total
+        and is_better(@proposals[j].score, @proposals[i].score)
+    }
+  }
 
 pub fn study(project: Project) -> Study {
   claim every listed in result.proposals { is_honest(listed, project) }
@@ -52,8 +64,18 @@ pub fn study(project: Project) -> Study {
     every score: Score {
       if is_useful(design, score, project) {
         any listed in result.proposals {
-          listed.design.bill.total <= design.bill.total
-            and (listed.score.worst, listed.score.total) >= (score.worst, score.total)
+          listed.design.bill.total <= design.bill.total and not is_better(score, listed.score)
+        }
+      }
+    }
+  }
+
+  // No design, listed or not, is more dependable than a listed one for the same money or less.
+  claim every listed in result.proposals {
+    every design: Design {
+      every score: Score {
+        if is_useful(design, score, project) and design.bill.total <= listed.design.bill.total {
+          not is_better(score, listed.score)
         }
       }
     }

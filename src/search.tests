@@ -166,3 +166,12 @@ test "a pipe that would suck air is told apart from too little power" {
   flat_start = profile_text.replace("2095", "2119.99")
   expect obstacles(sample_project([9, 9, 9, 9], samples.summer_hut(), flat_start)) == [:no_jet]
 }
+
+test "of seasons with equally few full days, the one with more idle days is the worst" {
+  listed = study(sample_project([9, 9, 9, 9])).proposals[0]
+  damp = Tally { full: 1, partial: 3, idle: 0 }
+  dry = Tally { full: 1, partial: 1, idle: 2 }
+  patchy = Tally { full: 2, partial: 0, idle: 3 }
+  expect Proposal { ..listed, tallies: [patchy, damp, dry] }.worst_season() == dry
+  expect Proposal { ..listed, tallies: [dry, damp, patchy] }.worst_season() == dry
+}

@@ -59,6 +59,7 @@ fn whole_season(flows: Map<Date, Flow>, hut: Site, opens: Date, closes: Date) ->
     result.opens == opens
       and result.closes == closes
       and every day in result.days { flows.get(day.date) == day.gauged }
+      and every day in result.days { site.is_demand(day.demand, day.date, hut) }
   }
 
   var days = List<Day>()
@@ -73,6 +74,14 @@ fn whole_season(flows: Map<Date, Flow>, hut: Site, opens: Date, closes: Date) ->
 }
 
 pub fn read_history(text: Str, hut: Site) -> History {
+  // Each season has the hut's own dates, and each day has its demand.
+  claim if succeeds {
+    every season in result.seasons {
+      site.is_season(season.opens, season.closes, hut)
+        and every day in season.days { site.is_demand(day.demand, day.date, hut) }
+    }
+  }
+
   flows = read_flows(text)
   dates = flows.keys()
   (some(first), some(last)) = (dates.min(), dates.max())

@@ -57,3 +57,22 @@ test "the calendar's first and last years can be read" {
   text = flows_for([("0000-01-01", "0000-01-01"), ("9999-12-31", "9999-12-31")])
   expect read_history(text, samples.winter_hut()) fails Invalid { .. }
 }
+
+// The summer hut is open from 1 to 4 July.
+test "a season is studied if the flows span it, and named if they only touch it" {
+  first = each(0..=5)
+  last = each(0..=5)
+  days = ["06-30", "07-01", "07-02", "07-03", "07-04", "07-05"]
+  text = flows_for([("2022-{days[first]}", "2024-{days[last]}")])
+  history = read_history(text, samples.summer_hut())
+  studied = history.seasons.map(season => season.opens.year)
+  named = history.left_out.map(span => span.0.year)
+  expect studied.has(2022) == (first <= 1) and named.has(2022) == (2 <= first <= 4)
+  expect studied.has(2024) == (last >= 4) and named.has(2024) == (1 <= last <= 3)
+  expect studied.count(year => year == 2023) == 1
+}
+
+test "a winter season that opened in the year before the first flow is named" {
+  history = read_history(flows_for([("2023-01-15", "2024-03-01")]), samples.winter_hut())
+  expect history.left_out == [(date("2022-12-30"), date("2023-03-01"))]
+}

@@ -69,8 +69,18 @@ fn is_in_order(demand: [Period], opens: MonthDay, closes: MonthDay) -> Bool {
   demand.all(period => period.from.place(opens) <= closes.place(opens))
 }
 
+// The dates are an opening day, and the first closing day from then on.
+pub spec fn is_season(opens: Date, closes: Date, hut: Site) -> Bool {
+  (opens.month, opens.day) == (hut.opens.month, hut.opens.day)
+    and (closes.month, closes.day) == (hut.closes.month, hut.closes.day)
+    and (opens.year, opens.month, opens.day) <= (closes.year, closes.month, closes.day)
+    and (closes.year - 1, closes.month, closes.day) < (opens.year, opens.month, opens.day)
+}
+
 // The first and last days of the season that opens in this year, if the calendar has them.
 pub fn Site.season_in(self, year: Int) -> (Date, Date)? {
+  claim if result is some((opens, closes)) { opens.year == year and is_season(opens, closes, self) }
+
   spans_new_year = (@closes.month, @closes.day) < (@opens.month, @opens.day)
   closing_year = if spans_new_year { year + 1 } else { year }
   (
@@ -79,7 +89,26 @@ pub fn Site.season_in(self, year: Int) -> (Date, Date)? {
   )
 }
 
+// Going through the year from the opening day, the period has begun by this date.
+spec fn has_begun(period: Period, date: Date, hut: Site) -> Bool {
+  opens = (hut.opens.month, hut.opens.day)
+  from = (period.from.month, period.from.day)
+  today = (date.month, date.day)
+  if opens <= today { opens <= from and from <= today } else { opens <= from or from <= today }
+}
+
+// The watts are those of the last period to have begun.
+pub spec fn is_demand(watts: Int, date: Date, hut: Site) -> Bool {
+  any i, period in hut.demand {
+    period.watts == watts
+      and has_begun(period, date, hut)
+      and every later in i + 1..hut.demand.size { not has_begun(hut.demand[later], date, hut) }
+  }
+}
+
 pub fn Site.demand_on(self, date: Date) -> Watts {
+  claim is_demand(result, date, self)
+
   today = place(date.month, date.day, @opens)
   period = @demand.last_where(each => each.from.place(@opens) <= today)
     else panic("the first period begins on the opening day")

@@ -35,8 +35,8 @@ The spec is silent on these. Each says what the program does until the owner dec
 - The flow at an intake is rounded down and the draw up, to 0.001 L/s. Power is rounded down to a
   watt. Each kind of pipe is bought by the whole metre, with nothing added for waste.
 - A design that never fully supplies a day isn't listed. Of designs with the same cost and days, the
-  first found stays: the earlier intake, then pipe of one size, then the earlier nozzle. Of grades
-  with the same price, the earlier in the catalog is used.
+  first found stays: the earlier intake, then pipe of one size, then the narrower pipe, then the
+  earlier nozzle. Of grades with the same price, the earlier in the catalog is used.
 - Partly supplied days don't count toward dependability. Of seasons that tie for the fewest fully
   supplied days, the list shows the one with the most idle days.
 - A number with too many decimal places is refused and not rounded: lengths, percentages and euros

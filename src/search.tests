@@ -1,6 +1,6 @@
 import ./hydraulics
 import ./samples
-import ./units { Elevation, Flow, Pressure, Watts }
+import ./units { Elevation, Euros, Flow, Pressure, Price, Watts }
 
 const profile_text = """
   point,slope_distance_m,elevation_m,intake_eur,flow_percent
@@ -72,12 +72,22 @@ fn model_merit(project: Project, laid: Penstock, nozzle: Nozzle, count: Int) -> 
   }
 }
 
+fn model_sizings(route: Route, pipes: [Pipe]) -> List<penstock.Sizing> {
+  var all = List<penstock.Sizing>()
+  for upper in pipes {
+    all.push_unique(:uniform(upper.size))
+    for lower in pipes.filter(pipe => pipe.size < upper.size) {
+      for at in 1..route.points.size - 1 { all.push_unique(:reduced(upper.size, lower.size, at)) }
+    }
+  }
+
+  all
+}
+
 fn model(project: Project) -> List<Merit> {
   var all = List<Merit>()
   for route in project.routes {
-    var sizings: List<penstock.Sizing> = [:uniform(50), :uniform(75)]
-    for at in 1..route.points.size - 1 { sizings.push(:reduced(75, 50, at)) }
-    for sizing in sizings {
+    for sizing in model_sizings(route, project.pipes) {
       laid = penstock.lay(Frozen.of(route), sizing, project.pipes, project.hut.surge) else continue
       for nozzle in project.nozzles {
         for count in 1..=project.hut.max_nozzles {
@@ -105,6 +115,20 @@ fn merits(found: Study) -> List<Merit> {
   })
 }
 
+// Adds a size between the sample's two.
+fn with_middle_size(project: Project, price_per_metre: Price) -> Project {
+  middle = Pipe {
+    size: 63,
+    grade: "PN16",
+    bore: 51.4,
+    rating: 16,
+    roughness: 0.01,
+    price_per_metre,
+  }
+
+  Project { ..project, pipes: project.pipes + [middle] }
+}
+
 // Small numbers, so that the flows and demands lie where the designs differ.
 type Level = Int where 0 <= it <= 15
 
@@ -114,6 +138,7 @@ test "lists the same costs and days as a plain model" (
   high: Level,
   reserve: Level,
   surge: Level,
+  middle_price: Level?,
 ) {
   sample = samples.summer_hut()
   hut = Site {
@@ -126,7 +151,9 @@ test "lists the same costs and days as a plain model" (
     surge: Bar.units(surge * 400_000),
   }
 
-  project = sample_project(levels.map(level => units.LitresPerSecond.units(500 + level * 450)), hut)
+  var project =
+    sample_project(levels.map(level => units.LitresPerSecond.units(500 + level * 450)), hut)
+  if middle_price is some(level) { project = with_middle_size(project, Euros(5 + level)) }
   found = study(project)
   expect merits(found) == model(project)
 
@@ -146,6 +173,37 @@ test "paying more buys a higher intake and more nozzles" {
   }) == ["Bridge 2 N7", "Bridge 1 N11", "Tarn 1 N7", "Tarn 3 N4"]
 }
 
+// 50 mm would suck air in the flat first stretch, and no 75 mm grade is rated for the last.
+test "a pipe narrows past a size that's too dear" {
+  hillside = profile_text.replace("2095", "2119.6").replace("1000,100", ",")
+  project = with_middle_size(sample_project([9, 9, 9, 9], samples.summer_hut(), hillside), 30)
+  found = study(project)
+  expect merits(found) == model(project)
+  expect Set.of(found.proposals[0].design.penstock.sections.map(each => each.pipe.size)).keys()
+    == [75, 50]
+}
+
+// Every pipe costs the same and the reducer is free, so only the order of the search decides.
+test "of designs with the same cost and days, the first found stays" {
+  hut = Site { ..samples.summer_hut(), efficiency: 100, reducer_price: 0 }
+  sample = sample_project([9, 9, 9, 9], hut)
+  route = sample.routes[1]
+  project = Project {
+    ..sample,
+    routes: ["Left", "Right"].map(name => Route {
+      ..route,
+      intake: Intake { ..route.intake, name },
+    }),
+    pipes: sample.pipes.reversed().map(pipe => Pipe { ..pipe, price_per_metre: 7 }),
+    nozzles: [samples.nozzle(12), samples.nozzle(11)],
+  }
+
+  [only] = study(project).proposals else panic("one design supplies every day")
+  expect only.design.penstock.route.intake.name == "Left"
+  expect only.design.penstock.sections.all(section => section.pipe.size == 50)
+  expect only.design.nozzle.name == "N12"
+}
+
 fn obstacles(project: Project) -> List<Obstacle> {
   study(project).rejections.map(rejection => rejection.obstacle)
 }
@@ -160,6 +218,17 @@ test "says why an intake is of no use" {
     == [:barrier(Point { distance: 300, elevation: 2061 })]
   expect obstacles(sample_project(plenty, Site { ..hut, efficiency: 1 }))
     == [:power(24), :power(32)]
+}
+
+test "an intake that could meet some demand lacks water, and not power" {
+  hut = samples.summer_hut()
+  weak = Site {
+    ..hut,
+    efficiency: 1,
+    demand: [site.Period { ..hut.demand[0], watts: 32 }, hut.demand[1]],
+  }
+
+  expect obstacles(sample_project([1, 1, 1, 1], weak)) == [:power(24), :water]
 }
 
 test "a pipe that would suck air is told apart from too little power" {

@@ -33,6 +33,18 @@ def euros(cell):
     return Decimal(cell.replace(",", ""))
 
 
+def friction(runs, flow):
+    """The head lost in runs of pipe, by Colebrook's equation, which the program doesn't use."""
+    lost = 0
+    for bore, length in runs:
+        speed = flow / (math.pi / 4 * bore**2)
+        reynolds, factor = speed * bore / 1.52e-6, 0.02
+        for _ in range(20):
+            factor = (-2 * math.log10(0.03e-3 / bore / 3.7 + 2.51 / reynolds / factor**0.5)) ** -2
+        lost += 1.1 * factor * length / bore * speed**2 / (2 * 9.81)
+    return lost
+
+
 # An uneven hillside of 2 km, with 10 intakes in its upper half.
 elevations, shares, profile = {}, {}, []
 for i in range(POINTS):
@@ -46,13 +58,15 @@ for i in range(POINTS):
     profile.append([f"P{i}", distance, elevations[distance], *intake])
 write("profile.csv", "point,slope_distance_m,elevation_m,intake_eur,flow_percent", profile)
 
-ratings, pipes = {}, []
+ratings, bores, prices, pipes = {}, {}, {}, []
 for size in (40, 50, 63, 75, 90, 110, 125, 140, 160, 180):
     for rating, ratio in ((6, 26), (10, 17), (16, 11), (20, 9), (25, 7.4)):
         wall = size / ratio
         ratings[f"{size} mm PN{rating}"] = rating
         price = 4 + wall * (size - wall) / 50
         pipes.append([size, f"PN{rating}", f"{size - 2 * wall:.1f}", rating, 0.03, f"{price:.2f}"])
+        bores[f"{size} mm PN{rating}"] = float(pipes[-1][2]) / 1000
+        prices[f"Pipe {size} mm PN{rating}"] = Decimal(pipes[-1][5])
 write("pipes.csv", "size_mm,grade,bore_mm,rating_bar,roughness_mm,eur_per_m", pipes)
 
 nozzles = [[f"N{jet}", jet, 0.97, 300 + 10 * jet] for jet in range(4, 19)]
@@ -77,15 +91,16 @@ with open("hut.json", "w") as file:
 
 report = run()
 intake = re.search(r"^Design \d+: intake (\w+),", report, re.M)[1]
-_, reached, level, *_ = next(row for row in profile if row[0] == intake)
+_, reached, level, intake_price, _ = next(row for row in profile if row[0] == intake)
 
-lengths = Counter()
+lengths, runs = Counter(), []
 for pipe, start, end, _, _ in table(report, "Pipe sections"):
     start, end = Decimal(start), Decimal(end)
     assert start == reached, "the sections have no gap"
     lowest = min(height for at, height in elevations.items() if start <= at <= end)
     assert ratings[pipe] >= (level - lowest) * Decimal("0.0981") + SURGE, f"{pipe} is too weak"
     lengths[f"Pipe {pipe}"] += end - start
+    runs.append((bores[pipe], float(end - start)))
     reached = end
 assert reached == max(elevations), "the pipe reaches the turbine"
 
@@ -95,11 +110,39 @@ assert all(bought[item] == math.ceil(length) for item, length in lengths.items()
 assert sum(bought[item] * euros(price) for item, _, price, _ in lines) == euros(total[-1])
 assert table(report, "Designs by cost")[-1][1] == total[-1]
 
+count, _, nozzle = table(report, "Designs by cost")[-1][4].split()
+_, jet, _, nozzle_price = next(row for row in nozzles if row[0] == nozzle)
+prices |= {f"Intake {intake}": intake_price, "Reducer": 90, "Turbine": 14000}
+prices[f"Nozzle {nozzle}"] = nozzle_price
+assert all(euros(price) == prices[item] for item, _, price, _ in lines)
+assert bought[f"Nozzle {nozzle}"] == int(count)
+
+# Swamee and Jain's factor is within 2% of Colebrook's here. The rest allows for rounding.
+steps = [(Decimal(0), 0)]
+for opened, needed, taken, _, _, watts in table(report, "Nozzles to open"):
+    flow = float(taken) / 1000
+    speed = flow / (int(opened) * math.pi / 4 * (jet / 1000) ** 2)
+    head, lost = float(level - elevations[reached]), friction(runs, flow)
+    left_over = head - lost - (speed / 0.97) ** 2 / (2 * 9.81)
+    assert abs(left_over) <= 0.02 * lost + 0.002 * head, "friction and the jets use up the head"
+    assert math.isclose(int(watts), 0.62 * 1000 * flow * speed**2 / 2, rel_tol=0.003)
+    assert Decimal(needed) == Decimal(taken) + RESERVE
+    steps.append((Decimal(taken), int(watts)))
+assert len(steps) == int(count) + 1
+
 supply = Counter()
 for day in csv.DictReader(run("--days").splitlines()):
     taken = Decimal(day["taken_l_s"])
     left = gauged[day["date"]] * shares[intake] / 100 - taken
     assert taken == 0 or left >= RESERVE, f"the reserve is taken on {day['date']}"
+
+    spare = left + taken - RESERVE
+    opened = max(n for n, (draw, _) in enumerate(steps) if n == 0 or draw <= spare)
+    assert (int(day["nozzles"]), taken, int(day["watts"])) == (opened, *steps[opened])
+    needs = demand[max(begins for begins in demand if begins <= day["date"][5:])]
+    assert int(day["demand_watts"]) == needs
+    assert (day["supply"] == "full") == (steps[opened][1] >= needs)
+    assert 0 <= left + taken - Decimal(day["stream_l_s"]) < Decimal("0.001")
     supply[day["date"][:4], day["supply"]] += 1
 
 seasons = table(report, "Days supplied")

@@ -12,3 +12,11 @@ code=0
 grep -qF 'no such file or folder' err
 
 "$PROGRAM" --help | grep -qF FOLDER
+
+# A report that can't be written isn't a success.
+if [ -w /dev/full ]; then
+  code=0
+  "$PROGRAM" "$tests/../example" > /dev/full 2> err || code=$?
+  [ "$code" = 3 ]
+  grep -qF 'the output is incomplete' err
+fi

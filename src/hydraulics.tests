@@ -32,6 +32,18 @@ test "agrees with Colebrook's equation" {
   expect is_near(solved.power, power, 0.006)
 }
 
+// The values are those of Moody's chart, and halfway between its two laws at 3,000.
+test "the friction factor is right for slow flow and for rough pipe" {
+  (reynolds, relative_roughness, factor) = each(
+    (2000.0, 0.0, 0.032),
+    (3000.0, 0.0, 0.036),
+    (4000.0, 0.0, 0.0399),
+    (1e5, 0.01, 0.0385),
+    (1e7, 0.05, 0.0716),
+  )
+  expect is_near(friction_factor(reynolds, relative_roughness), factor, 0.02)
+}
+
 test "a very wide pipe gives Torricelli's speed" {
   solved = solve(single_pipe(100, 100, 5000, 0), samples.nozzle(10), 1, 0)
   expect is_near(solved.speed, 0.97 * 44.294469, 1e-6)
@@ -76,6 +88,9 @@ test "a flat stretch below the intake limits the flow" {
   line = penstock.lay(route, :uniform(50), samples.pipes(), 0) else panic("PN10 is enough")
   expect jets(line, samples.nozzle(8), 1, 0) is not none
   expect jets(line, samples.nozzle(8), 2, 0) is none
+
+  // Bends and valves use up head there too.
+  expect jets(line, samples.nozzle(8), 1, 200) is none
 }
 
 test "there are no jets uphill, or as wide as the pipe" {

@@ -118,6 +118,30 @@ test "says what's left out, and why nothing works" with scenarios {
   })
 }
 
+test "says when an intake gives too little power, or no jet" with scenarios {
+  with_example(() => {
+    change("profile.csv", ",70,2221", ",70,2235.99")
+    change("hut.json", `percent": 62`, `percent": 1`)
+    expect run_command("hut").stdout == """
+      Open from 06-10 to 09-30, with flows for 3 seasons.
+      Intake Tarn is ruled out: every pipe would suck air, be narrower than the jet or give no power.
+      Intake Gorge is ruled out: it gives at most 152 W, which is less than the demand.
+      Intake Footbridge is ruled out: it gives at most 83 W, which is less than the demand.
+
+      """
+  })
+}
+
+test "a name can't send control characters to the terminal" with scenarios {
+  with_example(() => {
+    change("profile.csv", "Tarn", "Ta\u{1b}rn")
+    change("profile.csv", "Footbridge,450,2109", "Foot\u{1b}bridge,450,2090")
+    printed = run_command("hut").stdout
+    expect printed.contains("bridge is ruled out") and printed.contains("rn, with a fall")
+    expect not printed.contains("\u{1b}")
+  })
+}
+
 test "the largest numbers that the files allow don't overflow" with scenarios {
   with_example(() => {
     write_file(

@@ -31,7 +31,7 @@ test "refuses a profile that can't be a hillside" {
     == "an intake needs both intake_eur and flow_percent, on line 2"
   expect problem("A,20,10,1,100\nB,20,10,,\n")
     == "the distance has to grow, but goes from 20.00 m to 20.00 m"
-  expect problem("A,0,10,1,100\nB,9.99,0,,\n")
+  expect problem("A,0,10,1,100\nB,9.99,{each(0, 20)},,\n")
     == "from 0.00 m to 9.99 m, the elevation changes by more than the slope distance"
   expect problem("A,0,10,1,100\nB,10,0,,\n") == "none"
 }

@@ -30,6 +30,8 @@ test "every open day needs one demand" {
 test "a missing, misspelled or impossible setting is refused" {
   expect problem(`"reserved_flow_l_s": 1,`, "") == `"reserved_flow_l_s": is needed`
   expect problem("surge_allowance_bar", "surge").contains("surge")
+  expect problem(`"max_nozzles"`, `"winter_reserve": 5, "max_nozzles"`)
+    == "line 5: the name at column 29 isn't allowed here"
   expect problem(`_bar": 2`, `_bar": -2`) == `"surge_allowance_bar": must be from 0 to 10000`
   expect problem("500", "0") == `"demand[0].watts": must be at least 1`
   expect problem("07-04", each("02-29", "13-01", "4 July"))

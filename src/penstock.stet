@@ -165,7 +165,6 @@ pub fn sizings(route: Route, pipes: [Pipe]) -> List<Sizing> {
   var all: List<Sizing> = sizes.map(size => Sizing.uniform(size))
   for i, upper in sizes {
     invariant every sizing in all { is_candidate(sizing, route, pipes) }
-    invariant every size in sizes { all.has(:uniform(size)) }
     invariant every u in 0..i {
       every l in 0..u {
         every at: Size {

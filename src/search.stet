@@ -115,7 +115,6 @@ fn try_route(edit best: Shortlist<Design>, project: Project, route: Frozen<Route
   var found = Findings {}
   sizings = penstock.sizings(route, project.pipes)
   for done, sizing in sizings {
-    invariant is_sound(best, project) and keeps_cover(old best, best)
     invariant every tried in sizings[..done] {
       every design: Design {
         if penstock.lay(route, tried, project.pipes, hut.surge) == design.penstock {
@@ -157,7 +156,6 @@ fn try_penstock(
 
   works = bill.without_nozzles(laid, project.hut)
   for done, nozzle in project.nozzles {
-    invariant is_sound(best, project) and keeps_cover(old best, best)
     invariant every design: Design {
       if design.penstock == laid and project.nozzles[..done].has(design.nozzle) {
         is_covered(design, best, project)

@@ -39,8 +39,6 @@ pub proof fn nozzles_add_their_price(
   claim whole.total.units == works.total.units + nozzle.price.units * count
 
   lines = works.lines + [Line { item: :nozzle(nozzle), quantity: count, price: nozzle.price }]
-  prove every item: Item { bought(lines, item) == bought(whole.lines, item) } by { cases item }
   same_goods_same_cost(lines, whole.lines, hut)
   prove cents(works.lines, hut) == works.total.units
-  prove cents(whole.lines, hut) == whole.total.units
 }

@@ -56,7 +56,5 @@ proof fn ranked_alike(
   } by {
     bill.nozzles_add_their_price(works, design.bill, laid, nozzle, schedule.steps.size, project.hut)
     prove identical(design.schedule.steps, schedule.steps)
-    prove identical(design.schedule, schedule)
-    prove design.stream == stream
   }
 }

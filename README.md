@@ -51,25 +51,40 @@ The example takes a moment. With 10 intakes, 10 pipe sizes, 15 kinds of nozzle, 
 40 years of flows, it takes about 8 s for 100 surveyed points and 35 s for 400.
 
 ## What's proved, and what's tested
-Proved, for every input:
-- On any day the turbine takes nothing, or its calculated draw leaves the whole reserve. No other
-  number of nozzles would give more power and still leave it.
-- A pipe's sections reach from the intake to the turbine with no gap, and each is rated for the
-  standing pressure plus the surge allowance at every surveyed point on it. A choice of sizes is
-  refused for pressure only if some stretch has no such grade.
-- A day is fully supplied exactly when the calculated power meets the demand. Fully supplied, partly
-  supplied and idle days add up to the number of days from opening to closing.
-- On the list, a higher cost always buys a more dependable design, and a design that's put forward is
-  refused or dropped only for one that's at least as good on both counts.
-- A bill's total is the sum of its lines.
+The proofs begin with the numbers that were read from the files, and end with the list before it's
+printed. They take each number of nozzles' draw and power as the solver calculates them, and say
+nothing about a run that crashes. src/promises.stet defines the terms of the claims on the list.
 
-Checked on every run: a listed design was ranked by the cost on its bill, and by the days that a
-day-by-day count gives.
+Proved, for every input:
+- On any day a listed design takes nothing, or its calculated draw leaves the whole of the hut's
+  reserve, out of its own intake's share of the flow. None of its other numbers of nozzles would give
+  more power and still leave it.
+- Its sections reach from the intake to the turbine with no gap, and each is rated for the standing
+  pressure plus the hut's surge allowance at every surveyed point on it. Each stretch has the
+  catalog's cheapest such grade of its size, or the first of a tie. A choice of sizes is refused for
+  pressure only if some stretch has no such grade.
+- Its draw and power were solved for its own pipe and nozzles, and its jets together are narrower
+  than every section.
+- A day is fully supplied exactly when the calculated power meets the demand, which is that of the
+  last period to have begun. A season has the hut's opening and closing dates, and its fully
+  supplied, partly supplied and idle days add up to its length.
+- A listed design's bill has enough of each kind of pipe, with less than a metre over. It also has
+  the intake, the turbine, the nozzles, a reducer if the size changes, and nothing else. The prices
+  are the files', and the total is the sum of the lines.
+- On the list, a higher cost always buys a more dependable design, going by each one's bill and a
+  count of its days. Any candidate that the solver accepts and that fully supplies a day is listed,
+  or else one that's at least as good on both counts is. A budget cuts off just the designs that
+  cost more.
+- The season that's picked as a design's worst has its fewest fully supplied days, and of those, the
+  most idle ones.
+
+Also checked on every run: a listed design was ranked by the cost on its bill, and by the days that
+a day-by-day count gives. The program stops if the jet speed doesn't converge.
 
 Only tested:
-- The draw and the power themselves. They're compared with Colebrook's, Poiseuille's and Torricelli's
-  laws, but with no real turbine.
-- That the search puts every candidate forward, with the files' own reserve and surge allowance. It's
-  compared with a plain model on generated projects.
-- Each day's demand, the quantities on the bill, reading the files and printing. test/large.py checks
-  a large report against its input files.
+- The solver: the draw, the power, their rounding, and which nozzles it refuses, as when the pipe
+  would suck air. It's compared with Colebrook's, Poiseuille's and Torricelli's laws, but with no
+  real turbine. The whole list is also compared with a plain model's, which shares the solver.
+- Which of two equally good designs stays, and which intakes are reported as ruled out, and why.
+- Reading the files, which seasons are left out, and printing. test/large.py checks a large report
+  and its days against its input files.

@@ -93,6 +93,18 @@ test "a flat stretch below the intake limits the flow" {
   expect jets(line, samples.nozzle(8), 1, 200) is none
 }
 
+fn past_brow(depth: Metres) -> Penstock {
+  route = samples.route([(0, 100), (10, 100 - depth), (400, 0)])
+  penstock.lay(route, :uniform(50), samples.pipes(), 0) else panic("PN10 is enough")
+}
+
+// Worked out apart from this program, the first 10 m lose 1.09 m to friction, and the water's speed
+// of 2.1 m/s takes another 0.23 m from its pressure.
+test "the water's own speed lowers its pressure" {
+  expect jets(past_brow(1.35), samples.nozzle(8), 2, 0) is not none
+  expect jets(past_brow(1.25), samples.nozzle(8), 2, 0) is none
+}
+
 test "there are no jets uphill, or as wide as the pipe" {
   expect jets(single_pipe(each(0, -5), 100, 40, 0), samples.nozzle(8), 1, 0) is none
   expect jets(single_pipe(50, 100, 40, 0), samples.nozzle(20), 3, 0) is not none

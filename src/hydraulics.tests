@@ -172,3 +172,49 @@ test "a pipe stays full just when no point has lost more head than it has droppe
 
   expect stays_full(line, flow, 10) == is_full
 }
+
+// The least pressure head between the intake and the turbine. This applies Bernoulli's equation
+// from the jets upward, where the code works down from the intake.
+fn least_pressure(line: Penstock, nozzle: Nozzle, solved: Jets, fittings: Extra) -> F64 {
+  points = line.route.points
+  var energy = F64(points[points.size - 1].elevation)
+    + (solved.speed / F64(nozzle.velocity_coefficient)).powi(2) / (2.0 * 9.81)
+  var least = F64.infinity()
+  for section in reverse line.sections {
+    speed = solved.flow / (pi / 4.0 * (F64(section.pipe.bore) / 1000.0).powi(2))
+    for at in reverse section.from..section.to + 1 {
+      if at < section.to {
+        length = F64(points[at + 1].distance - points[at].distance)
+        energy += loss_per_metre(section.pipe, solved.flow, fittings) * length
+      }
+
+      pressure = energy - F64(points[at].elevation) - speed * speed / (2.0 * 9.81)
+      if 0 < at < points.size - 1 { least = min(least, pressure) }
+    }
+  }
+
+  least
+}
+
+type Decimetres = Int where 1 <= it <= 12
+type NozzlesOpen = Int where 1 <= it <= 6
+
+// The pipe leaves the intake by three short, gentle legs, where its pressure is close to the air's.
+test "jets are refused just when some point would be below air pressure" (
+  falls: [Decimetres; 3],
+  narrows_at: u8,
+  count: NozzlesOpen,
+) {
+  var points: List<(Distance, Elevation)> = [(0, 90)]
+  for i, fall in falls {
+    points.push((points[i].0 + 3, points[i].1 - Metres.units(fall * 10)))
+  }
+
+  route = samples.route(points + [(200, 0)])
+  line = penstock.lay(route, :reduced(75, 50, narrows_at % 4), samples.pipes(), 0)
+    else panic("PN10 is enough")
+  nozzle = samples.nozzle(8)
+
+  pressure = least_pressure(line, nozzle, solve(line, nozzle, count, 10), 10)
+  expect (jets(line, nozzle, count, 10) is none) == (pressure < 0.0)
+}

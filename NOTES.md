@@ -14,6 +14,9 @@ The spec is silent on these. Each says what the program does until the owner dec
 - **Does the reserve have to hold within a day?** The program has one flow for each day, and a draw
   that it calculates. A stream that dips overnight, or a pipe that's smoother than the catalog says,
   can't be seen here, so the intake should be built to pass the reserve first.
+- **How much head does the inlet lose?** None, unless `fittings_percent` allows for it, which spreads
+  it along the pipe. A sharp-edged inlet loses about 10 cm at 2 m/s, which matters only to the check
+  for sucking air just below the intake. Counting it would need a setting for the inlet's shape.
 
 ## Rules that must always hold
 1. The turbine never takes the flow that's reserved for the stream.
@@ -31,7 +34,7 @@ The spec is silent on these. Each says what the program does until the owner dec
 - A season or a demand period can't begin or end on 29 February.
 - An intake is ruled out if any later point is as high as it is, so there are no siphons.
 - A nozzle is added only while it adds power, the jets together are narrower than the pipe, and
-  friction leaves the water above air pressure at every surveyed point.
+  the water stays above air pressure at every surveyed point, after its friction and its speed.
 - The flow at an intake is rounded down and the draw up, to 0.001 L/s. Power is rounded down to a
   watt. Each kind of pipe is bought by the whole metre, with nothing added for waste.
 - A design that never fully supplies a day isn't listed. Of designs with the same cost and days, the

@@ -32,6 +32,11 @@ fn friction_factor(reynolds: F64, relative_roughness: F64) -> F64 {
   laminar + (turbulent - laminar) * (reynolds - laminar_below) / (turbulent_above - laminar_below)
 }
 
+// The head that the water's speed in this pipe takes from its pressure.
+fn velocity_head(pipe: Pipe, flow: F64) -> F64 {
+  (flow / circle_area(pipe.bore)).powi(2) / (2.0 * gravity)
+}
+
 // The head lost in each metre of pipe, by Darcy-Weisbach. Bends and valves count as extra length.
 fn loss_per_metre(pipe: Pipe, flow: F64, fittings: Extra) -> F64 {
   bore = metres(pipe.bore)
@@ -73,15 +78,17 @@ fn solve(penstock: Penstock, nozzle: Nozzle, count: Int, fittings: Extra) -> Jet
   panic("the jet speed converges")
 }
 
-// Whether the water is above air pressure at every point. Where friction has used more head than
-// the pipe has dropped, air is sucked in and the flow breaks.
+// Whether the water is above air pressure at every point between the intake and the turbine, in
+// both sections where two meet. Where friction and the water's speed take more head than the pipe
+// has dropped, air is sucked in and the flow breaks.
 fn stays_full(penstock: Penstock, flow: F64, fittings: Extra) -> Bool {
   var lost_above = 0.0
   for section in penstock.sections {
     gradient = loss_per_metre(section.pipe, flow, fittings)
-    for at in section.from + 1..=min(section.to, penstock.route.end() - 1) {
+    moving = velocity_head(section.pipe, flow)
+    for at in max(section.from, 1)..=min(section.to, penstock.route.end() - 1) {
       lost = lost_above + gradient * F64(penstock.route.length(section.from, at))
-      if lost > F64(penstock.route.drop(at)) { return false }
+      if lost + moving > F64(penstock.route.drop(at)) { return false }
     }
 
     lost_above += gradient * F64(penstock.length(section))

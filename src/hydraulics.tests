@@ -138,18 +138,19 @@ fn over_ledge(depth: Metres) -> Penstock {
   penstock.lay(route, :uniform(50), pipes, 0) else panic("the last grade is strong enough")
 }
 
-// Worked out apart from this program, 2.5 L/s loses 5.53, 6.86 and 8.59 m in the three sections.
+// Worked out apart from this program, 2.5 L/s loses 5.53, 6.86 and 8.59 m in the three sections,
+// and its speed in the fourth takes 0.20 m more.
 test "the friction of every section above a point counts against it" {
   expect over_ledge(21).sections.size == 4
-  expect stays_full(over_ledge(21.1), 0.0025, 0)
-  expect not stays_full(over_ledge(20.8), 0.0025, 0)
+  expect stays_full(over_ledge(21.3), 0.0025, 0)
+  expect not stays_full(over_ledge(21.1), 0.0025, 0)
 }
 
 type Fall = Int where -5 <= it <= 20
 type FlowLevel = Int where 1 <= it <= 40
 
 // The model goes from point to point, where the code goes from section to section.
-test "a pipe stays full just when no point has lost more head than it has dropped" (
+test "a pipe stays full just when no point has used more head than it has dropped" (
   falls: [Fall; 6],
   narrows_at: u8,
   level: FlowLevel,
@@ -167,7 +168,9 @@ test "a pipe stays full just when no point has lost more head than it has droppe
   for at in 1..route.end() {
     section = line.sections.first_where(each => each.from < at <= each.to) else panic("no gap")
     lost += loss_per_metre(section.pipe, flow, 10) * F64(points[at].0 - points[at - 1].0)
-    if lost > F64(points[0].1 - points[at].1) { is_full = false }
+    for side in line.sections.filter(each => each.from <= at <= each.to) {
+      if lost + velocity_head(side.pipe, flow) > F64(points[0].1 - points[at].1) { is_full = false }
+    }
   }
 
   expect stays_full(line, flow, 10) == is_full

@@ -76,3 +76,10 @@ test "a winter season that opened in the year before the first flow is named" {
   history = read_history(flows_for([("2023-01-15", "2024-03-01")]), samples.winter_hut())
   expect history.left_out == [(date("2022-12-30"), date("2023-03-01"))]
 }
+
+test "a first or last season whose flows are all blank is named" {
+  year = each(2022, 2024)
+  blanks = flows_for([("{year}-07-01", "{year}-07-04")]).replace(",5", ",").lines()[1..].join("\n")
+  history = read_history(flows_for([("2023-07-01", "2023-07-04")]) + blanks, samples.summer_hut())
+  expect history.left_out == [(date("{year}-07-01"), date("{year}-07-04"))]
+}

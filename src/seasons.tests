@@ -83,3 +83,31 @@ test "a first or last season whose flows are all blank is named" {
   history = read_history(flows_for([("2023-07-01", "2023-07-04")]) + blanks, samples.summer_hut())
   expect history.left_out == [(date("{year}-07-01"), date("{year}-07-04"))]
 }
+
+// Each pattern has a mark for 1 to 4 July: a flow, a blank flow or no row.
+test "each season that the file has a row for is studied, named or refused" {
+  patterns = ["5555", "bbbb", "----", "-b--", "b555", "555b", "--55", "5b55"]
+  years = [(2022, each(patterns)), (2023, each(patterns)), (2024, each(patterns))]
+  var text = "date,flow_l_s\n"
+  for (year, pattern) in years {
+    for i, mark in pattern.bytes {
+      if mark != '-' {
+        text.add("{year}-07-0{i + 1},{if mark == '5' { "5" } else { "" }}\n")
+      }
+    }
+  }
+
+  history = read_history(text, samples.summer_hut()) catch _ {
+    // It's refused only for a season that has some of its flows, or for want of a whole one.
+    expect years.any(((_, pattern)) => 0 < pattern.count("5") < 4)
+      or years.all(((_, pattern)) => pattern != "5555")
+    return
+  }
+
+  for (year, pattern) in years {
+    is_studied = history.seasons.any(season => season.opens.year == year)
+    is_named = history.left_out.any(span => span.0.year == year)
+    expect is_studied == (pattern == "5555")
+    if pattern != "----" { expect is_named != is_studied }
+  }
+}

@@ -30,7 +30,8 @@ The spec is silent on these. Each says what the program does until the owner dec
 
 ## Other rules
 - A gap in a season's flows, or two flows for one date, is an error. A season that the flows begin
-  in, end in or skip entirely is left out, and the report names it. A blank flow is a gap.
+  in, end in or skip entirely is left out, and the report names it. A blank flow counts as no flow,
+  and a season that has only blanks is left out and named too.
 - A season or a demand period can't begin or end on 29 February.
 - An intake is ruled out if any later point is as high as it is, so there are no siphons.
 - A nozzle is added only while it adds power, the jets together are narrower than the pipe, and

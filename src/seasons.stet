@@ -16,7 +16,8 @@ pub type Season {
   claim @days.size == @closes.day_number() - @opens.day_number() + 1
   claim every i, day in @days { day.date.day_number() == @opens.day_number() + i }
 
-// `left_out` has the first and last days of each season that the flows begin or end in, or skip.
+// `left_out` has the first and last days of each season that the flows begin or end in, or that the
+// file skips or leaves blank.
 pub data History { seasons: List<Season>, left_out: List<(Date, Date)> } where seasons.size >= 1
 
 // A date as 2024-06-15, or as 15.06.2024, which is how an Austrian spreadsheet saves it.
@@ -41,9 +42,9 @@ data Row { date: WrittenDate, flow_l_s: Flow? }
 
 Row is csv.Csv
 
-fn read_flows(text: Str) -> Map<Date, Flow> {
+fn flows_by_date(rows: [Row]) -> Map<Date, Flow> {
   var flows = Map<Date, Flow>()
-  for row in sheet.rows<Row>(text) {
+  for row in rows {
     flow = row.flow_l_s else continue
     if flows.has(row.date.date) { fail Invalid { message: "{row.date} has two flows" } }
     flows[row.date.date] = flow
@@ -51,6 +52,8 @@ fn read_flows(text: Str) -> Map<Date, Flow> {
 
   flows
 }
+
+fn span(dates: [Date]) -> (Date, Date)? { (try dates.min(), try dates.max()) }
 
 // A gap is never filled in or skipped, since it may hide the driest days.
 fn whole_season(flows: Map<Date, Flow>, hut: Site, opens: Date, closes: Date) -> Season {
@@ -82,15 +85,17 @@ pub fn read_history(text: Str, hut: Site) -> History {
     }
   }
 
-  flows = read_flows(text)
-  dates = flows.keys()
-  (some(first), some(last)) = (dates.min(), dates.max())
-    else fail Invalid { message: "there are no flows" }
+  rows = sheet.rows<Row>(text)
+  flows = flows_by_date(rows)
+  (first, last) = span(flows.keys()) else fail Invalid { message: "there are no flows" }
+
+  // A season is named even if all of its rows are blank.
+  (first_row, last_row) = span(rows.map(row => row.date.date)) else panic("a flow has a row")
 
   var seasons = List<Season>(), left_out = List<(Date, Date)>()
-  for year in first.year - 1..=last.year {
+  for year in first_row.year - 1..=last_row.year {
     (opens, closes) = hut.season_in(year) else continue
-    if closes < first or last < opens { continue }
+    if closes < first_row or last_row < opens { continue }
 
     if opens < first or last < closes or not opens.through(closes).any(date => flows.has(date)) {
       left_out.push((opens, closes))

@@ -35,3 +35,8 @@ test "refuses a profile that can't be a hillside" {
     == "from 0.00 m to 9.99 m, the elevation changes by more than the slope distance"
   expect problem("A,0,10,1,100\nB,10,0,,\n") == "none"
 }
+
+test "two intakes can't have one name, though other points can" {
+  expect problem("Bach,0,30,1,100\nBach,20,20,1,100\nHut,40,10,,\n") == "Bach is listed twice"
+  expect problem("Bach,0,30,1,100\nBach,20,20,,\nBach,40,10,,\n") == "none"
+}

@@ -41,12 +41,16 @@ pub Nozzle is csv.Csv { jet as "jet_mm", price as "eur" }
 
 // A bill names a pipe by its size and grade, so no two may share both.
 pub fn read_pipes(text: Str) -> List<Pipe> {
+  claim if succeeds { sheet.are_distinct(result.map(pipe => pipe.label())) }
+
   pipes = sheet.rows<Pipe>(text)
   check_labels(pipes.map(pipe => pipe.label()), "pipes")
   pipes
 }
 
 pub fn read_nozzles(text: Str) -> List<Nozzle> {
+  claim if succeeds { sheet.are_distinct(result.map(nozzle => nozzle.name)) }
+
   nozzles = sheet.rows<Nozzle>(text)
   check_labels(nozzles.map(nozzle => nozzle.name), "nozzles")
   nozzles
@@ -55,6 +59,8 @@ pub fn read_nozzles(text: Str) -> List<Nozzle> {
 pub fn Pipe.label(self) -> Text { "{@size} mm {@grade}" }
 
 fn check_labels(labels: [Text], plural: Str) {
+  claim if succeeds { sheet.are_distinct(labels) }
+
   if labels.is_empty() { fail Invalid { message: "there are no {plural}" } }
 
   var seen = Set<Text>()

@@ -27,6 +27,8 @@ Row is csv.Csv
 
 // Returns a route for each point that can have an intake.
 pub fn read_routes(text: Str) -> List<Route> {
+  claim if succeeds { sheet.are_distinct(result.map(route => route.intake.name)) }
+
   rows = sheet.rows<Row>(text)
   for i in 1..rows.size { check_leg(rows[i - 1], rows[i]) }
   points = rows.map(row => Point { distance: row.slope_distance_m, elevation: row.elevation_m })

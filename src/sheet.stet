@@ -16,3 +16,10 @@ pub fn rows<T: csv.Csv + Owned>(text: Str) -> List<T> {
     fail Invalid { message: "{e}" }
   }
 }
+
+// The report knows an intake, a pipe or a nozzle only by its label, so no two may share one.
+pub spec fn are_distinct(labels: [Text]) -> Bool {
+  every j in 0..labels.size {
+    every i in 0..j { labels[i] != labels[j] }
+  }
+}

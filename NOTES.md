@@ -33,6 +33,7 @@ The spec is silent on these. Each says what the program does until the owner dec
   in, end in or skip entirely is left out, and the report names it. A blank flow counts as no flow,
   and a season that has only blanks is left out and named too.
 - A season or a demand period can't begin or end on 29 February.
+- No two intakes or nozzles may have one name, and no two pipes one size and grade.
 - An intake is ruled out if any later point is as high as it is, so there are no siphons.
 - A nozzle is added only while it adds power, the jets together are narrower than the pipe, and
   the water stays above air pressure at every surveyed point, after its friction and its speed.

@@ -39,12 +39,12 @@ pub data Nozzle {
 
 pub Nozzle is csv.Csv { jet as "jet_mm", price as "eur" }
 
-// A bill names a pipe by its size and grade, so no two may share both.
 pub fn read_pipes(text: Str) -> List<Pipe> {
   claim if succeeds { sheet.are_distinct(result.map(pipe => pipe.label())) }
 
   pipes = sheet.rows<Pipe>(text)
-  check_labels(pipes.map(pipe => pipe.label()), "pipes")
+  if pipes.is_empty() { fail Invalid { message: "there are no pipes" } }
+  sheet.check_distinct(pipes.map(pipe => pipe.label()))
   pipes
 }
 
@@ -52,20 +52,9 @@ pub fn read_nozzles(text: Str) -> List<Nozzle> {
   claim if succeeds { sheet.are_distinct(result.map(nozzle => nozzle.name)) }
 
   nozzles = sheet.rows<Nozzle>(text)
-  check_labels(nozzles.map(nozzle => nozzle.name), "nozzles")
+  if nozzles.is_empty() { fail Invalid { message: "there are no nozzles" } }
+  sheet.check_distinct(nozzles.map(nozzle => nozzle.name))
   nozzles
 }
 
 pub fn Pipe.label(self) -> Text { "{@size} mm {@grade}" }
-
-fn check_labels(labels: [Text], plural: Str) {
-  claim if succeeds { sheet.are_distinct(labels) }
-
-  if labels.is_empty() { fail Invalid { message: "there are no {plural}" } }
-
-  var seen = Set<Text>()
-  for label in labels {
-    if seen.has(label) { fail Invalid { message: "{label} is listed twice" } }
-    seen.add(label)
-  }
-}

@@ -35,6 +35,7 @@ test "a point between semicolons isn't guessed at" {
 
 test "refuses a catalog that's empty, repeats itself or is impossible" {
   expect pipe_problem("") == "there are no pipes"
+  expect nozzle_problem("") == "there are no nozzles"
   expect pipe_problem("63,PN10,55,10,0,1\n63,PN10,50,16,0,2\n") == "63 mm PN10 is listed twice"
   expect nozzle_problem("N8,8,1,1\nN8,9,1,1\n") == "N8 is listed twice"
   expect pipe_problem("63,PN10,55,10,7,1\n")

@@ -45,6 +45,7 @@ pub fn read_routes(text: Str) -> List<Route> {
   }
 
   if routes.is_empty() { fail Invalid { message: "no point has an intake" } }
+  sheet.check_distinct(routes.map(route => route.intake.name))
   routes
 }
 

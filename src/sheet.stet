@@ -23,3 +23,15 @@ pub spec fn are_distinct(labels: [Text]) -> Bool {
     every i in 0..j { labels[i] != labels[j] }
   }
 }
+
+pub fn check_distinct(labels: [Text]) {
+  claim succeeds == are_distinct(labels)
+
+  var seen = Set<Text>()
+  for done, label in labels {
+    invariant every other: Text { seen.has(other) == labels[..done].has(other) }
+
+    if seen.has(label) { fail Invalid { message: "{label} is listed twice" } }
+    seen.add(label)
+  }
+}

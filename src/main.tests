@@ -132,6 +132,19 @@ test "says when an intake gives too little power, or no jet" with scenarios {
   })
 }
 
+// The stream is dry while the hut needs little, and in flood while it needs more than any design
+// gives.
+test "doesn't blame the stream for days that lack power" with scenarios {
+  with_example(() => {
+    change("hut.json", `"09-30"`, `"06-11"`)
+    change("hut.json", `"07-10", "watts": 2800 },`, `"06-11", "watts": 30000 }`)
+    change("hut.json", `{ "from": "09-05", "watts": 1600 }`, "")
+    write_file("hut/flows.csv", "date,flow_l_s\n2024-06-10,1\n2024-06-11,500\n")
+    expect run_command("hut").stdout.lines().get(3)
+      == "Intake Footbridge is ruled out: it gives at most 5176 W, and lacks water on the days that need no more."
+  })
+}
+
 test "a name can't send control characters to the terminal" with scenarios {
   with_example(() => {
     change("profile.csv", "Tarn", "Ta\u{1b}rn")

@@ -231,6 +231,27 @@ test "an intake that could meet some demand lacks water, and not power" {
   expect obstacles(sample_project([1, 1, 1, 1], weak)) == [:power(24), :water]
 }
 
+// Whatever a flood doesn't cure isn't the stream's fault.
+test "an intake is ruled out for just what it lacks" (levels: [Level; 4], low: Level, high: Level) {
+  sample = samples.summer_hut()
+  hut = Site {
+    ..sample,
+    demand: [
+      site.Period { ..sample.demand[0], watts: 300 + low * 200 },
+      site.Period { ..sample.demand[1], watts: 300 + high * 200 },
+    ],
+  }
+
+  project = sample_project(levels.map(level => units.LitresPerSecond.units(level * 200)), hut)
+  flood = sample_project([999, 999, 999, 999], hut)
+  for rejection in study(project).rejections {
+    routes = project.routes.filter(route => route.intake == rejection.intake)
+    days_in_flood = model(Project { ..flood, routes }).last()?.total else 0
+    expect (rejection.obstacle is :water) == (days_in_flood == 4)
+    expect (rejection.obstacle is :power(_)) == (days_in_flood == 0)
+  }
+}
+
 test "a pipe that would suck air is told apart from too little power" {
   flat_start = profile_text.replace("2095", "2119.99")
   expect obstacles(sample_project([9, 9, 9, 9], samples.summer_hut(), flat_start)) == [:no_jet]

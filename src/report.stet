@@ -38,6 +38,8 @@ fn explanation(obstacle: Obstacle) -> Text {
     :no_jet => "every pipe would suck air, be narrower than the jet or give no power"
     :power(most_watts) => "it gives at most {most_watts} W, which is less than the demand"
     :water => "the stream never has enough water above the reserve"
+    :power_or_water(most_watts) =>
+      "it gives at most {most_watts} W, and lacks water on the days that need no more"
   }
 }
 

@@ -43,7 +43,13 @@ pub fn Proposal.worst_season(self) -> Tally {
 }
 
 // Why no design at an intake fully supplies the hut on any day.
-pub type Obstacle = barrier(Point) | pressure(Bar) | no_jet | power(most_watts: Int) | water
+pub type Obstacle =
+  | barrier(Point)
+  | pressure(Bar)
+  | no_jet
+  | power(most_watts: Int)
+  | water
+  | power_or_water(most_watts: Int)  // Some days lack the one, and the rest lack the other.
 
 pub data Rejection { intake: Intake, obstacle: Obstacle }
 
@@ -135,7 +141,9 @@ fn try_route(edit best: Shortlist<Design>, project: Project, route: Frozen<Route
 
   most_watts = found.most_watts
   if most_watts == 0 { return :no_jet }
-  if hut.demand.all(period => period.watts > most_watts) { :power(most_watts) } else { :water }
+  if hut.demand.all(period => period.watts > most_watts) { return :power(most_watts) }
+  if hut.demand.all(period => period.watts <= most_watts) { return :water }
+  :power_or_water(most_watts)
 }
 
 fn try_penstock(

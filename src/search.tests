@@ -220,7 +220,7 @@ test "says why an intake is of no use" {
     == [:power(24), :power(32)]
 }
 
-test "an intake that could meet some demand lacks water, and not power" {
+test "an intake that could just meet some demand lacks water on those days" {
   hut = samples.summer_hut()
   weak = Site {
     ..hut,
@@ -228,7 +228,7 @@ test "an intake that could meet some demand lacks water, and not power" {
     demand: [site.Period { ..hut.demand[0], watts: 32 }, hut.demand[1]],
   }
 
-  expect obstacles(sample_project([1, 1, 1, 1], weak)) == [:power(24), :water]
+  expect obstacles(sample_project([1, 1, 1, 1], weak)) == [:power(24), :power_or_water(32)]
 }
 
 // Whatever a flood doesn't cure isn't the stream's fault.

@@ -97,6 +97,14 @@ test "a mistake is reported with its file" with scenarios {
   })
 }
 
+test "14.000 isn't taken for 14 euros" with scenarios {
+  with_example(() => {
+    change("hut.json", "14000", "14.000")
+    expect run_command("hut")
+      == refusal("hut.json: turbine_eur: 14.000 has over 2 decimal places, or a mark for thousands")
+  })
+}
+
 test "says what's left out, and why nothing works" with scenarios {
   with_example(() => {
     change("flows.csv", "2023-06-10", "2023-12-10")

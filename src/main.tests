@@ -105,6 +105,36 @@ test "14.000 isn't taken for 14 euros" with scenarios {
   })
 }
 
+// Each case is a file, what comes before one of its prices, and that price.
+test "no price with a mark for thousands is read as a smaller one" with scenarios {
+  (name, before, price) = each(
+    ("hut.json", `"turbine_eur": `, "14000"),
+    ("hut.json", `"reducer_eur": `, "90"),
+    ("profile.csv", "2178,", "4800"),
+    ("pipes.csv", "0.03,", "31.60"),
+    ("nozzles.csv", "0.98,", "520"),
+  )
+  written = each("1.000", "6.500", "120.250")
+  has_semicolons = name != "hut.json" and each(false, true)
+  with_example(() => {
+    change(name, before + price, before + written)
+    if has_semicolons {
+      change(name, ",", ";")
+      change(name, ".", ",")
+    }
+
+    printed = run_command("hut")
+    expect printed.exit_code == 2 and printed.stderr.starts_with("hut-turbine: {name}: ")
+    expect printed.stderr.contains("decimal places")
+  })
+}
+
+test "a budget with a mark for thousands is refused" with scenarios {
+  with_example(() => {
+    expect run_command("hut --budget {each("26.000", "26,000")}").exit_code == 2
+  })
+}
+
 test "says what's left out, and why nothing works" with scenarios {
   with_example(() => {
     change("flows.csv", "2023-06-10", "2023-12-10")

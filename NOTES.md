@@ -47,4 +47,5 @@ The spec is silent on these. Each says what the program does until the owner dec
 - A number with too many decimal places is refused and not rounded: lengths, percentages and euros
   have 2, flows 3, millimetres and coefficients 4, and pressures 6. So is one far outside any real
   range, such as a jet under 1 mm, over 100 nozzles, or roughness above a twentieth of the bore.
+  Extra zeros at the end are allowed, except in euros, where 14.000 may mean fourteen thousand.
 - With `--days`, the notes on seasons and intakes go to standard error.

@@ -16,7 +16,7 @@ mistake in the input, and 3 if output was lost.
 
 ## The input
 Copy example/ and change its five files. The CSV files are UTF-8, with either commas and decimal
-points, or semicolons and decimal commas.
+points, or semicolons and decimal commas. Write numbers with no mark for thousands.
 
 | File | What it holds |
 |-|-|

@@ -43,6 +43,7 @@ pub fn read_pipes(text: Str) -> List<Pipe> {
   claim if succeeds { sheet.are_distinct(result.map(pipe => pipe.label())) }
 
   pipes = sheet.rows<Pipe>(text)
+  sheet.check_prices(text, "eur_per_m")
   if pipes.is_empty() { fail Invalid { message: "there are no pipes" } }
   sheet.check_distinct(pipes.map(pipe => pipe.label()))
   pipes
@@ -52,6 +53,7 @@ pub fn read_nozzles(text: Str) -> List<Nozzle> {
   claim if succeeds { sheet.are_distinct(result.map(nozzle => nozzle.name)) }
 
   nozzles = sheet.rows<Nozzle>(text)
+  sheet.check_prices(text, "eur")
   if nozzles.is_empty() { fail Invalid { message: "there are no nozzles" } }
   sheet.check_distinct(nozzles.map(nozzle => nozzle.name))
   nozzles

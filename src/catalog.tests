@@ -33,6 +33,12 @@ test "a point between semicolons isn't guessed at" {
   expect read_nozzles("name;jet_mm;velocity_coefficient;eur\nN8;8;1;1.200\n") fails Invalid { .. }
 }
 
+test "a price has no third decimal place, even a zero" {
+  expect nozzle_problem("N8,8.000,0.970,{each("1200", "1200.5", "1200.50")}\n") == "none"
+  expect nozzle_problem("N8,8,1,9\n\n,,,\nN9,9,1, 1.200 \n")
+    == "eur: 1.200 has over 2 decimal places, or a mark for thousands"
+}
+
 test "refuses a catalog that's empty, repeats itself or is impossible" {
   expect pipe_problem("") == "there are no pipes"
   expect nozzle_problem("") == "there are no nozzles"

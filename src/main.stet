@@ -10,14 +10,29 @@ import ./search { Project, Proposal, Study }
 import ./seasons
 import ./sheet { Invalid }
 import ./site
-import ./units { Price }
+import ./units { Euros, Price }
 
 // Chooses the intake, pipes and nozzles for a mountain hut's water turbine.
 data Options {
   folder: cli.File,       // holds hut.json, flows.csv, profile.csv, pipes.csv and nozzles.csv
-  budget: Price?,         // list only the designs that cost no more than this
+  budget: Budget?,        // list only the designs that cost no more than this
   design: DesignNumber?,  // show this design from the list, and not the most dependable
   days: Bool,             // print the design's days as CSV, in place of the report
+}
+
+data Budget { limit: Price }
+
+Budget is Shown {
+  fn text(self) -> Text { "{@limit}" }
+}
+
+Budget is FromText {
+  misfit = "must be from 0 to 1000000000, with at most 2 decimal places and no mark for thousands"
+
+  fn read(text: Str) -> Budget? {
+    if sheet.has_third_place(text) { return none }
+    Budget { limit: try Price.of(try Euros.read(text)) }
+  }
 }
 
 type DesignNumber = Int where it >= 1, "must be at least 1"
@@ -98,7 +113,7 @@ fn run(options: Options) {
   summary = report.seasons_studied(project) + report.rejections(study.rejections)
   if options.days { io.print_error(summary.trim_end()) } else { print(summary) }
 
-  listed = affordable(study, options.budget)
+  listed = affordable(study, options.budget?.limit)
   number = options.design else listed.size
   chosen = listed.get(number - 1)
     else fail Failure { trouble: :bad_input, message: "--design: the list ends at {listed.size}" }

@@ -17,6 +17,27 @@ pub fn rows<T: csv.Csv + Owned>(text: Str) -> List<T> {
   }
 }
 
+// A decimal's reader lets extra zeros through, so it would take 14.000 or 14,000 for 14 euros.
+pub fn has_third_place(written: Str) -> Bool {
+  (_, some(places)) = written.replace(",", ".").cut('.') else return false
+  places.size >= 3 and places.bytes.all(byte => byte.is_digit())
+}
+
+pub fn check_price(name: Str, written: Str) {
+  if has_third_place(written) {
+    fail Invalid { message: "{name}: {written} has over 2 decimal places, or a mark for thousands" }
+  }
+}
+
+// Checks how a column is written, in a file that `rows` has accepted.
+pub fn check_prices(text: Str, column: Str) {
+  cells = csv.rows(text, csv.guess_separator(text)) catch e { fail Invalid { message: "{e}" } }
+  at = cells[0].find_where(name => name.trim() == column) else panic("the file has the column")
+  for row in cells[1..] {
+    if row.get(at) is some(cell) { check_price(column, cell.trim()) }
+  }
+}
+
 // The report knows an intake, a pipe or a nozzle only by its label, so no two may share one.
 pub spec fn are_distinct(labels: [Text]) -> Bool {
   every j in 0..labels.size {

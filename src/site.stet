@@ -51,7 +51,15 @@ Site is Json {
 }
 
 pub fn read(text: Str) -> Site {
-  json.decode_strict<Site>(text) catch e { fail Invalid { message: "{e}" } }
+  (hut, settings) = (json.decode_strict<Site>(text), json.parse(text)) catch e {
+    fail Invalid { message: "{e}" }
+  }
+
+  for name in ["turbine_eur", "reducer_eur"] {
+    sheet.check_price(name, settings.at(name).json().trim_chars(`"`))
+  }
+
+  hut
 }
 
 // A number that sorts the days of the year, starting from the day that the hut opens.

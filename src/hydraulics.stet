@@ -102,16 +102,17 @@ fn is_narrower(nozzle: Nozzle, count: Int, pipe: Pipe) -> Bool {
   i128(count) * (nozzle.jet.units * nozzle.jet.units) < pipe.bore.units * pipe.bore.units
 }
 
+pub spec fn is_wider_than_jets(penstock: Penstock, nozzle: Nozzle, count: Int) -> Bool {
+  every section in penstock.sections {
+    count * nozzle.jet.units * nozzle.jet.units < section.pipe.bore.units * section.pipe.bore.units
+  }
+}
+
 // Returns none if the pipe can't feed this many nozzles: the turbine isn't below the intake, the
 // jets together are as wide as the pipe, or the pipe would suck air.
 pub fn jets(penstock: Penstock, nozzle: Nozzle, count: Int, fittings: Extra) -> Jets? {
   require count >= 1
-  claim if result is not none {
-    every section in penstock.sections {
-      count * nozzle.jet.units * nozzle.jet.units
-        < section.pipe.bore.units * section.pipe.bore.units
-    }
-  }
+  claim if result is not none { is_wider_than_jets(penstock, nozzle, count) }
 
   if penstock.route.drop(penstock.route.end()) <= 0 { return none }
   if not penstock.sections.all(section => is_narrower(nozzle, count, section.pipe)) { return none }

@@ -20,6 +20,8 @@ pub fn Schedule.new() -> Schedule { Schedule { steps: [] } }
 
 // Returns none if the pipe can't feed this many nozzles, or they give less than a watt.
 fn step_with(count: Int, penstock: Penstock, nozzle: Nozzle, hut: Site) -> Step? {
+  claim if result is not none { hydraulics.is_wider_than_jets(penstock, nozzle, count) }
+
   jets = try hydraulics.jets(penstock, nozzle, count, hut.fittings)
 
   // Both round to the safe side: more water, and less power.

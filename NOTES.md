@@ -2,6 +2,11 @@
 
 ## Open questions
 The spec is silent on these. Each says what the program does until the owner decides.
+- **Should a dearer grade be tried for its wider bore?** It isn't: each stretch gets the cheapest grade
+  of its size that holds the pressure. That suits one material, whose cheaper grades are also wider.
+  With mixed materials it can hide every good design. Given only 50 mm steel with a 53 mm bore, the
+  example lists designs, and with 50 mm PE100 PN25 beside it, none. Trying such grades too would
+  make the search several times slower. Until then, run each material's catalog by itself.
 - **Is the surge allowance a pressure or a share of the standing pressure?** It's a pressure in
   bar, the same for every section.
 - **Is the demand a steady power, or energy with a battery?** It's a steady power for each part of
@@ -13,7 +18,8 @@ The spec is silent on these. Each says what the program does until the owner dec
   even at a high intake, where the stream is smaller.
 - **Does the reserve have to hold within a day?** The program has one flow for each day, and a draw
   that it calculates. A stream that dips overnight, or a pipe that's smoother than the catalog says,
-  can't be seen here, so the intake should be built to pass the reserve first.
+  can't be seen here, so the intake should be built to pass the reserve first. With a smooth pipe and
+  no fittings, the example's last design would draw about 0.05 L/s more than its 3.087.
 - **How much head does the inlet lose?** None, unless `fittings_percent` allows for it, which spreads
   it along the pipe. A sharp-edged inlet loses about 10 cm at 2 m/s, which matters only to the check
   for sucking air just below the intake. Counting it would need a setting for the inlet's shape.
@@ -24,8 +30,9 @@ The spec is silent on these. Each says what the program does until the owner dec
    reach from the intake to the turbine with no gap.
 3. Fully supplied, partly supplied and idle days add up exactly to the season's length.
 4. A day counts as fully supplied only if the jets, slowed by the pipe's friction, meet the demand.
-5. No design is listed if another costs no more and is more dependable, and no useful design within
-   the budget is left out unless a listed one is at least as good on both counts.
+5. Of the candidates that README.md describes, none is listed if another costs no more and is more
+   dependable, and no useful one within the budget is left out unless a listed one is at least as
+   good on both counts.
 6. A design's cost is the sum of its bill of materials, and the bill has enough pipe to lay it.
 
 ## Other rules

@@ -12,7 +12,7 @@ nozzles to open at each flow, its days in each season and its bill of materials.
 
 [test/example.out](test/example.out) is the first of those reports. The example's flows and prices
 are made up. The exit code is 1 if no design fully supplies a single day or fits the budget, 2 for a
-mistake in the input, and 3 if output was lost.
+mistake in the input, 3 if output was lost, and 141 if a pipe's reader went away.
 
 ## The input
 Copy example/ and change its five files. The CSV files are UTF-8, with either commas and decimal
@@ -40,7 +40,8 @@ points, or semicolons and decimal commas. Write numbers with no mark for thousan
 ## How it decides
 - A candidate is an intake, a pipe that keeps one size or narrows once, and some nozzles of one kind.
 - Each stretch between two surveyed points gets the cheapest grade that's rated for its lower end.
-  Sizes and grades change only at those points, so a finer survey can save money.
+  Sizes and grades change only at those points, so a finer survey can save money. A dearer grade is
+  never tried, even if its bore is wider, so give each material a run of its own.
 - Jet speed is solved against Darcy-Weisbach friction, with Swamee and Jain's factor, for water at 5 °C.
 - A nozzle is open or shut. Each day, as many are open as the flow above the reserve can feed. The
   day is fully supplied if they meet the demand, partly if they don't, and idle if none can open.
@@ -48,7 +49,7 @@ points, or semicolons and decimal commas. Write numbers with no mark for thousan
   together. A design is listed if it's more dependable than every cheaper one.
 
 The example takes a moment. With 10 intakes, 10 pipe sizes, 15 kinds of nozzle, up to 6 of them and
-40 years of flows, it takes about 8 s for 100 surveyed points and 35 s for 400.
+40 years of flows, it takes about 8 s for 100 surveyed points, 35 s for 400 and 4 min for 2,000.
 
 ## What's proved, and what's tested
 The proofs begin with the numbers that were read from the files, and end with the list before it's
@@ -63,8 +64,8 @@ Proved, for every input:
   pressure plus the hut's surge allowance at every surveyed point on it. Each stretch has the
   catalog's cheapest such grade of its size, or the first of a tie. A choice of sizes is refused for
   pressure only if some stretch has no such grade.
-- Its draw and power were solved for its own pipe and nozzles, and its jets together are narrower
-  than every section.
+- Its draw and power are the solver's answers for its own pipe and nozzles, and its jets together
+  are narrower than every section.
 - A day is fully supplied exactly when the calculated power meets the demand, which is that of the
   last period to have begun. A season has the hut's opening and closing dates, and its fully
   supplied, partly supplied and idle days add up to its length.
@@ -77,14 +78,16 @@ Proved, for every input:
   cost more.
 - The season that's picked as a design's worst has its fewest fully supplied days, and of those, the
   most idle ones.
+- No two intakes, pipes or nozzles that were read have the same label.
 
 Also checked on every run: a listed design was ranked by the cost on its bill, and by the days that
 a day-by-day count gives. The program stops if the jet speed doesn't converge.
 
 Only tested:
 - The solver: the draw, the power, their rounding, and which nozzles it refuses, as when the pipe
-  would suck air. It's compared with Colebrook's, Poiseuille's and Torricelli's laws, but with no
-  real turbine. The whole list is also compared with a plain model's, which shares the solver.
+  would suck air. It's compared with Bernoulli's, Colebrook's, Poiseuille's and Torricelli's laws,
+  but with no real turbine. The whole list is also compared with a plain model's, which shares the
+  solver.
 - Which of two equally good designs stays, and which intakes are reported as ruled out, and why.
 - Reading the files, which seasons are left out, and printing. test/large.py checks a large report
   and its days against its input files.

@@ -19,7 +19,7 @@ The spec is silent on these. Each says what the program does until the owner dec
 - **Does the reserve have to hold within a day?** The program has one flow for each day, and a draw
   that it calculates. A stream that dips overnight, or a pipe that's smoother than the catalog says,
   can't be seen here, so the intake should be built to pass the reserve first. With a smooth pipe and
-  no fittings, the example's last design would draw about 0.05 L/s more than its 3.087.
+  no fittings, the example's last design would draw about 0.04 L/s more than its 3.087.
 - **How much head does the inlet lose?** None, unless `fittings_percent` allows for it, which spreads
   it along the pipe. A sharp-edged inlet loses about 10 cm at 2 m/s, which matters only to the check
   for sucking air just below the intake. Counting it would need a setting for the inlet's shape.

@@ -250,3 +250,110 @@ test "a reader that goes away ends the tool with 141" with scenarios {
     expect process.wait_for_exit(1m) == 141
   })
 }
+
+// A hut below a spring, with a fall of 150 m over 500 m. It's open for a day for each flow, from
+// 1 July on. `pipes` and `nozzles` are the catalogs' rows.
+data SmallHut {
+  watts: Int,
+  pipes: List<Text>,
+  flows: List<units.Flow> = [6, 5, 4.2, 3.4, 2.6, 1.5],
+  nozzles: List<Text> = ["N6,6,0.97,380", "N8,8,0.97,390"],
+  max_nozzles: Int = 2,
+}
+
+fn SmallHut.expect_result(self, expected: CommandResult) {
+  settings = """
+    \{
+      "opens": "07-01", "closes": "07-0{@flows.size}",
+      "demand": [\{"from": "07-01", "watts": {@watts}}],
+      "reserved_flow_l_s": 1, "surge_allowance_bar": 2, "fittings_percent": 10,
+      "efficiency_percent": 60, "max_nozzles": {@max_nozzles},
+      "turbine_eur": 10000, "reducer_eur": 90
+    }
+    """
+  hillside = """
+    point,slope_distance_m,elevation_m,intake_eur,flow_percent
+    Spring,0,2150,3000,100
+    ,250,2080,,
+    Turbine,500,2000,,
+    """
+  var flows = "date,flow_l_s\n"
+  for i, flow in @flows { flows.add("2025-07-0{i + 1},{flow}\n") }
+  pipes = "size_mm,grade,bore_mm,rating_bar,roughness_mm,eur_per_m\n" + @pipes.join("\n")
+  nozzles = "name,jet_mm,velocity_coefficient,eur\n" + @nozzles.join("\n")
+
+  scenarios.run(main, autostart: false, () => {
+    write_file("hut/hut.json", settings)
+    write_file("hut/profile.csv", hillside)
+    write_file("hut/flows.csv", flows)
+    write_file("hut/pipes.csv", pipes)
+    write_file("hut/nozzles.csv", nozzles)
+    expect run_command("hut") == expected
+  })
+}
+
+fn SmallHut.expect_report(self, stdout: Str) { @expect_result(CommandResult { stdout }) }
+
+fn SmallHut.expect_no_design(self, stdout: Str) {
+  stderr = "hut-turbine: no design fully supplies the hut on any day\n"
+  @expect_result(CommandResult { exit_code: 1, stdout, stderr })
+}
+
+test "a cheaper, narrower grade doesn't hide the design that steel gives" with scenarios {
+  hut = SmallHut {
+    watts: 2000,
+    pipes: ["50,PE100 PN25,36.4,25,0.03,9.70", "50,Steel,53.0,40,0.05,14.00"],
+  }
+
+  hut.expect_report("""
+    Open from 07-01 to 07-06, with flows for 1 season.
+
+    Designs by cost, with the days supplied in their worst season
+    No.        EUR  Intake  Pipe mm  Nozzles  Full  Partly  Idle  Full in all
+      1  20,780.00  Spring  50       2 x N8      1       2     3            1
+
+    Design 1: intake Spring, with a fall of 150.00 m over 500.00 m of pipe
+
+    Pipe sections, allowing 2 bar for surge
+    Pipe         From m    To m  Needs bar  Rated bar
+    50 mm Steel    0.00  500.00      16.72         40
+
+    Nozzles to open by the flow at the intake, leaving 1 L/s in the stream
+    Open  Stream from L/s  Takes L/s  Friction m  Jet m/s  Watts
+    1               3.493      2.493        16.8     49.6   1838
+    2               5.368      4.368        47.8     43.4   2472
+
+    Days supplied in each season
+    Opening     Full  Partly  Idle  Days
+    2025-07-01     1       2     3     6
+
+    Bill of materials
+    Item              Quantity   EUR each        EUR
+    Intake Spring            1   3,000.00   3,000.00
+    Pipe 50 mm Steel     500 m      14.00   7,000.00
+    Turbine                  1  10,000.00  10,000.00
+    Nozzle N8                2     390.00     780.00
+    Total                                  20,780.00
+
+    """)
+}
+
+test "an intake's most watts count the widest grade" with scenarios {
+  hut = SmallHut {
+    watts: 9000,
+    pipes: ["50,PE100 PN25,36.4,25,0.03,9.70", "50,Steel,53.0,40,0.05,14.00"],
+  }
+
+  hut.expect_no_design("""
+    Open from 07-01 to 07-06, with flows for 1 season.
+    Intake Spring is ruled out: it gives at most 2472 W, which is less than the demand.
+
+    """)
+}
+
+test "a cheaper, narrower grade doesn't raise the cost of the example's 87 days" with scenarios {
+  with_example(() => {
+    change("pipes.csv", "75,PE100 PN16", "75,PE80 PN16,54.4,16,0.03,13.00\n75,PE100 PN16")
+    expect run_command("hut").stdout.contains(" 25,846.00  Gorge       75       2 x N8     87 ")
+  })
+}

@@ -151,8 +151,7 @@ test "lists the same costs and days as a plain model" (
     surge: Bar.units(surge * 400_000),
   }
 
-  var project =
-    sample_project(levels.map(level => units.LitresPerSecond.units(500 + level * 450)), hut)
+  var project = sample_project(flows_at(levels), hut)
   if middle_price is some(level) { project = with_middle_size(project, Euros(5 + level)) }
   found = study(project)
   expect merits(found) == model(project)
@@ -161,6 +160,52 @@ test "lists the same costs and days as a plain model" (
     expect listed.design.penstock.surge == hut.surge
     expect listed.design.stream
       == Stream { share: listed.design.penstock.route.intake.share, reserve: hut.reserve }
+  }
+}
+
+// A grade of one of the sample's sizes, whose own bores are from 40.8 to 44 mm and 66 to 69 mm.
+data Offer { is_large: Bool, bore: Level, rating: Level, roughness: Level, price: Level }
+
+// Its bore is from 36 to 51 mm or from 61 to 76 mm, and it costs from 4 to 19 euros.
+fn Offer.pipe(self, number: Int) -> Pipe {
+  size = if @is_large { 75 } else { 50 }
+  Pipe {
+    size,
+    grade: "Offer {number}",
+    bore: units.Millimetres(size - 14 + @bore),
+    rating: Bar(5 + @rating),
+    roughness: units.Millimetres.units(@roughness * 1000),
+    price_per_metre: Euros(4 + @price),
+  }
+}
+
+fn offered(offers: [Offer]) -> List<Pipe> { List.filled_by(offers.size, i => offers[i].pipe(i)) }
+
+fn flows_at(levels: [Level]) -> List<Flow> {
+  levels.map(level => units.LitresPerSecond.units(500 + level * 450))
+}
+
+// The sample's catalog is of one material, whose cheaper grades are also wider.
+test "a grade that's narrower or dearer than the rest never hides their designs" (
+  levels: [Level; 8],
+  offers: [Offer; 4],
+) {
+  project = sample_project(flows_at(levels))
+  only_narrower = each(true, false)
+  added = offered(offers).filter(extra => project.pipes.all(pipe => {
+    pipe.size != extra.size
+      or if only_narrower {
+        extra.bore < pipe.bore
+      } else {
+        extra.price_per_metre > pipe.price_per_metre
+      }
+  }))
+
+  after = merits(study(Project { ..project, pipes: added + project.pipes }))
+  for before in merits(study(project)) {
+    expect after.any(merit => {
+      merit.cents <= before.cents and (merit.worst, merit.total) >= (before.worst, before.total)
+    })
   }
 }
 

@@ -2,11 +2,6 @@
 
 ## Open questions
 The spec is silent on these. Each says what the program does until the owner decides.
-- **Should a dearer grade be tried for its wider bore?** It isn't: each stretch gets the cheapest grade
-  of its size that holds the pressure. That suits one material, whose cheaper grades are also wider.
-  With mixed materials it can hide every good design. Given only 50 mm steel with a 53 mm bore, the
-  example lists designs, and with 50 mm PE100 PN25 beside it, none. Trying such grades too would
-  make the search several times slower. Until then, run each material's catalog by itself.
 - **Is the surge allowance a pressure or a share of the standing pressure?** It's a pressure in
   bar, the same for every section.
 - **Is the demand a steady power, or energy with a battery?** It's a steady power for each part of
@@ -26,13 +21,13 @@ The spec is silent on these. Each says what the program does until the owner dec
 
 ## Rules that must always hold
 1. The turbine never takes the flow that's reserved for the stream.
-2. Every pipe section is rated for its standing pressure plus the surge allowance, and the sections
-   reach from the intake to the turbine with no gap.
+2. Every pipe section is rated for its standing pressure plus the surge allowance, however it was
+   graded, and the sections reach from the intake to the turbine with no gap.
 3. Fully supplied, partly supplied and idle days add up exactly to the season's length.
 4. A day counts as fully supplied only if the jets, slowed by the pipe's friction, meet the demand.
-5. Of the candidates that README.md describes, none is listed if another costs no more and is more
-   dependable, and no useful one within the budget is left out unless a listed one is at least as
-   good on both counts.
+5. Any design of either grading, the cheapest or the widest, that fully supplies a day and fits the
+   budget is listed, or else one that costs no more and is at least as dependable. None is listed
+   if a design of either grading costs no more and is more dependable.
 6. A design's cost is the sum of its bill of materials, and the bill has enough pipe to lay it.
 
 ## Other rules
@@ -47,8 +42,11 @@ The spec is silent on these. Each says what the program does until the owner dec
 - The flow at an intake is rounded down and the draw up, to 0.001 L/s. Power is rounded down to a
   watt. Each kind of pipe is bought by the whole metre, with nothing added for waste.
 - A design that never fully supplies a day isn't listed. Of designs with the same cost and days, the
-  first found stays: the earlier intake, then pipe of one size, then the narrower pipe, then the
-  earlier nozzle. Of grades with the same price, the earlier in the catalog is used.
+  first found stays: the earlier intake, then the cheapest grading, then pipe of one size, then the
+  narrower pipe, then the earlier nozzle.
+- Of grades with the same price, the cheapest grading takes the earlier in the catalog. So does the
+  widest, of grades with the same bore and price.
+- Both gradings count toward the reason why an intake is ruled out, and toward its most watts.
 - Partly supplied days don't count toward dependability. Of seasons that tie for the fewest fully
   supplied days, the list shows the one with the most idle days.
 - A number with too many decimal places is refused and not rounded: lengths, percentages and euros

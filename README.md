@@ -38,10 +38,14 @@ points, or semicolons and decimal commas. Write numbers with no mark for thousan
 | `turbine_eur`, `reducer_eur` | The turbine with all other fixed costs, and a joint between two pipe sizes. |
 
 ## How it decides
-- A candidate is an intake, a pipe that keeps one size or narrows once, and some nozzles of one kind.
-- Each stretch between two surveyed points gets the cheapest grade that's rated for its lower end.
-  Sizes and grades change only at those points, so a finer survey can save money. A dearer grade is
-  never tried, even if its bore is wider, so give each material a run of its own.
+- A candidate is an intake, a pipe that keeps one size or narrows once, a grading, and some nozzles
+  of one kind.
+- Each stretch between two surveyed points gets a grade of its size that's rated for its lower end.
+  Sizes and grades change only at those points, so a finer survey can save money.
+- There are two gradings, and each holds along the whole pipe. By one, every stretch gets the
+  **cheapest** such grade. By the other it gets the one with the **widest** bore, or the cheaper of
+  equal bores. No other mix of grades is tried: not the widest in only part of the pipe, nor a grade
+  that's neither the cheapest nor the widest, however smooth it is.
 - Jet speed is solved against Darcy-Weisbach friction, with Swamee and Jain's factor, for water at 5 °C.
 - A nozzle is open or shut. Each day, as many are open as the flow above the reserve can feed. The
   day is fully supplied if they meet the demand, partly if they don't, and idle if none can open.

@@ -3,7 +3,8 @@ import ./profile { Route }
 import ./samples
 
 fn bill_for(route: Frozen<Route>, sizing: Sizing) -> Bill {
-  line = penstock.lay(route, sizing, samples.pipes(), 0) else panic("the grades are strong enough")
+  line = penstock.lay(route, sizing, :cheapest, samples.pipes(), 0)
+    else panic("the grades are strong enough")
   without_nozzles(line, samples.summer_hut()).with_nozzles(samples.nozzle(6), 2)
 }
 

@@ -14,7 +14,7 @@ fn single_pipe(
 ) -> Penstock {
   pipe = Pipe { size: 1, grade: "any", bore, rating: 10_000, roughness, price_per_metre: 1 }
   route = samples.route([(0, drop), (length, 0)])
-  penstock.lay(route, :uniform(1), [pipe], 0) else panic("the pipe holds any pressure")
+  penstock.lay(route, :uniform(1), :cheapest, [pipe], 0) else panic("the pipe holds any pressure")
 }
 
 // These were worked out apart from this program, by bisection on Colebrook's equation, which
@@ -85,7 +85,8 @@ test "converges between laminar and turbulent flow in the roughest pipe" {
 
 test "a flat stretch below the intake limits the flow" {
   route = samples.route([(0, 2100), (200, 2085), (400, 2000)])
-  line = penstock.lay(route, :uniform(50), samples.pipes(), 0) else panic("PN10 is enough")
+  line =
+    penstock.lay(route, :uniform(50), :cheapest, samples.pipes(), 0) else panic("PN10 is enough")
   expect jets(line, samples.nozzle(8), 1, 0) is not none
   expect jets(line, samples.nozzle(8), 2, 0) is none
 
@@ -95,7 +96,7 @@ test "a flat stretch below the intake limits the flow" {
 
 fn past_brow(depth: Metres) -> Penstock {
   route = samples.route([(0, 100), (10, 100 - depth), (400, 0)])
-  penstock.lay(route, :uniform(50), samples.pipes(), 0) else panic("PN10 is enough")
+  penstock.lay(route, :uniform(50), :cheapest, samples.pipes(), 0) else panic("PN10 is enough")
 }
 
 // Worked out apart from this program, the first 10 m lose 1.09 m to friction, and the water's speed
@@ -122,7 +123,8 @@ test "jets that are exactly as wide as the pipe are refused" {
 // The pipe is steep enough to stay full, and its second half has a bore of 44 mm.
 test "the narrowest section limits the jets" {
   route = samples.route([(0, 2040), (20, 2020), (40, 2000)])
-  line = penstock.lay(route, :reduced(75, 50, 1), samples.pipes(), 0) else panic("PN10 is enough")
+  line = penstock.lay(route, :reduced(75, 50, 1), :cheapest, samples.pipes(), 0)
+    else panic("PN10 is enough")
   expect jets(line, samples.nozzle(43.9999), 1, 0) is not none
   expect jets(line, samples.nozzle(44), 1, 0) is none
   expect jets(line, samples.nozzle(22), 4, 0) is none
@@ -135,7 +137,8 @@ fn over_ledge(depth: Metres) -> Penstock {
     Pipe { size: 50, grade: "PN{rating}", bore, rating, roughness: 0.01, price_per_metre: 1 }
   })
 
-  penstock.lay(route, :uniform(50), pipes, 0) else panic("the last grade is strong enough")
+  penstock.lay(route, :uniform(50), :cheapest, pipes, 0)
+    else panic("the last grade is strong enough")
 }
 
 // Worked out apart from this program, 2.5 L/s loses 5.53, 6.86 and 8.59 m in the three sections,
@@ -161,7 +164,8 @@ test "a pipe stays full just when no point has used more head than it has droppe
   }
 
   route = samples.route(points)
-  line = penstock.lay(route, :reduced(75, 50, narrows_at % 6), samples.pipes(), 4) else return
+  line =
+    penstock.lay(route, :reduced(75, 50, narrows_at % 6), :cheapest, samples.pipes(), 4) else return
   flow = F64(level) / 10_000.0
 
   var lost = 0.0, is_full = true
@@ -214,7 +218,7 @@ test "jets are refused just when some point would be below air pressure" (
   }
 
   route = samples.route(points + [(200, 0)])
-  line = penstock.lay(route, :reduced(75, 50, narrows_at % 4), samples.pipes(), 0)
+  line = penstock.lay(route, :reduced(75, 50, narrows_at % 4), :cheapest, samples.pipes(), 0)
     else panic("PN10 is enough")
   nozzle = samples.nozzle(8)
 

@@ -6,6 +6,9 @@ import ./units { Bar, Metres, Pressure }
 // A pipe may narrow once, at a surveyed point, since wide pipe is dearest where pressure is high.
 pub type Sizing = uniform(PipeSize) | reduced(upper: PipeSize, lower: PipeSize, at: Size)
 
+// Which of the grades that are rated for a stretch it gets. One grading serves the whole pipe.
+pub type Grading = cheapest | widest
+
 // A run of one kind of pipe between two of the route's points.
 pub data Section { from: Size, to: Size, pipe: Pipe }
 
@@ -44,25 +47,37 @@ pub fn needed_rating(route: Route, from: Size, to: Size, surge: Pressure) -> Bar
   deepest + surge
 }
 
-// Returns the position of the cheapest pipe of this size that has the rating, or the first of a
-// tie.
-fn cheapest_grade(pipes: [Pipe], size: PipeSize, rating: Bar) -> Size? {
+fn Grading.prefers(self, pipe: Pipe, other: Pipe) -> Bool {
+  if self is :widest and pipe.bore != other.bore { return pipe.bore > other.bore }
+  pipe.price_per_metre < other.price_per_metre
+}
+
+// The grading would take the catalog's pipe `i` before its pipe `j`, or they're the same one.
+spec fn comes_first(grading: Grading, pipes: [Pipe], i: Int, j: Int) -> Bool {
+  match grading {
+    :cheapest => (pipes[i].price_per_metre, i) <= (pipes[j].price_per_metre, j)
+    :widest => (-pipes[i].bore.units, pipes[i].price_per_metre, i)
+      <= (-pipes[j].bore.units, pipes[j].price_per_metre, j)
+  }
+}
+
+// Returns the position of the pipe that the grading prefers, of those of this size that have the
+// rating, or the first of a tie.
+fn best_grade(pipes: [Pipe], size: PipeSize, grading: Grading, rating: Bar) -> Size? {
   claim (result is none) == not pipes.any(pipe => pipe.size == size and pipe.rating >= rating)
   claim if result is some(chosen) {
     chosen < pipes.size
       and pipes[chosen].size == size
       and pipes[chosen].rating >= rating
       and every i, pipe in pipes {
-        if pipe.size == size and pipe.rating >= rating {
-          (pipes[chosen].price_per_metre, chosen) <= (pipe.price_per_metre, i)
-        }
+        if pipe.size == size and pipe.rating >= rating { comes_first(grading, pipes, chosen, i) }
       }
   }
 
   var chosen: Size? = none
   for i, pipe in pipes {
     if pipe.size != size or pipe.rating < rating { continue }
-    if chosen is some(best) and pipes[best].price_per_metre <= pipe.price_per_metre { continue }
+    if chosen is some(best) and not grading.prefers(pipe, pipes[best]) { continue }
     chosen = i
   }
 
@@ -91,33 +106,38 @@ spec fn has_grade(route: Route, from: Int, sizing: Sizing, pipes: [Pipe], surge:
   any pipe in pipes { suits(pipe, route, from, sizing, surge) }
 }
 
-// Of the catalog's pipes that suit the stretch, this is the cheapest, and the first at that price.
+// Of the catalog's pipes that suit the stretch, this is the one that the grading takes first.
 spec fn is_best_grade(
   chosen: Pipe,
   route: Route,
   from: Int,
   sizing: Sizing,
+  grading: Grading,
   pipes: [Pipe],
   surge: Pressure,
 ) -> Bool {
   suits(chosen, route, from, sizing, surge) and any i, pipe in pipes {
     pipe == chosen and every j, other in pipes {
-      if suits(other, route, from, sizing, surge) {
-        (pipe.price_per_metre, i) <= (other.price_per_metre, j)
-      }
+      if suits(other, route, from, sizing, surge) { comes_first(grading, pipes, i, j) }
     }
   }
 }
 
 // Returns none if some stretch has more pressure than any grade of its size is rated for.
-pub fn lay(route: Frozen<Route>, sizing: Sizing, pipes: [Pipe], surge: Pressure) -> Penstock? {
+pub fn lay(
+  route: Frozen<Route>,
+  sizing: Sizing,
+  grading: Grading,
+  pipes: [Pipe],
+  surge: Pressure,
+) -> Penstock? {
   claim if result is some(penstock) { penstock.route == route and penstock.surge == surge }
   claim (result is not none)
     == every from in 0..route.points.size - 1 { has_grade(route, from, sizing, pipes, surge) }
   claim if result is some(penstock) {
     every section in penstock.sections {
       every from in section.from..section.to {
-        is_best_grade(section.pipe, route, from, sizing, pipes, surge)
+        is_best_grade(section.pipe, route, from, sizing, grading, pipes, surge)
       }
     }
   }
@@ -128,7 +148,7 @@ pub fn lay(route: Frozen<Route>, sizing: Sizing, pipes: [Pipe], surge: Pressure)
 
     to = from + 1
     rating = needed_rating(route, from, to, surge)
-    pipe = pipes[try cheapest_grade(pipes, sizing.size_below(from), rating)]
+    pipe = pipes[try best_grade(pipes, sizing.size_below(from), grading, rating)]
     if edit sections.last() is some(last) and last.pipe == pipe {
       last.to = to
     } else {

@@ -1,7 +1,7 @@
 import ./samples
 
 fn laid(route: Frozen<Route>, sizing: Sizing, surge: Pressure) -> Text {
-  penstock = lay(route, sizing, samples.pipes(), surge) else return "none"
+  penstock = lay(route, sizing, :cheapest, samples.pipes(), surge) else return "none"
   penstock.sections.map(section => "{section.from}-{section.to} {section.pipe.label()}").join(", ")
 }
 
@@ -46,6 +46,6 @@ test "a pipe may narrow to any smaller size, however the catalog is ordered" {
 test "of two grades with the same price, the earlier is used" {
   route = samples.route([(0, 2050), (200, 2000)])
   pipes = samples.pipes().map(pipe => Pipe { ..pipe, price_per_metre: 7 })
-  expect lay(route, :uniform(50), pipes, 0)?.sections[0].pipe.grade == "PN16"
-  expect lay(route, :uniform(50), pipes.reversed(), 0)?.sections[0].pipe.grade == "PN10"
+  expect lay(route, :uniform(50), :cheapest, pipes, 0)?.sections[0].pipe.grade == "PN16"
+  expect lay(route, :uniform(50), :cheapest, pipes.reversed(), 0)?.sections[0].pipe.grade == "PN10"
 }

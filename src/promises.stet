@@ -2,7 +2,7 @@
 part of search
 
 // The pipe follows one of the profile's routes, downhill from its intake. It's laid from the
-// catalog, with the hut's own surge allowance.
+// catalog by either grading, with the hut's own surge allowance.
 spec fn is_laid_for(laid: Penstock, project: Project) -> Bool {
   opaque
   points = laid.route.points
@@ -10,8 +10,9 @@ spec fn is_laid_for(laid: Penstock, project: Project) -> Bool {
     and every at in 1..points.size { points[at].elevation < points[0].elevation }
     and laid.surge == project.hut.surge
     and any sizing: penstock.Sizing {
-      penstock.is_candidate(sizing, laid.route, project.pipes)
-        and penstock.lay(laid.route, sizing, project.pipes, project.hut.surge) == laid
+      penstock.is_candidate(sizing, laid.route, project.pipes) and any grading: penstock.Grading {
+        penstock.lay(laid.route, sizing, grading, project.pipes, project.hut.surge) == laid
+      }
     }
 }
 

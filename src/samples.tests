@@ -32,7 +32,8 @@ pub fn nozzle(jet: Diameter) -> Nozzle {
 // 400 m of 50 mm pipe that falls 120 m, half of it PN10 and half PN16.
 pub fn steady_slope() -> Penstock {
   slope = route([(0, 2120), (200, 2060), (400, 2000)])
-  penstock.lay(slope, :uniform(50), pipes(), 2) else panic("the grades are strong enough")
+  penstock.lay(slope, :uniform(50), :cheapest, pipes(), 2)
+    else panic("the grades are strong enough")
 }
 
 pub const site_text = """

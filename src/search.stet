@@ -1,11 +1,11 @@
-// Tries every intake, pipe sizing, nozzle and number of nozzles. None can be skipped as plainly
-// worse: a narrow pipe loses power, but it also draws less, and so may run on a drier day.
+// Tries every intake, grading, pipe sizing, nozzle and number of nozzles. None can be skipped as
+// plainly worse: a narrow pipe loses power, but it also draws less, and so may run on a drier day.
 part promises, proofs/search
 
 import ./bill { Bill }
 import ./catalog { Nozzle, Pipe }
 import ./operation { Schedule, Stream, Tally }
-import ./penstock { Penstock }
+import ./penstock { Grading, Penstock, Sizing }
 import ./profile { Intake, Point, Route }
 import ./scoring { Scorer }
 import ./seasons { History }
@@ -120,19 +120,10 @@ fn try_route(edit best: Shortlist<Design>, project: Project, route: Frozen<Route
     Scorer(Stream { share: route.intake.share, reserve: hut.reserve }, project.history.seasons)
   var found = Findings {}
   sizings = penstock.sizings(route, project.pipes)
-  for done, sizing in sizings {
-    invariant every tried in sizings[..done] {
-      every design: Design {
-        if penstock.lay(route, tried, project.pipes, hut.surge) == design.penstock {
-          is_covered(design, best, project)
-        }
-      }
-    }
 
-    laid = penstock.lay(route, sizing, project.pipes, hut.surge) else continue
-    found.is_laid = true
-    try_penstock(edit best, edit found, project, laid, scorer)
-  }
+  // Of two designs with the same cost and days the first stays, so the cheapest grading goes first.
+  try_grading(edit best, edit found, project, route, sizings, :cheapest, scorer)
+  try_grading(edit best, edit found, project, route, sizings, :widest, scorer)
 
   if found.is_useful { return none }
   if not found.is_laid {
@@ -144,6 +135,22 @@ fn try_route(edit best: Shortlist<Design>, project: Project, route: Frozen<Route
   if hut.demand.all(period => period.watts > most_watts) { return :power(most_watts) }
   if hut.demand.all(period => period.watts <= most_watts) { return :water }
   :power_or_water(most_watts)
+}
+
+fn try_grading(
+  edit best: Shortlist<Design>,
+  edit found: Findings,
+  project: Project,
+  route: Frozen<Route>,
+  sizings: [Sizing],
+  grading: Grading,
+  scorer: Scorer,
+) {
+  for sizing in sizings {
+    laid = penstock.lay(route, sizing, grading, project.pipes, project.hut.surge) else continue
+    found.is_laid = true
+    try_penstock(edit best, edit found, project, laid, scorer)
+  }
 }
 
 fn try_penstock(

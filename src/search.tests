@@ -88,10 +88,13 @@ fn model(project: Project) -> List<Merit> {
   var all = List<Merit>()
   for route in project.routes {
     for sizing in model_sizings(route, project.pipes) {
-      laid = penstock.lay(Frozen.of(route), sizing, project.pipes, project.hut.surge) else continue
-      for nozzle in project.nozzles {
-        for count in 1..=project.hut.max_nozzles {
-          all.push(model_merit(project, laid, nozzle, count))
+      for grading in Grading.all {
+        laid = penstock.lay(Frozen.of(route), sizing, grading, project.pipes, project.hut.surge)
+          else continue
+        for nozzle in project.nozzles {
+          for count in 1..=project.hut.max_nozzles {
+            all.push(model_merit(project, laid, nozzle, count))
+          }
         }
       }
     }
@@ -183,6 +186,15 @@ fn offered(offers: [Offer]) -> List<Pipe> { List.filled_by(offers.size, i => off
 
 fn flows_at(levels: [Level]) -> List<Flow> {
   levels.map(level => units.LitresPerSecond.units(500 + level * 450))
+}
+
+test "lists the same costs and days as a plain model, from a catalog of mixed materials" (
+  levels: [Level; 8],
+  offers: [Offer; 4],
+) {
+  sample = sample_project(flows_at(levels))
+  project = Project { ..sample, pipes: sample.pipes + offered(offers) }
+  expect merits(study(project)) == model(project)
 }
 
 // The sample's catalog is of one material, whose cheaper grades are also wider.

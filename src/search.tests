@@ -261,8 +261,64 @@ test "of designs with the same cost and days, the first found stays" {
   expect only.design.nozzle.name == "N12"
 }
 
+// Each pipe is a size, a bore and a rating. They all cost the same and the reducer is free, so only
+// the order of the search decides. A bore of 20 mm is too narrow to supply any day.
+fn first_of_equals(routes: [Route], pipes: [(Int, units.Diameter, Pressure)]) -> Text {
+  sample = sample_project([9, 9, 9, 9], Site { ..samples.summer_hut(), reducer_price: 0 })
+  project = Project {
+    ..sample,
+    routes,
+    pipes: pipes.map(((size, bore, rating)) => {
+      Pipe {
+        size,
+        grade: "PN{rating.to_int(:down)}",
+        bore,
+        rating,
+        roughness: 0,
+        price_per_metre: 7,
+      }
+    }),
+    nozzles: [samples.nozzle(11)],
+  }
+
+  [only] = study(project).proposals else panic("one design supplies every day")
+  expect only.score.total == 4
+  laid = only.design.penstock
+  "{laid.route.intake.name}: {laid.sections.map(section => section.pipe.label()).join(", ")}"
+}
+
+fn straight_route(name: Str, fall: Elevation) -> Route {
+  Route {
+    intake: Intake { name, price: 1000, share: 100 },
+    points: [Point { distance: 0, elevation: fall }, Point { distance: 200, elevation: 0 }],
+  }
+}
+
+test "among equal designs, the cheapest grading comes before the narrower pipe" {
+  routes = [straight_route("Low", 80)]
+  expect first_of_equals(routes, [(50, 20, 10), (50, 48, 16)]) == "Low: 50 mm PN16"
+  expect first_of_equals(routes, [(50, 20, 10), (50, 48, 16), (75, 66, 10)]) == "Low: 75 mm PN10"
+}
+
+// PN10 is rated only for the low intake, so the high one gets the wide grade by either grading.
+test "among equal designs, the earlier intake comes before the cheapest grading" {
+  routes = [straight_route("Low", 80), straight_route("High", 100)]
+  expect first_of_equals(routes, [(50, 20, 10), (50, 48, 16)]) == "Low: 50 mm PN16"
+  expect first_of_equals(routes.reversed(), [(50, 20, 10), (50, 48, 16)]) == "High: 50 mm PN16"
+}
+
 fn obstacles(project: Project) -> List<Obstacle> {
   study(project).rejections.map(rejection => rejection.obstacle)
+}
+
+// The cheapest grade is narrower than every jet.
+test "an intake's reason for being ruled out counts the widest grading" {
+  wide = samples.pipes()[0]
+  thin = Pipe { ..wide, grade: "Thin", bore: 3, price_per_metre: 1 }
+  dry = sample_project([1, 1, 0, 1])
+  expect obstacles(Project { ..dry, pipes: [thin] }) == [:no_jet, :no_jet]
+  expect obstacles(Project { ..dry, pipes: [wide] }) == [:water, :power_or_water(529)]
+  expect obstacles(Project { ..dry, pipes: [thin, wide] }) == [:water, :power_or_water(529)]
 }
 
 test "says why an intake is of no use" {

@@ -159,6 +159,28 @@ pub fn lay(
   Penstock { route, surge, sections }
 }
 
+// Keeps the sizings in which some stretch's widest grade isn't its cheapest. This compares the
+// grades once for the route, since laying every sizing's pipe to find out would take far longer.
+pub fn graded_differently(
+  route: Frozen<Route>,
+  sizings: [Sizing],
+  pipes: [Pipe],
+  surge: Pressure,
+) -> List<Sizing> {
+  sizes = sizes_sold(pipes)
+  var differences = List<(Size, PipeSize)>()
+  for from in 0..route.end() {
+    rating = needed_rating(route, from, from + 1, surge)
+    for size in sizes {
+      if best_grade(pipes, size, :widest, rating) != best_grade(pipes, size, :cheapest, rating) {
+        differences.push((from, size))
+      }
+    }
+  }
+
+  sizings.filter(sizing => differences.any(((from, size)) => sizing.size_below(from) == size))
+}
+
 // The pipe keeps one of the catalog's sizes, or narrows to any smaller one at an inner point.
 pub spec fn is_candidate(sizing: Sizing, route: Route, pipes: [Pipe]) -> Bool {
   match sizing {

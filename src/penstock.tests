@@ -49,3 +49,14 @@ test "of two grades with the same price, the earlier is used" {
   expect lay(route, :uniform(50), :cheapest, pipes, 0)?.sections[0].pipe.grade == "PN16"
   expect lay(route, :uniform(50), :cheapest, pipes.reversed(), 0)?.sections[0].pipe.grade == "PN10"
 }
+
+// The wide grade is rated for the first two of the three stretches.
+test "the gradings differ only for a sizing that could use a wider grade" {
+  route = samples.route([(0, 2090), (100, 2060), (200, 2030), (300, 2000)])
+  all = sizings(route, samples.pipes())
+  expect graded_differently(route, all, samples.pipes(), 0) == []
+
+  wide = Pipe { ..samples.pipes()[0], grade: "Wide", bore: 47, rating: 6 }
+  expect graded_differently(route, all, samples.pipes() + [wide], 0)
+    == [:uniform(50), :reduced(75, 50, 1)]
+}

@@ -123,7 +123,8 @@ fn try_route(edit best: Shortlist<Design>, project: Project, route: Frozen<Route
 
   // Of two designs with the same cost and days the first stays, so the cheapest grading goes first.
   try_grading(edit best, edit found, project, route, sizings, :cheapest, scorer)
-  try_grading(edit best, edit found, project, route, sizings, :widest, scorer)
+  differing = penstock.graded_differently(route, sizings, project.pipes, hut.surge)
+  try_grading(edit best, edit found, project, route, differing, :widest, scorer)
 
   if found.is_useful { return none }
   if not found.is_laid {

@@ -1,13 +1,15 @@
 #!/usr/bin/env python3
 """Runs the built program on a large project, and checks what it prints against the input files.
 
-The only argument, which is optional, is the number of surveyed points.
+The arguments, which are optional, are the number of surveyed points, and then `mixed` to have a
+wider and rougher steel on sale beside the PE.
 """
 import csv, datetime, json, math, os, random, re, subprocess, sys
 from collections import Counter
 from decimal import Decimal
 
 POINTS = int(sys.argv[1]) if len(sys.argv) > 1 else 100
+IS_MIXED = sys.argv[2:] == ["mixed"]
 YEARS, RESERVE, SURGE = 40, Decimal("1.5"), Decimal("2.5")
 random.seed(1)
 
@@ -36,11 +38,11 @@ def euros(cell):
 def friction(runs, flow):
     """The head lost in runs of pipe, by Colebrook's equation, which the program doesn't use."""
     lost = 0
-    for bore, length in runs:
+    for bore, roughness, length in runs:
         speed = flow / (math.pi / 4 * bore**2)
         reynolds, factor = speed * bore / 1.52e-6, 0.02
         for _ in range(20):
-            factor = (-2 * math.log10(0.03e-3 / bore / 3.7 + 2.51 / reynolds / factor**0.5)) ** -2
+            factor = (-2 * math.log10(roughness / bore / 3.7 + 2.51 / reynolds / factor**0.5)) ** -2
         lost += 1.1 * factor * length / bore * speed**2 / (2 * 9.81)
     return lost
 
@@ -58,16 +60,21 @@ for i in range(POINTS):
     profile.append([f"P{i}", distance, elevations[distance], *intake])
 write("profile.csv", "point,slope_distance_m,elevation_m,intake_eur,flow_percent", profile)
 
-ratings, bores, prices, pipes = {}, {}, {}, []
+pipes = []
 for size in (40, 50, 63, 75, 90, 110, 125, 140, 160, 180):
     for rating, ratio in ((6, 26), (10, 17), (16, 11), (20, 9), (25, 7.4)):
         wall = size / ratio
-        ratings[f"{size} mm PN{rating}"] = rating
         price = 4 + wall * (size - wall) / 50
         pipes.append([size, f"PN{rating}", f"{size - 2 * wall:.1f}", rating, 0.03, f"{price:.2f}"])
-        bores[f"{size} mm PN{rating}"] = float(pipes[-1][2]) / 1000
-        prices[f"Pipe {size} mm PN{rating}"] = Decimal(pipes[-1][5])
+    if IS_MIXED:
+        pipes.append([size, "Steel", f"{size * 0.9:.1f}", 40, 0.15, f"{4 + size**2 / 550:.2f}"])
 write("pipes.csv", "size_mm,grade,bore_mm,rating_bar,roughness_mm,eur_per_m", pipes)
+
+ratings, walls, prices = {}, {}, {}
+for size, grade, bore, rating, roughness, price in pipes:
+    ratings[f"{size} mm {grade}"] = rating
+    walls[f"{size} mm {grade}"] = float(bore) / 1000, roughness / 1000
+    prices[f"Pipe {size} mm {grade}"] = Decimal(price)
 
 nozzles = [[f"N{jet}", jet, 0.97, 300 + 10 * jet] for jet in range(4, 19)]
 write("nozzles.csv", "name,jet_mm,velocity_coefficient,eur", nozzles)
@@ -100,9 +107,10 @@ for pipe, start, end, _, _ in table(report, "Pipe sections"):
     lowest = min(height for at, height in elevations.items() if start <= at <= end)
     assert ratings[pipe] >= (level - lowest) * Decimal("0.0981") + SURGE, f"{pipe} is too weak"
     lengths[f"Pipe {pipe}"] += end - start
-    runs.append((bores[pipe], float(end - start)))
+    runs.append((*walls[pipe], float(end - start)))
     reached = end
 assert reached == max(elevations), "the pipe reaches the turbine"
+assert len({roughness for _, roughness, _ in runs}) == 1 + IS_MIXED, "the design uses each material"
 
 *lines, total = table(report, "Bill of materials")
 bought = {item: int(quantity.split()[0]) for item, quantity, _, _ in lines}

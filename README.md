@@ -65,9 +65,10 @@ Proved, for every input:
   reserve, out of its own intake's share of the flow. None of its other numbers of nozzles would give
   more power and still leave it.
 - Its sections reach from the intake to the turbine with no gap, and each is rated for the standing
-  pressure plus the hut's surge allowance at every surveyed point on it. Each stretch has the
-  catalog's cheapest such grade of its size, or the first of a tie. A choice of sizes is refused for
-  pressure only if some stretch has no such grade.
+  pressure plus the hut's surge allowance at every surveyed point on it, however it was graded.
+  Either every stretch has the catalog's cheapest such grade of its size, or every stretch has the
+  widest, and of equal bores the cheaper. The first in the catalog wins any other tie. A choice of
+  sizes is refused for pressure only if some stretch has no such grade.
 - Its draw and power are the solver's answers for its own pipe and nozzles, and its jets together
   are narrower than every section.
 - A day is fully supplied exactly when the calculated power meets the demand, which is that of the
@@ -77,9 +78,9 @@ Proved, for every input:
   the intake, the turbine, the nozzles, a reducer if the size changes, and nothing else. The prices
   are the files', and the total is the sum of the lines.
 - On the list, a higher cost always buys a more dependable design, going by each one's bill and a
-  count of its days. Any candidate that the solver accepts and that fully supplies a day is listed,
-  or else one that's at least as good on both counts is. A budget cuts off just the designs that
-  cost more.
+  count of its days. Any candidate of either grading that the solver accepts and that fully supplies
+  a day is listed, or else one that's at least as good on both counts is. A budget cuts off just the
+  designs that cost more.
 - The season that's picked as a design's worst has its fewest fully supplied days, and of those, the
   most idle ones.
 - No two intakes, pipes or nozzles that were read have the same label.

@@ -1,4 +1,6 @@
 // The pipe from an intake to the turbine, with each stretch's grade chosen by its elevation.
+part proofs/penstock
+
 import ./catalog { Pipe, PipeSize }
 import ./profile { Route }
 import ./units { Bar, Metres, Pressure }
@@ -19,6 +21,7 @@ pub type Penstock {
 }
   claim reaches(@sections, @route.points.size - 1)
   claim every section in @sections { is_rated(section, @route, @surge) }
+  claim every i in 1..@sections.size { @sections[i].pipe != @sections[i - 1].pipe }
 
 // The sections lead from the intake to the point `end`, with no gap or overlap.
 spec fn reaches(sections: [Section], end: Int) -> Bool {
@@ -167,11 +170,35 @@ pub fn graded_differently(
   pipes: [Pipe],
   surge: Pressure,
 ) -> List<Sizing> {
+  claim every sizing in result { sizings.has(sizing) }
+  claim every sizing in sizings {
+    result.has(sizing)
+      or lay(route, sizing, :widest, pipes, surge) == lay(route, sizing, :cheapest, pipes, surge)
+  } by {
+    if not result.has(sizing) { laid_alike(route, sizing, pipes, surge) }
+  }
+
   sizes = sizes_sold(pipes)
   var differences = List<(Size, PipeSize)>()
   for from in 0..route.end() {
+    invariant every above in 0..from {
+      every size in sizes {
+        differences.has((above, size)) or agree_on(route, above, size, pipes, surge)
+      }
+    }
+
     rating = needed_rating(route, from, from + 1, surge)
-    for size in sizes {
+    for done, size in sizes {
+      invariant every above in 0..from {
+        every any_size in sizes {
+          differences.has((above, any_size)) or agree_on(route, above, any_size, pipes, surge)
+        }
+      }
+
+      invariant every tried in sizes[..done] {
+        differences.has((from, tried)) or agree_on(route, from, tried, pipes, surge)
+      }
+
       if best_grade(pipes, size, :widest, rating) != best_grade(pipes, size, :cheapest, rating) {
         differences.push((from, size))
       }

@@ -5,15 +5,18 @@ part of search
 // catalog by either grading, with the hut's own surge allowance.
 spec fn is_laid_for(laid: Penstock, project: Project) -> Bool {
   opaque
-  points = laid.route.points
   project.routes.has(laid.route)
-    and every at in 1..points.size { points[at].elevation < points[0].elevation }
+    and is_downhill(laid.route)
     and laid.surge == project.hut.surge
     and any sizing: penstock.Sizing {
       penstock.is_candidate(sizing, laid.route, project.pipes) and any grading: penstock.Grading {
         penstock.lay(laid.route, sizing, grading, project.pipes, project.hut.surge) == laid
       }
     }
+}
+
+spec fn is_downhill(route: Route) -> Bool {
+  every at in 1..route.points.size { route.points[at].elevation < route.points[0].elevation }
 }
 
 // The stream has this intake's share of the flow, and the hut's own reserve.

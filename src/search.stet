@@ -125,6 +125,11 @@ fn try_route(edit best: Shortlist<Design>, project: Project, route: Frozen<Route
   try_grading(edit best, edit found, project, route, sizings, :cheapest, scorer)
   differing = penstock.graded_differently(route, sizings, project.pipes, hut.surge)
   try_grading(edit best, edit found, project, route, differing, :widest, scorer)
+  prove every sizing in sizings { is_tried(route, sizing, :cheapest, best, project) }
+  prove every sizing in sizings { is_tried(route, sizing, :widest, best, project) }
+  prove every design: Design {
+    if design.penstock.route == route { is_covered(design, best, project) }
+  }
 
   if found.is_useful { return none }
   if not found.is_laid {
@@ -147,7 +152,18 @@ fn try_grading(
   grading: Grading,
   scorer: Scorer,
 ) {
-  for sizing in sizings {
+  proved require project.routes.has(route), is_downhill(route), is_sound(best, project)
+  proved require every sizing in sizings { penstock.is_candidate(sizing, route, project.pipes) }
+  proved require scorer.stream == Stream { share: route.intake.share, reserve: project.hut.reserve }
+  proved require scorer.seasons == project.history.seasons
+  claim is_sound(best, project)
+  claim keeps_cover(old best, best)
+  claim every sizing in sizings { is_tried(route, sizing, grading, best, project) }
+
+  for done, sizing in sizings {
+    invariant is_sound(best, project) and keeps_cover(old best, best)
+    invariant every tried in sizings[..done] { is_tried(route, tried, grading, best, project) }
+
     laid = penstock.lay(route, sizing, grading, project.pipes, project.hut.surge) else continue
     found.is_laid = true
     try_penstock(edit best, edit found, project, laid, scorer)

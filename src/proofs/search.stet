@@ -22,6 +22,21 @@ spec fn is_covered(design: Design, best: Shortlist<Design>, project: Project) ->
   }
 }
 
+// Every design is covered whose pipe has this route, sizing and grading.
+spec fn is_tried(
+  route: Frozen<Route>,
+  sizing: Sizing,
+  grading: Grading,
+  best: Shortlist<Design>,
+  project: Project,
+) -> Bool {
+  every design: Design {
+    if penstock.lay(route, sizing, grading, project.pipes, project.hut.surge) == design.penstock {
+      is_covered(design, best, project)
+    }
+  }
+}
+
 spec fn keeps_cover(before: Shortlist<Design>, after: Shortlist<Design>) -> Bool {
   every rank: Rank {
     if before.covers(rank) { after.covers(rank) }

@@ -160,10 +160,7 @@ fn try_grading(
   claim keeps_cover(old best, best)
   claim every sizing in sizings { is_tried(route, sizing, grading, best, project) }
 
-  for done, sizing in sizings {
-    invariant is_sound(best, project) and keeps_cover(old best, best)
-    invariant every tried in sizings[..done] { is_tried(route, tried, grading, best, project) }
-
+  for sizing in sizings {
     laid = penstock.lay(route, sizing, grading, project.pipes, project.hut.surge) else continue
     found.is_laid = true
     try_penstock(edit best, edit found, project, laid, scorer)

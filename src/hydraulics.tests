@@ -149,6 +149,69 @@ test "the friction of every section above a point counts against it" {
   expect not stays_full(over_ledge(21.1), 0.0025, 0)
 }
 
+// The first stretch has one roughness and the rest another, all with a bore of 44 mm.
+fn two_materials(
+  points: [(Distance, Elevation)],
+  upper: Millimetres,
+  lower: Millimetres,
+) -> Penstock {
+  route = samples.route(points)
+  rating = penstock.needed_rating(route, 0, 1, 0)
+  top = Pipe { size: 50, grade: "Upper", bore: 44, rating, roughness: upper, price_per_metre: 1 }
+  rest = Pipe { ..top, grade: "Lower", rating: 100, roughness: lower, price_per_metre: 2 }
+  penstock.lay(route, :uniform(50), :cheapest, [top, rest], 0) else panic("100 bar is enough")
+}
+
+// These were worked out apart from this program, by Colebrook's equation. A pipe that was smooth
+// all the way would draw 2.317 L/s, and a rough one 1.980.
+test "each section's own roughness slows the jet" {
+  (upper, lower, flow) =
+    each((Millimetres(0.03), Millimetres(1.5), 0.0020642), (1.5, 0.03, 0.0021971))
+  line = two_materials([(0, 150), (150, 100), (500, 0)], upper, lower)
+  solved = jets(line, samples.nozzle(8), 1, 10) else panic("the pipe feeds it")
+  expect is_near(solved.flow, flow, 0.003)
+}
+
+// By Colebrook's equation, 2 L/s uses 11.05 m of head to reach the ledge if the smooth pipe is on
+// top, and 14.75 m if the rough one is. All smooth, it would use 7.35 m, and all rough 18.45 m.
+test "each section's own roughness counts against the pressure at a ledge" {
+  (upper, lower, enough, too_little) =
+    each((Millimetres(0.03), Millimetres(1.5), Metres(11.3), Metres(10.8)), (1.5, 0.03, 15, 14.5))
+  depth = each(enough, too_little)
+  line =
+    two_materials([(0, 100), (100, 100.01 - depth), (150, 100 - depth), (400, 0)], upper, lower)
+  expect stays_full(line, 0.002, 0) == (depth == enough)
+}
+
+// From smooth to 1.5 mm, in tenths of a millimetre.
+type Tenths = Int where 0 <= it <= 15
+
+// The sample's catalog, with a roughness of its own for each pipe.
+fn mixed_pipes(roughnesses: [Tenths; 4]) -> List<Pipe> {
+  pipes = samples.pipes()
+  List.filled_by(4, i => Pipe { ..pipes[i], roughness: Millimetres.units(roughnesses[i] * 1000) })
+}
+
+// The pipe passes through all four grades, or fewer if it narrows early or late.
+test "the jets and each stretch's own friction use up the head" (
+  roughnesses: [Tenths; 4],
+  narrows_at: u8,
+) {
+  points: List<(Distance, Elevation)> = [(0, 150), (90, 100), (200, 70), (330, 55), (480, 0)]
+  sizing: penstock.Sizing = :reduced(75, 50, narrows_at % 4)
+  line = penstock.lay(samples.route(points), sizing, :cheapest, mixed_pipes(roughnesses), 0)
+    else panic("PN16 is enough")
+  solved = solve(line, samples.nozzle(8), each(1, 3), 10)
+
+  var used = (solved.speed / 0.97).powi(2) / (2.0 * 9.81)
+  for at in 1..points.size {
+    section = line.sections.first_where(each => each.from < at <= each.to) else panic("no gap")
+    used += loss_per_metre(section.pipe, solved.flow, 10) * F64(points[at].0 - points[at - 1].0)
+  }
+
+  expect is_near(used, 150.0, 1e-8)
+}
+
 type Fall = Int where -5 <= it <= 20
 type FlowLevel = Int where 1 <= it <= 40
 
@@ -157,6 +220,7 @@ test "a pipe stays full just when no point has used more head than it has droppe
   falls: [Fall; 6],
   narrows_at: u8,
   level: FlowLevel,
+  roughnesses: [Tenths; 4],
 ) {
   var points: List<(Distance, Elevation)> = [(0, 2000)]
   for i, fall in falls {
@@ -164,8 +228,8 @@ test "a pipe stays full just when no point has used more head than it has droppe
   }
 
   route = samples.route(points)
-  line =
-    penstock.lay(route, :reduced(75, 50, narrows_at % 6), :cheapest, samples.pipes(), 4) else return
+  pipes = each(samples.pipes(), mixed_pipes(roughnesses))
+  line = penstock.lay(route, :reduced(75, 50, narrows_at % 6), :cheapest, pipes, 4) else return
   flow = F64(level) / 10_000.0
 
   var lost = 0.0, is_full = true
@@ -211,6 +275,7 @@ test "jets are refused just when some point would be below air pressure" (
   falls: [Decimetres; 3],
   narrows_at: u8,
   count: NozzlesOpen,
+  roughnesses: [Tenths; 4],
 ) {
   var points: List<(Distance, Elevation)> = [(0, 90)]
   for i, fall in falls {
@@ -218,7 +283,8 @@ test "jets are refused just when some point would be below air pressure" (
   }
 
   route = samples.route(points + [(200, 0)])
-  line = penstock.lay(route, :reduced(75, 50, narrows_at % 4), :cheapest, samples.pipes(), 0)
+  pipes = each(samples.pipes(), mixed_pipes(roughnesses))
+  line = penstock.lay(route, :reduced(75, 50, narrows_at % 4), :cheapest, pipes, 0)
     else panic("PN10 is enough")
   nozzle = samples.nozzle(8)
 

@@ -579,3 +579,16 @@ test "a pipe that narrows gets the widest grade of each size" with scenarios {
 
     """)
 }
+
+test "rough steel below smooth PE slows the jets by its own roughness" with scenarios {
+  hut = SmallHut {
+    watts: 1500,
+    pipes: ["50,PE100 PN10,44.0,10,0.03,6.70", "50,Old steel,44.0,40,1.5,12.00"],
+  }
+
+  hut.expect_no_design("""
+    Open from 07-01 to 07-06, with flows for 1 season.
+    Intake Spring is ruled out: it gives at most 1139 W, which is less than the demand.
+
+    """)
+}

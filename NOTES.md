@@ -1,36 +1,30 @@
 # Notes
 
 ## Open questions
-The spec is silent on these. Each says what the program does until the owner decides.
-- **Is the surge allowance a pressure or a share of the standing pressure?** It's a pressure in
-  bar, the same for every section.
-- **Is the demand a steady power, or energy with a battery?** It's a steady power for each part of
-  the season, and a day is fully supplied only if the turbine reaches it. Nothing is stored for the
-  next day.
-- **What does "dependable" mean when there are flows for several years?** The number of fully
-  supplied days in a design's worst season. The total over all seasons only breaks ties.
-- **Is the reserved flow the same at every intake and on every day?** Yes, and it's left in full
-  even at a high intake, where the stream is smaller.
-- **Does the reserve have to hold within a day?** The program has one flow for each day, and a draw
-  that it calculates. A stream that dips overnight, or a pipe that's smoother than the catalog says,
-  can't be seen here, so the intake should be built to pass the reserve first. With a smooth pipe and
-  no fittings, the example's last design would draw about 0.04 L/s more than its 3.087.
-- **How much head does the inlet lose?** None, unless `fittings_percent` allows for it, which spreads
-  it along the pipe. A sharp-edged inlet loses about 10 cm at 2 m/s, which matters only to the check
-  for sucking air just below the intake. Counting it would need a setting for the inlet's shape.
+None.
 
 ## Rules that must always hold
 1. The turbine never takes the flow that's reserved for the stream.
 2. Every pipe section is rated for its standing pressure plus the surge allowance, however it was
    graded, and the sections reach from the intake to the turbine with no gap.
 3. Fully supplied, partly supplied and idle days add up exactly to the season's length.
-4. A day counts as fully supplied only if the jets, slowed by the pipe's friction, meet the demand.
+4. A day counts as fully supplied only if the jets, slowed by each section's own friction, meet the
+   demand.
 5. Any design of either grading, the cheapest or the widest, that fully supplies a day and fits the
    budget is listed, or else one that costs no more and is at least as dependable. None is listed
    if a design of either grading costs no more and is more dependable.
 6. A design's cost is the sum of its bill of materials, and the bill has enough pipe to lay it.
 
 ## Other rules
+- The surge allowance is a pressure in bar, the same for every section.
+- The demand is a steady power for each part of the season. Nothing is stored for the next day.
+- The worst season's fully supplied days decide how dependable a design is, and the total over all
+  seasons breaks ties.
+- The reserve is the same at every intake and on every day, and is left in full even at a high
+  intake, where the stream is smaller.
+- The reserve is kept against each day's one flow and the calculated draw. README.md must tell the
+  builder to make the intake pass the reserve first.
+- No loss is counted at the inlet. README.md must say so.
 - A gap in a season's flows, or two flows for one date, is an error. A season that the flows begin
   in, end in or skip entirely is left out, and the report names it. A blank flow counts as no flow,
   and a season that has only blanks is left out and named too.

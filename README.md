@@ -47,6 +47,9 @@ points, or semicolons and decimal commas. Write numbers with no mark for thousan
   equal bores. No other mix of grades is tried: not the widest in only part of the pipe, nor a grade
   that's neither the cheapest nor the widest, however smooth it is.
 - Jet speed is solved against Darcy-Weisbach friction, with Swamee and Jain's factor, for water at 5 °C.
+  Each section has its own bore and roughness.
+- No loss is counted at the inlet. A sharp-edged one loses about 10 cm of head at 2 m/s, which matters
+  where the pipe is nearly level just below the intake, and could suck air.
 - A nozzle is open or shut. Each day, as many are open as the flow above the reserve can feed. The
   day is fully supplied if they meet the demand, partly if they don't, and idle if none can open.
 - The more dependable design has more fully supplied days in its worst season, or else in all seasons
@@ -54,6 +57,13 @@ points, or semicolons and decimal commas. Write numbers with no mark for thousan
 
 The example takes a moment. With 10 intakes, 10 pipe sizes, 15 kinds of nozzle, up to 6 of them and
 40 years of flows, it takes about 8 s for 100 surveyed points, 35 s for 400 and 4 min for 2,000.
+A catalog whose widest grades aren't its cheapest takes about twice as long.
+
+## For the builder
+**Build the intake so that it passes the reserve first,** before any water can enter the pipe. The
+program keeps the reserve against each day's one flow and a calculated draw. It can't see a stream
+that dips overnight, or a pipe that's smoother than the catalog says. With a smooth pipe and no
+fittings, the example's last design would draw about 0.04 L/s more than its 3.087.
 
 ## What's proved, and what's tested
 The proofs begin with the numbers that were read from the files, and end with the list before it's
@@ -91,8 +101,8 @@ a day-by-day count gives. The program stops if the jet speed doesn't converge.
 Only tested:
 - The solver: the draw, the power, their rounding, and which nozzles it refuses, as when the pipe
   would suck air. It's compared with Bernoulli's, Colebrook's, Poiseuille's and Torricelli's laws,
-  but with no real turbine. The whole list is also compared with a plain model's, which shares the
-  solver.
+  also in pipes whose sections differ in roughness, but with no real turbine. The whole list is also
+  compared with a plain model's, which shares the solver.
 - Which of two equally good designs stays, and which intakes are reported as ruled out, and why.
 - Reading the files, which seasons are left out, and printing. test/large.py checks a large report
-  and its days against its input files.
+  and its days against its input files, and test/mixed.sh does so for two materials.

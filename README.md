@@ -57,7 +57,8 @@ points, or semicolons and decimal commas. Write numbers with no mark for thousan
 
 The example takes a moment. With 10 intakes, 10 pipe sizes, 15 kinds of nozzle, up to 6 of them and
 40 years of flows, it takes about 8 s for 100 surveyed points, 35 s for 400 and 4 min for 2,000.
-A catalog whose widest grades aren't its cheapest takes about twice as long.
+A catalog whose widest grades aren't its cheapest takes about twice as long, or a little more if
+they're so much wider that they feed more nozzles.
 
 ## For the builder
 **Build the intake so that it passes the reserve first,** before any water can enter the pipe. The

@@ -19,7 +19,7 @@ pub fn text(design: Design, seasons: [Season]) -> Text {
         "{outcome.taken}",
         "{flow - outcome.taken}",
         "{outcome.watts}",
-        "{day.demand}",
+        "{day.demand.peak()}",
         outcome.supply.name,
       ])
     }

@@ -97,7 +97,7 @@ pub fn Schedule.run(self, stream: Stream, day: Day) -> Outcome {
     if leaves_reserve(step.draw, stream, day) { step.watts <= result.watts }
   }
 
-  claim (result.supply == :full) == (result.watts >= day.demand)
+  claim (result.supply == :full) == (result.watts >= day.demand.peak())
   claim (result.supply == :full) == can_supply(self, stream, day)
   claim (result.supply == :idle) == (result.nozzles == 0)
 
@@ -105,7 +105,7 @@ pub fn Schedule.run(self, stream: Stream, day: Day) -> Outcome {
   at = @steps.find_last_where(step => stream.needed_for(step) <= flow)
     else return Outcome { nozzles: 0, taken: 0, watts: 0, supply: :idle }
   open = @steps[at]
-  supply: Supply = if open.watts >= day.demand { :full } else { :partial }
+  supply: Supply = if open.watts >= day.demand.peak() { :full } else { :partial }
   Outcome { nozzles: at + 1, taken: open.draw, watts: open.watts, supply }
 }
 
@@ -116,7 +116,7 @@ spec fn leaves_reserve(taken: LitresPerSecond, stream: Stream, day: Day) -> Bool
 // Some number of nozzles meets the day's demand, and leaves the reserve.
 pub spec fn can_supply(schedule: Schedule, stream: Stream, day: Day) -> Bool {
   any step in schedule.steps {
-    step.watts >= day.demand and leaves_reserve(step.draw, stream, day)
+    step.watts >= day.demand.peak() and leaves_reserve(step.draw, stream, day)
   }
 }
 

@@ -1,3 +1,4 @@
+import ./demand { Demand }
 import ./samples
 import ./units { Diameter }
 
@@ -7,8 +8,8 @@ fn schedule_of(jet: Diameter) -> Schedule {
   schedule
 }
 
-fn run(gauged: Flow, demand: Watts, share: Share = 100) -> Outcome {
-  day = Day { date: samples.date("2024-07-01"), gauged, demand }
+fn run(gauged: Flow, watts: Watts, share: Share = 100) -> Outcome {
+  day = Day { date: samples.date("2024-07-01"), gauged, demand: Demand.steady(watts) }
   schedule_of(6).run(Stream { share, reserve: 1 }, day)
 }
 

@@ -1,6 +1,7 @@
 // Small hillsides and catalogs that several modules' tests share.
 import time { Date }
 import ./catalog { Nozzle, Pipe }
+import ./demand { Demand }
 import ./penstock { Penstock }
 import ./profile { Intake, Point, Route }
 import ./site { Site }
@@ -56,3 +57,13 @@ pub fn winter_hut() -> Site {
 }
 
 pub fn date(text: Str) -> Date { Date.read(text) else panic("the test's date is valid") }
+
+// Breakfast and lunch take 2000 W and dinner 3000 W, of 24,800 Wh in all.
+pub fn meals() -> Demand {
+  Demand {
+    hours: [
+      300, 300, 300, 300, 300, 300, 2000, 2000, 600, 600, 600, 600,
+      2000, 2000, 600, 600, 600, 3000, 3000, 3000, 600, 600, 300, 300,
+    ],
+  }
+}

@@ -13,7 +13,7 @@ pub spec fn is_score(score: Score, schedule: Schedule, stream: Stream, seasons: 
     and any season in seasons { score.worst == days_supplied(schedule, stream, season) }
 }
 
-// The days of one season that have the same demand, with their flows at the intake in order.
+// The days of one season that have the same highest hour, with their flows at the intake in order.
 type Group { demand: Watts, flows: List<LitresPerSecond> }
   claim @flows.is_sorted()
 
@@ -51,14 +51,14 @@ pub fn Scorer.new(stream: Stream, seasons: List<Season>) -> Scorer {
 fn groups(stream: Stream, season: Season) -> List<Group> {
   claim stands_for(result, stream, season)
 
-  by_demand = season.days.group_by(day => day.demand)
+  by_demand = season.days.group_by(day => day.demand.peak())
   all = by_demand.entry_list().map(entry => group(stream, entry.key, entry.value))
   prove every schedule: Schedule {
     all.sum(each => supplied_in(each, schedule, stream)) == days_supplied(schedule, stream, season)
   } by {
     sum_by_groups(
       season.days,
-      day => day.demand,
+      day => day.demand.peak(),
       by_demand,
       day => Int(can_supply(schedule, stream, day)),
     )
@@ -75,7 +75,7 @@ fn groups(stream: Stream, season: Season) -> List<Group> {
 }
 
 fn group(stream: Stream, demand: Watts, days: [Day]) -> Group {
-  claim if days.all(day => day.demand == demand) {
+  claim if days.all(day => day.demand.peak() == demand) {
     every schedule: Schedule {
       supplied_in(result, schedule, stream) == days.count(day => can_supply(schedule, stream, day))
     }

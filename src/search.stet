@@ -138,8 +138,9 @@ fn try_route(edit best: Shortlist<Design>, project: Project, route: Frozen<Route
 
   most_watts = found.most_watts
   if most_watts == 0 { return :no_jet }
-  if hut.demand.all(period => period.watts > most_watts) { return :power(most_watts) }
-  if hut.demand.all(period => period.watts <= most_watts) { return :water }
+  peaks = hut.demand.map(period => period.demand().peak())
+  if peaks.all(peak => peak > most_watts) { return :power(most_watts) }
+  if peaks.all(peak => peak <= most_watts) { return :water }
   :power_or_water(most_watts)
 }
 

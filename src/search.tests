@@ -1,3 +1,4 @@
+import ./demand
 import ./hydraulics
 import ./samples
 import ./units { Elevation, Euros, Flow, Pressure, Price, Watts }
@@ -61,7 +62,8 @@ fn model_merit(project: Project, laid: Penstock, nozzle: Nozzle, count: Int) -> 
   full_days = project.history.seasons.map(season => season.days.count(day => {
     spare = day.gauged.units * laid.route.intake.share.units / 10_000 - hut.reserve.units
     choices.any(jets => {
-      jets.flow * 1e6 <= F64(spare) and jets.power * F64(hut.efficiency) / 100.0 >= F64(day.demand)
+      jets.flow * 1e6 <= F64(spare)
+        and day.demand.hours.all(load => jets.power * F64(hut.efficiency) / 100.0 >= F64(load))
     })
   }))
 
@@ -342,6 +344,16 @@ test "an intake that could just meet some demand lacks water on those days" {
   }
 
   expect obstacles(sample_project([1, 1, 1, 1], weak)) == [:power(24), :power_or_water(32)]
+}
+
+// The mean of these hours is under 2 W.
+test "an intake's reason for being ruled out goes by each period's highest hour" {
+  hut = samples.summer_hut()
+  hourly_watts = List.filled_by(24, hour => demand.Load(if hour == 18 { 32 } else { 0 }))
+  dinner = site.Period { ..hut.demand[0], watts: none, hourly_watts }
+  weak = Site { ..hut, efficiency: 1, demand: [dinner] }
+  expect obstacles(sample_project([1, 1, 1, 1], weak)) == [:power(24), :water]
+  expect obstacles(sample_project([999, 999, 999, 999], weak)) == [:power(24)]
 }
 
 // Whatever a flood doesn't cure isn't the stream's fault.

@@ -1,11 +1,12 @@
 // Cuts the gauge's daily flows into the hut's open seasons.
 import csv
 import time { Date }
+import ./demand { Demand }
 import ./sheet { Invalid }
 import ./site { Site }
-import ./units { Flow, Watts }
+import ./units { Flow }
 
-pub data Day { date: Date, gauged: Flow, demand: Watts }
+pub data Day { date: Date, gauged: Flow, demand: Demand }
 
 pub type Season {
   pub readonly opens: Date,

@@ -19,10 +19,10 @@ test "keeps the open days in order, however the file is ordered and written" {
   text = "date;flow_l_s\n4.7.2024;4,5\n02.07.2024;2\n2024-06-30;\n2024-07-01;1\n03.07.2024;0\n05.07.2024;9\n"
   expect read_history(text, samples.summer_hut()).seasons.map(season => season.days) == [
     [
-      Day { date: date("2024-07-01"), gauged: 1, demand: 500 },
-      Day { date: date("2024-07-02"), gauged: 2, demand: 500 },
-      Day { date: date("2024-07-03"), gauged: 0, demand: 900 },
-      Day { date: date("2024-07-04"), gauged: 4.5, demand: 900 },
+      Day { date: date("2024-07-01"), gauged: 1, demand: Demand.steady(500) },
+      Day { date: date("2024-07-02"), gauged: 2, demand: Demand.steady(500) },
+      Day { date: date("2024-07-03"), gauged: 0, demand: Demand.steady(900) },
+      Day { date: date("2024-07-04"), gauged: 4.5, demand: Demand.steady(900) },
     ],
   ]
 }

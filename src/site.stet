@@ -1,6 +1,7 @@
 // What the association says about the hut itself: its season, demand, permit and fixed prices.
 import json { Json }
 import time { Date }
+import ./demand { Demand, Hours }
 import ./sheet { Invalid }
 import ./units { Extra, Flow, Pressure, Price, Share, Watts }
 
@@ -21,7 +22,21 @@ pub MonthDay is FromText {
 }
 
 // The power that the hut needs from this day until the next period begins.
-pub data Period { from: MonthDay, watts: Watts }
+pub data Period { from: MonthDay, watts: Watts?, hourly_watts: Hours? }
+  where (watts is none) != (hourly_watts is none),
+    "needs either watts or hourly_watts, and not both"
+
+pub fn Period.demand(self) -> Demand {
+  claim is_stated(result, self)
+
+  if @hourly_watts is some(hours) { return Demand { hours } }
+  Demand.steady(@watts else panic("a period has one or the other"))
+}
+
+// The day has the period's hourly watts, or its steady watts in every hour.
+spec fn is_stated(needs: Demand, period: Period) -> Bool {
+  period.hourly_watts == needs.hours or every load in needs.hours { period.watts == load }
+}
 
 pub type NozzleCount = Int where 1 <= it <= 100
 
@@ -105,20 +120,20 @@ spec fn has_begun(period: Period, date: Date, hut: Site) -> Bool {
   if opens <= today { opens <= from and from <= today } else { opens <= from or from <= today }
 }
 
-// The watts are those of the last period to have begun.
-pub spec fn is_demand(watts: Int, date: Date, hut: Site) -> Bool {
+// The demand is that of the last period to have begun.
+pub spec fn is_demand(needs: Demand, date: Date, hut: Site) -> Bool {
   any i, period in hut.demand {
-    period.watts == watts
+    is_stated(needs, period)
       and has_begun(period, date, hut)
       and every later in i + 1..hut.demand.size { not has_begun(hut.demand[later], date, hut) }
   }
 }
 
-pub fn Site.demand_on(self, date: Date) -> Watts {
+pub fn Site.demand_on(self, date: Date) -> Demand {
   claim is_demand(result, date, self)
 
   today = place(date.month, date.day, @opens)
   period = @demand.last_where(each => each.from.place(@opens) <= today)
     else panic("the first period begins on the opening day")
-  period.watts
+  period.demand()
 }

@@ -8,14 +8,15 @@ fn problem(original: Str, replacement: Str) -> Text {
 test "each period's demand lasts until the next begins" {
   hut = samples.summer_hut()
   expect date("2024-07-01").through(date("2024-07-04")).map(day => hut.demand_on(day))
-    == [500, 500, 900, 900]
+    == [500, 500, 900, 900].map(watts => Demand.steady(watts))
   expect hut.season_in(2024) == (date("2024-07-01"), date("2024-07-04"))
 }
 
 test "a winter season runs into the next year" {
   hut = samples.winter_hut()
   days = ["2023-12-30", "2024-01-01", "2024-01-02", "2024-02-29"]
-  expect days.map(day => hut.demand_on(date(day))) == [500, 500, 900, 900]
+  expect days.map(day => hut.demand_on(date(day)))
+    == [500, 500, 900, 900].map(watts => Demand.steady(watts))
   expect hut.season_in(2023) == (date("2023-12-30"), date("2024-03-01"))
 }
 
@@ -36,4 +37,35 @@ test "a missing, misspelled or impossible setting is refused" {
   expect problem("500", "0") == `"demand[0].watts": must be at least 1`
   expect problem("07-04", each("02-29", "13-01", "4 July"))
     == `"closes": must be a month and a day that every year has, as in 06-15`
+}
+
+test "a period may have a demand for each hour" {
+  meals = samples.meals()
+  hut = read(
+    samples.site_text.replace(`"watts": 900`, `"hourly_watts": ` + json.encode(meals.hours))
+  )
+  expect hut.demand_on(date("2024-07-02")) == Demand.steady(500)
+  expect hut.demand_on(date("2024-07-03")) == meals
+  expect meals.peak() == 3000
+}
+
+// The last hours are as given, after 22 in which the hut needs nothing.
+fn hourly_problem(last_hours: Str) -> Text {
+  problem(`"watts": 900`, `"hourly_watts": [` + "0, ".repeat(22) + last_hours + "]")
+}
+
+test "hourly watts are 24 whole numbers, none negative and not all zero" {
+  expect hourly_problem("0, 1") == "none"
+  expect hourly_problem(each("1", "1, 1, 1"))
+    == `"demand[1].hourly_watts": must have 24 numbers, one for each hour`
+  expect hourly_problem("0, 0") == `"demand[1].hourly_watts": can't all be zero`
+  expect hourly_problem("5, -1") == `"demand[1].hourly_watts[23]": can't be negative`
+  expect hourly_problem(each("5, 1.5", "5, null", `5, "1"`))
+    .starts_with(`"demand[1].hourly_watts[23]": `)
+}
+
+test "a period has one kind of demand" {
+  both = `, "watts": 900, "hourly_watts": ` + json.encode(samples.meals().hours)
+  expect problem(`, "watts": 900`, each("", both))
+    == `"demand[1]": needs either watts or hourly_watts, and not both`
 }

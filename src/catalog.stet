@@ -1,7 +1,7 @@
-// The pipes and nozzles that can be bought.
+// The pipes, nozzles and batteries that can be bought.
 import csv
 import ./sheet { Invalid }
-import ./units { Diameter, Millimetres, Pressure, Price }
+import ./units { BatterySize, Diameter, Millimetres, Pressure, Price, Share }
 
 pub type Name = Text where not it.is_blank(), "can't be blank"
 
@@ -39,6 +39,21 @@ pub data Nozzle {
 
 pub Nozzle is csv.Csv { jet as "jet_mm", price as "eur" }
 
+pub data Battery {
+  name: Name,
+  capacity: BatterySize,
+  power: BatterySize,  // the most that it takes or gives
+  efficiency: Share,
+  price: Price,
+}
+
+pub Battery is csv.Csv {
+  capacity as "usable_kwh"
+  power as "max_kw"
+  efficiency as "efficiency_percent"
+  price as "eur"
+}
+
 pub fn read_pipes(text: Str) -> List<Pipe> {
   claim if succeeds { sheet.are_distinct(result.map(pipe => pipe.label())) }
 
@@ -57,6 +72,16 @@ pub fn read_nozzles(text: Str) -> List<Nozzle> {
   if nozzles.is_empty() { fail Invalid { message: "there are no nozzles" } }
   sheet.check_distinct(nozzles.map(nozzle => nozzle.name))
   nozzles
+}
+
+pub fn read_batteries(text: Str) -> List<Battery> {
+  claim if succeeds { sheet.are_distinct(result.map(battery => battery.name)) }
+
+  batteries = sheet.rows<Battery>(text)
+  sheet.check_prices(text, "eur")
+  if batteries.is_empty() { fail Invalid { message: "there are no batteries" } }
+  sheet.check_distinct(batteries.map(battery => battery.name))
+  batteries
 }
 
 pub fn Pipe.label(self) -> Text { "{@size} mm {@grade}" }

@@ -1,5 +1,6 @@
 const pipe_header = "size_mm,grade,bore_mm,rating_bar,roughness_mm,eur_per_m\n"
 const nozzle_header = "name,jet_mm,velocity_coefficient,eur\n"
+const battery_header = "name,usable_kwh,max_kw,efficiency_percent,eur\n"
 
 fn pipe_problem(rows: Str) -> Text {
   _ = read_pipes(pipe_header + rows) catch e { return e.message }
@@ -8,6 +9,11 @@ fn pipe_problem(rows: Str) -> Text {
 
 fn nozzle_problem(rows: Str) -> Text {
   _ = read_nozzles(nozzle_header + rows) catch e { return e.message }
+  "none"
+}
+
+fn battery_problem(rows: Str) -> Text {
+  _ = read_batteries(battery_header + rows) catch e { return e.message }
   "none"
 }
 
@@ -53,4 +59,30 @@ test "refuses a catalog that's empty, repeats itself or is impossible" {
   expect nozzle_problem("N8,8,1.1,1\n")
     == "velocity_coefficient: must be above 0 and at most 1, on line 2"
   expect nozzle_problem("N8,0,1,1\n") == "jet_mm: must be from 1 to 10000, on line 2"
+}
+
+test "reads a battery" {
+  text = each(
+    battery_header + "Lead,12.5,0.75,81.25,3999.50\n",
+    "name;usable_kwh;max_kw;efficiency_percent;eur\nLead;12,5;0,75;81,25;3999,50\n",
+  )
+  expect read_batteries(text)
+    == [Battery { name: "Lead", capacity: 12.5, power: 0.75, efficiency: 81.25, price: 3999.5 }]
+}
+
+test "batteries are checked like the other catalogs" {
+  expect battery_problem("Least,0.001,0.001,0.01,0\nLossless,5.000,3,100,4000\n") == "none"
+  expect battery_problem("") == "there are no batteries"
+  expect battery_problem("B5,5,3,90,4000\nB5,10,3,90,7000\n") == "B5 is listed twice"
+  expect battery_problem(" ,5,3,90,4000\n") == "name: can't be blank, on line 2"
+  expect battery_problem("B5,{each("0", "-5", "1000000000.001")},3,90,4000\n")
+    == "usable_kwh: must be above 0 and at most 1000000000, on line 2"
+  expect battery_problem("B5,5,0,90,4000\n")
+    == "max_kw: must be above 0 and at most 1000000000, on line 2"
+  expect battery_problem("B5,5,3.0005,90,4000\n")
+    == "max_kw: must be a number with at most 3 decimal places, on line 2"
+  expect battery_problem("B5,5,3,{each("0", "100.01")},4000\n")
+    == "efficiency_percent: must be above 0 and at most 100, on line 2"
+  expect battery_problem("B5,5,3,90,4.000\n")
+    == "eur: 4.000 has over 2 decimal places, or a mark for thousands"
 }

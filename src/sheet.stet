@@ -38,7 +38,7 @@ pub fn check_prices(text: Str, column: Str) {
   }
 }
 
-// The report knows an intake, a pipe or a nozzle only by its label, so no two may share one.
+// The report knows an intake or a catalog's item only by its label, so no two may share one.
 pub spec fn are_distinct(labels: [Text]) -> Bool {
   every j in 0..labels.size {
     every i in 0..j { labels[i] != labels[j] }

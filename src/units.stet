@@ -23,3 +23,7 @@ pub type LitresPerSecond = Decimal(3)
 pub type Flow = LitresPerSecond where 0 <= it <= 1_000_000_000, "must be from 0 to 1000000000"
 
 pub type Watts = Int where it >= 1, "must be at least 1"
+
+// A battery's kWh or kW, whose units are therefore watt-hours or watts.
+pub type Kilos = Decimal(3)
+pub type BatterySize = Kilos where 0 < it <= 1_000_000_000, "must be above 0 and at most 1000000000"

@@ -1,4 +1,4 @@
-// One design's days as CSV, from which anyone can check what stays in the stream.
+// One design's days as CSV, from which anyone can check what stays in the stream and the battery.
 import csv
 import ./search { Design }
 import ./seasons { Season }
@@ -7,11 +7,14 @@ pub fn text(design: Design, seasons: [Season]) -> Text {
   var out = csv.Writer.for_programs(',', line_ending: :lf)
   out.write_row([
     "date", "stream_l_s", "nozzles", "taken_l_s", "left_l_s", "watts", "demand_watts", "supply",
+    "direct_wh", "battery_wh", "generator_wh", "stored_wh",
   ])
   for season in seasons {
-    for day in season.days {
+    log = design.schedule.run_season(design.stream, design.storage(), season)
+    for i, day in season.days {
       flow = design.stream.flow(day.gauged)
-      outcome = design.schedule.run(design.stream, day)
+      outcome = log[i].outcome
+      energy = log[i].balance.energy
       out.write_row([
         "{day.date}",
         "{flow}",
@@ -20,7 +23,11 @@ pub fn text(design: Design, seasons: [Season]) -> Text {
         "{flow - outcome.taken}",
         "{outcome.watts}",
         "{day.demand.peak()}",
-        outcome.supply.name,
+        energy.supply().name,
+        "{energy.direct}",
+        "{energy.battery}",
+        "{energy.generator}",
+        "{log[i].balance.stored}",
       ])
     }
   }

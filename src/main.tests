@@ -61,6 +61,10 @@ data DayRow {
   watts: Int,
   demand_watts: Int,
   supply: Text,
+  direct_wh: Int,
+  battery_wh: Int,
+  generator_wh: Int,
+  stored_wh: Int,
 }
 
 DayRow is csv.Csv
@@ -76,6 +80,9 @@ test "every listed design's days leave the reserve, and agree with the list" wit
       expect day.left_l_s >= 1.2 and day.left_l_s + day.taken_l_s == day.stream_l_s
       expect (day.supply == "full") == (day.watts >= day.demand_watts)
       expect (day.supply == "idle") == (day.taken_l_s == 0)
+      expect day.direct_wh == 24 * min(day.watts, day.demand_watts)
+      expect day.direct_wh + day.generator_wh == 24 * day.demand_watts
+      expect day.battery_wh == 0 and day.stored_wh == 0
     }
 
     list_row = expected_report.utf8_lossy()

@@ -4,6 +4,7 @@ import ./hydraulics
 import ./penstock { Penstock }
 import ./seasons { Day, Season }
 import ./site { Site }
+import ./storage { Balance, Charge, Energy, Storage }
 import ./units { Flow, LitresPerSecond, Share, Watts }
 
 // What happens with some number of nozzles open. `speed` is in m/s, and `friction` in metres.
@@ -74,9 +75,7 @@ pub fn Stream.needed_for(self, step: Step) -> LitresPerSecond {
   step.draw + @reserve
 }
 
-pub type Supply = full | partial | idle
-
-pub data Outcome { nozzles: Size, taken: LitresPerSecond, watts: Int, supply: Supply }
+pub data Outcome { nozzles: Size, taken: LitresPerSecond, watts: Size }
 
 // Opens as many nozzles as the day's water allows.
 pub fn Schedule.run(self, stream: Stream, day: Day) -> Outcome {
@@ -97,48 +96,113 @@ pub fn Schedule.run(self, stream: Stream, day: Day) -> Outcome {
     if leaves_reserve(step.draw, stream, day) { step.watts <= result.watts }
   }
 
-  claim (result.supply == :full) == (result.watts >= day.demand.peak())
-  claim (result.supply == :full) == can_supply(self, stream, day)
-  claim (result.supply == :idle) == (result.nozzles == 0)
+  claim result.watts == watts_on(self, stream, day)
+  claim (result.watts >= day.demand.peak()) == can_supply(self, stream, day)
 
   flow = stream.flow(day.gauged)
   at = @steps.find_last_where(step => stream.needed_for(step) <= flow)
-    else return Outcome { nozzles: 0, taken: 0, watts: 0, supply: :idle }
+    else return Outcome { nozzles: 0, taken: 0, watts: 0 }
   open = @steps[at]
-  supply: Supply = if open.watts >= day.demand.peak() { :full } else { :partial }
-  Outcome { nozzles: at + 1, taken: open.draw, watts: open.watts, supply }
+  Outcome { nozzles: at + 1, taken: open.draw, watts: open.watts }
 }
 
 spec fn leaves_reserve(taken: LitresPerSecond, stream: Stream, day: Day) -> Bool {
   day.gauged.units * stream.share.units - taken.units * 10_000 >= stream.reserve.units * 10_000
 }
 
-// Some number of nozzles meets the day's demand, and leaves the reserve.
+// The power of the most nozzles that leave the reserve.
+pub spec fn watts_on(schedule: Schedule, stream: Stream, day: Day) -> Int {
+  schedule.steps.last_where(step => leaves_reserve(step.draw, stream, day))?.watts else 0
+}
+
+// Some number of nozzles meets the day's highest hour, and leaves the reserve.
 pub spec fn can_supply(schedule: Schedule, stream: Stream, day: Day) -> Bool {
   any step in schedule.steps {
     step.watts >= day.demand.peak() and leaves_reserve(step.draw, stream, day)
   }
 }
 
-pub spec fn days_supplied(schedule: Schedule, stream: Stream, season: Season) -> Int {
-  season.days.count(day => can_supply(schedule, stream, day))
+// The charge at the end of these days, which begin a season.
+pub spec fn charge_left(schedule: Schedule, stream: Stream, store: Storage, days: [Day]) -> Int {
+  claim 0 <= result <= store.capacity
+
+  day = days.last() else return 0
+  start = charge_left(schedule, stream, store, days[..days.size - 1])
+  storage.charge_after(store, start, watts_on(schedule, stream, day), day.demand.hours)
 }
 
-pub data Tally { full: Size, partial: Size, idle: Size }
+// How many of these days, which begin a season, have their demand met in every hour.
+pub spec fn days_supplied(schedule: Schedule, stream: Stream, store: Storage, days: [Day]) -> Int {
+  claim 0 <= result <= days.size
 
-pub fn Schedule.tally(self, stream: Stream, season: Season) -> Tally {
+  day = days.last() else return 0
+  earlier = days[..days.size - 1]
+  start = charge_left(schedule, stream, store, earlier)
+  days_supplied(schedule, stream, store, earlier)
+    + Int(storage.is_met(store, start, watts_on(schedule, stream, day), day.demand.hours))
+}
+
+pub data DayLog { outcome: Outcome, balance: Balance }
+
+// The battery starts empty, and keeps its charge from day to day.
+pub fn Schedule.run_season(self, stream: Stream, store: Storage, season: Season) -> List<DayLog> {
+  claim is_log_of(result, self, stream, store, season.days)
+
+  // By the end of any day, what the battery has given and still holds is no more than the turbine
+  // has put into it, less its loss.
+  claim every i, today in result {
+    (result[..i + 1].sum(day => day.balance.energy.battery) + today.balance.stored) * 10_000
+      <= put_in_over(self, stream, store, season.days[..i + 1]) * store.efficiency.units
+  }
+
+  var log = List<DayLog>(), stored: Charge = 0
+  for day in season.days {
+    outcome = @run(stream, day)
+    balance = store.run_day(stored, outcome.watts, day.demand)
+    log.push(DayLog { outcome, balance })
+    stored = balance.stored
+  }
+
+  log
+}
+
+// Each day has its own nozzles open, and begins with the charge that the days before it left.
+spec fn is_log_of(
+  log: [DayLog],
+  schedule: Schedule,
+  stream: Stream,
+  store: Storage,
+  days: [Day],
+) -> Bool {
+  log.size == days.size and every i, day in days {
+    start = charge_left(schedule, stream, store, days[..i])
+    watts = watts_on(schedule, stream, day)
+    log[i].outcome == schedule.run(stream, day)
+      and storage.is_balanced(log[i].balance, store, start, watts, day.demand.hours)
+  }
+}
+
+spec fn put_in_over(schedule: Schedule, stream: Stream, store: Storage, days: [Day]) -> Int {
+  days.sum(day => storage.put_in(store, watts_on(schedule, stream, day), day.demand.hours))
+}
+
+pub data Tally { full: Size, partial: Size, idle: Size, energy: Energy = Energy {} }
+
+pub fn Schedule.tally(self, stream: Stream, store: Storage, season: Season) -> Tally {
   claim result.full + result.partial + result.idle
     == season.closes.day_number() - season.opens.day_number() + 1
-  claim result.full == days_supplied(self, stream, season)
-  claim result.full == season.days.count(day => @run(stream, day).supply == :full)
-  claim result.idle == season.days.count(day => @run(stream, day).supply == :idle)
+  claim result.full == days_supplied(self, stream, store, season.days)
+  claim is_tally_of(result, @run_season(stream, store, season))
 
+  log = @run_season(stream, store, season)
   var tally = Tally { full: 0, partial: 0, idle: 0 }
-  for done, day in season.days {
+  for done, day in log {
     invariant tally.full + tally.partial + tally.idle == done
-    invariant tally.full == season.days[..done].count(each => can_supply(self, stream, each))
+    invariant tally.full == days_supplied(self, stream, store, season.days[..done])
+    invariant is_tally_of(tally, log[..done])
 
-    match @run(stream, day).supply {
+    tally.energy = tally.energy.plus(day.balance.energy)
+    match day.balance.energy.supply() {
       :full => tally.full += 1
       :partial => tally.partial += 1
       :idle => tally.idle += 1
@@ -146,4 +210,13 @@ pub fn Schedule.tally(self, stream: Stream, season: Season) -> Tally {
   }
 
   tally
+}
+
+// A day is full if the generator makes nothing, and idle if it makes everything.
+spec fn is_tally_of(tally: Tally, log: [DayLog]) -> Bool {
+  tally.full == log.count(day => day.balance.energy.generator == 0)
+    and tally.idle == log.count(day => day.balance.energy.direct + day.balance.energy.battery == 0)
+    and tally.energy.direct == log.sum(day => day.balance.energy.direct)
+    and tally.energy.battery == log.sum(day => day.balance.energy.battery)
+    and tally.energy.generator == log.sum(day => day.balance.energy.generator)
 }

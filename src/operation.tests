@@ -8,9 +8,14 @@ fn schedule_of(jet: Diameter) -> Schedule {
   schedule
 }
 
-fn run(gauged: Flow, watts: Watts, share: Share = 100) -> Outcome {
-  day = Day { date: samples.date("2024-07-01"), gauged, demand: Demand.steady(watts) }
+fn run(gauged: Flow, share: Share = 100) -> Outcome {
+  day = Day { date: samples.date("2024-07-01"), gauged, demand: Demand.steady(1) }
   schedule_of(6).run(Stream { share, reserve: 1 }, day)
+}
+
+// With no battery.
+fn supply(gauged: Flow, watts: Watts) -> storage.Supply {
+  Storage.of(none).run_day(0, run(gauged).watts, Demand.steady(watts)).energy.supply()
 }
 
 test "nozzles are added only while they add power" {
@@ -29,30 +34,44 @@ test "draw is rounded up, and power down" {
 
 test "a nozzle opens only when the reserve is left in full" {
   step = schedule_of(6).steps[0]
-  expect run(each(0, 0.5, 1, step.draw + 0.999), 1)
-    == Outcome { nozzles: 0, taken: 0, watts: 0, supply: :idle }
-  expect run(step.draw + 1, 1)
-    == Outcome { nozzles: 1, taken: step.draw, watts: step.watts, supply: :full }
-  expect run(1000, 1).nozzles == 3
+  too_little: Flow = each(0, 0.5, 1, step.draw + 0.999)
+  expect run(too_little) == Outcome { nozzles: 0, taken: 0, watts: 0 }
+  expect supply(too_little, 1) == :idle
+  expect run(step.draw + 1) == Outcome { nozzles: 1, taken: step.draw, watts: step.watts }
+  expect supply(step.draw + 1, 1) == :full
+  expect run(1000).nozzles == 3
 }
 
 test "a high intake has only its share of the stream" {
   needed = schedule_of(6).steps[0].draw + 1
-  expect run(needed * 2, 1, share: 50).nozzles == 1
-  expect run(needed * 2 - 0.001, 1, share: 50).nozzles == 0
+  expect run(needed * 2, share: 50).nozzles == 1
+  expect run(needed * 2 - 0.001, share: 50).nozzles == 0
 }
 
 test "a day that's one watt short is partly supplied" {
   step = schedule_of(6).steps[0]
-  expect run(step.draw + 1, step.watts).supply == :full
-  expect run(step.draw + 1, step.watts + 1).supply == :partial
+  expect supply(step.draw + 1, step.watts) == :full
+  expect supply(step.draw + 1, step.watts + 1) == :partial
 }
 
-test "counts a season's days" {
+// The turbine gives 766 W, nothing, 766 W and 1141 W. The hut needs 500 W, and then 900 W.
+fn patchy_season() -> Season {
   flows = "date,flow_l_s\n2024-07-01,2.5\n2024-07-02,2\n2024-07-03,2.5\n2024-07-04,9\n"
-  season = seasons.read_history(flows, samples.summer_hut()).seasons[0]
-  expect schedule_of(6).tally(Stream { share: 100, reserve: 1 }, season)
-    == Tally { full: 2, partial: 1, idle: 1 }
+  seasons.read_history(flows, samples.summer_hut()).seasons[0]
+}
+
+test "counts a season's days and energy" {
+  energy = Energy { direct: 24 * (500 + 766 + 900), battery: 0, generator: 24 * (500 + 134) }
+  expect schedule_of(6).tally(Stream { share: 100, reserve: 1 }, Storage.of(none), patchy_season())
+    == Tally { full: 2, partial: 1, idle: 1, energy }
+}
+
+test "a battery starts the season empty, and keeps its charge overnight" {
+  store = Storage { capacity: 9000, power: 200, efficiency: 100 }
+  log = schedule_of(6).run_season(Stream { share: 100, reserve: 1 }, store, patchy_season())
+  expect log.map(day => day.balance.stored) == [4800, 0, 0, 4800]
+  expect log.map(day => day.balance.energy.battery) == [0, 4800, 0, 0]
+  expect log.map(day => day.balance.energy.supply()) == [:full, :partial, :partial, :full]
 }
 
 test "a nozzle that gives less than a watt isn't fitted" {

@@ -30,13 +30,14 @@ spec fn is_design_for(design: Design, project: Project) -> Bool {
   is_laid_for(design.penstock, project)
     and is_stream_for(design.stream, design.penstock, project)
     and project.nozzles.has(design.nozzle)
+    and design.battery is none
     and 1 <= count <= project.hut.max_nozzles
     and operation.is_solved(design.schedule, design.penstock, design.nozzle, project.hut)
     and bill.has_parts(design.bill, design.penstock, design.nozzle, count, project.hut)
 }
 
 spec fn is_score_of(score: Score, design: Design, project: Project) -> Bool {
-  scoring.is_score(score, design.schedule, design.stream, project.history.seasons)
+  scoring.is_score(score, design.schedule, design.stream, design.storage(), project.history.seasons)
 }
 
 // It's one of the project's designs, and is listed with its own days, of which some are supplied.
@@ -47,7 +48,7 @@ spec fn is_honest(listed: Proposal, project: Project) -> Bool {
     and listed.score.total > 0
     and listed.tallies.size == project.history.seasons.size
     and every i, season in project.history.seasons {
-      listed.tallies[i] == design.schedule.tally(design.stream, season)
+      listed.tallies[i] == design.schedule.tally(design.stream, design.storage(), season)
     }
 }
 

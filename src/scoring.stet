@@ -3,14 +3,29 @@
 import ./operation { Schedule, Stream, can_supply, days_supplied }
 import ./seasons { Day, Season }
 import ./shortlist { Score }
+import ./storage { Storage }
 import ./units { LitresPerSecond, Watts }
 
 // The score is what counting every day of every season gives.
-pub spec fn is_score(score: Score, schedule: Schedule, stream: Stream, seasons: [Season]) -> Bool {
+pub spec fn is_score(
+  score: Score,
+  schedule: Schedule,
+  stream: Stream,
+  store: Storage,
+  seasons: [Season],
+) -> Bool {
   opaque
-  score.total == seasons.sum(season => days_supplied(schedule, stream, season))
-    and every season in seasons { score.worst <= days_supplied(schedule, stream, season) }
-    and any season in seasons { score.worst == days_supplied(schedule, stream, season) }
+  score.total == seasons.sum(season => days_supplied(schedule, stream, store, season.days))
+    and every season in seasons {
+      score.worst <= days_supplied(schedule, stream, store, season.days)
+    }
+    and any season in seasons {
+      score.worst == days_supplied(schedule, stream, store, season.days)
+    }
+}
+
+spec fn supplied_unaided(schedule: Schedule, stream: Stream, season: Season) -> Int {
+  season.days.count(day => can_supply(schedule, stream, day))
 }
 
 // The days of one season that have the same highest hour, with their flows at the intake in order.
@@ -26,7 +41,7 @@ spec fn supplied_in(group: Group, schedule: Schedule, stream: Stream) -> Int {
 spec fn stands_for(groups: [Group], stream: Stream, season: Season) -> Bool {
   every schedule: Schedule {
     groups.sum(group => supplied_in(group, schedule, stream))
-      == days_supplied(schedule, stream, season)
+      == supplied_unaided(schedule, stream, season)
   }
 }
 
@@ -54,7 +69,8 @@ fn groups(stream: Stream, season: Season) -> List<Group> {
   by_demand = season.days.group_by(day => day.demand.peak())
   all = by_demand.entry_list().map(entry => group(stream, entry.key, entry.value))
   prove every schedule: Schedule {
-    all.sum(each => supplied_in(each, schedule, stream)) == days_supplied(schedule, stream, season)
+    all.sum(each => supplied_in(each, schedule, stream))
+      == supplied_unaided(schedule, stream, season)
   } by {
     sum_by_groups(
       season.days,
@@ -85,10 +101,10 @@ fn group(stream: Stream, demand: Watts, days: [Day]) -> Group {
 }
 
 pub fn Scorer.score(self, schedule: Schedule) -> Score {
-  claim is_score(result, schedule, @stream, @seasons)
+  claim is_score(result, schedule, @stream, Storage.of(none), @seasons)
 
   counts = @groups.map(season => season_days(season, schedule, @stream))
-  prove every i, season in @seasons { counts[i] == days_supplied(schedule, @stream, season) }
+  prove every i, season in @seasons { counts[i] == supplied_unaided(schedule, @stream, season) }
   Score { worst: counts.min() else panic("there's a season"), total: counts.sum() }
 }
 

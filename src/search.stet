@@ -3,7 +3,7 @@
 part promises, proofs/search
 
 import ./bill { Bill }
-import ./catalog { Nozzle, Pipe }
+import ./catalog { Battery, Nozzle, Pipe }
 import ./operation { Schedule, Stream, Tally }
 import ./penstock { Grading, Penstock, Sizing }
 import ./profile { Intake, Point, Route }
@@ -11,6 +11,7 @@ import ./scoring { Scorer }
 import ./seasons { History }
 import ./shortlist { Entry, Rank, Score, Shortlist }
 import ./site { Site }
+import ./storage { Storage }
 import ./units { Bar }
 
 pub data Project {
@@ -26,8 +27,11 @@ pub data Design {
   nozzle: Nozzle,
   stream: Stream,
   schedule: Schedule,
+  battery: Battery?,
   bill: Bill,
 }
+
+pub fn Design.storage(self) -> Storage { Storage.of(@battery) }
 
 // A listed design, with a tally for each of the project's seasons.
 pub data Proposal { design: Design, score: Score, tallies: List<Tally> }
@@ -239,7 +243,15 @@ fn try_nozzle(
     rank = Rank { cost: works.total + nozzle.price * count, score }
     if best.covers(rank) { continue }
     parts = works.with_nozzles(nozzle, count)
-    candidate = Design { penstock: laid, nozzle, stream: scorer.stream, schedule, bill: parts }
+    candidate = Design {
+      penstock: laid,
+      nozzle,
+      stream: scorer.stream,
+      schedule,
+      battery: none,
+      bill: parts,
+    }
+
     prove is_design_for(candidate, project)
     best.offer(rank, candidate)
   }
@@ -248,7 +260,8 @@ fn try_nozzle(
 // What's reported is counted again day by day, by the code that's proved to leave the reserve.
 fn proposal(entry: Entry<Design>, history: History) -> Proposal {
   design = entry.design
-  tallies = history.seasons.map(season => design.schedule.tally(design.stream, season))
+  tallies =
+    history.seasons.map(season => design.schedule.tally(design.stream, design.storage(), season))
   full_days = tallies.map(tally => tally.full)
   score = entry.rank.score
   if full_days.min() != score.worst

@@ -56,7 +56,7 @@ proof fn ranked_alike(
   require bill.has_parts(works, laid, nozzle, 0, project.hut)
   require operation.is_solved(schedule, laid, nozzle, project.hut),
     is_stream_for(stream, laid, project)
-  require scoring.is_score(score, schedule, stream, project.history.seasons)
+  require scoring.is_score(score, schedule, stream, Storage.of(none), project.history.seasons)
   claim every design: Design {
     every other: Score {
       if is_useful(design, other, project)

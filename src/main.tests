@@ -89,7 +89,10 @@ test "every listed design's days leave the reserve, and agree with the list" wit
         .lines()
         .first_where(line => line.words().first() == "{number}")
       else panic("the design is listed")
-    expect list_row.ends_with(" {days.count(day => day.supply == "full")}")
+    most_wh = days.chunks(113).map(season => season.sum(day => day.generator_wh)).max()
+      else panic("there's a season")
+    expect list_row.words().list().last_items(2).join(" ")
+      == "{days.count(day => day.supply == "full")} {most_wh.ceil_div(1000)}"
   })
 }
 
@@ -234,6 +237,15 @@ test "the largest numbers that the files allow don't overflow" with scenarios {
   })
 }
 
+test "the largest demand's energy is printed in full" with scenarios {
+  with_example(() => {
+    change("hut.json", "1600", "{Int.max_value()}")
+
+    // It's needed for 26 days, after 30 of 1800 W and 57 of 2800 W.
+    expect run_command("hut").stdout.contains("\n2023-06-10  5755384150997385229.968  ")
+  })
+}
+
 // Changes one byte of one file, or cuts the file off there.
 test "a damaged file is refused or studied, and never causes a panic" (
   file: u8,
@@ -316,8 +328,8 @@ test "a cheaper, narrower grade doesn't hide the design that steel gives" with s
     Open from 07-01 to 07-06, with flows for 1 season.
 
     Designs by cost, with the days supplied in their worst season
-    No.        EUR  Intake  Pipe mm  Nozzles  Full  Partly  Idle  Full in all
-      1  20,780.00  Spring  50       2 x N8      1       2     3            1
+    No.        EUR  Intake  Pipe mm  Nozzles  Battery  Full  Partly  Idle  Full in all  Generator kWh
+      1  20,780.00  Spring  50       2 x N8   none        1       2     3            1            152
 
     Design 1: intake Spring, with a fall of 150.00 m over 500.00 m of pipe
 
@@ -333,6 +345,10 @@ test "a cheaper, narrower grade doesn't hide the design that steel gives" with s
     Days supplied in each season
     Opening     Full  Partly  Idle  Days
     2025-07-01     1       2     3     6
+
+    Energy in each season, in kWh
+    Opening      Needed   Direct  Battery  Generator
+    2025-07-01  288.000  136.224    0.000    151.776
 
     Bill of materials
     Item              Quantity   EUR each        EUR
@@ -361,7 +377,8 @@ test "an intake's most watts count the widest grade" with scenarios {
 test "a cheaper, narrower grade doesn't raise the cost of the example's 87 days" with scenarios {
   with_example(() => {
     change("pipes.csv", "75,PE100 PN16", "75,PE80 PN16,54.4,16,0.03,13.00\n75,PE100 PN16")
-    expect run_command("hut").stdout.contains(" 25,846.00  Gorge       75       2 x N8     87 ")
+    expect run_command("hut").stdout
+      .contains(" 25,846.00  Gorge       75       2 x N8   none       87 ")
   })
 }
 
@@ -380,9 +397,9 @@ test "both gradings compete for the one list" with scenarios {
     Open from 07-01 to 07-07, with flows for 1 season.
 
     Designs by cost, with the days supplied in their worst season
-    No.        EUR  Intake  Pipe mm  Nozzles  Full  Partly  Idle  Full in all
-      1  17,490.00  Spring  50       1 x N8      4       0     3            4
-      2  20,380.00  Spring  50       1 x N6      6       0     1            6
+    No.        EUR  Intake  Pipe mm  Nozzles  Battery  Full  Partly  Idle  Full in all  Generator kWh
+      1  17,490.00  Spring  50       1 x N8   none        4       0     3            4             76
+      2  20,380.00  Spring  50       1 x N6   none        6       0     1            6             26
 
     Design 2: intake Spring, with a fall of 150.00 m over 500.00 m of pipe
 
@@ -397,6 +414,10 @@ test "both gradings compete for the one list" with scenarios {
     Days supplied in each season
     Opening     Full  Partly  Idle  Days
     2025-07-01     6       0     1     7
+
+    Energy in each season, in kWh
+    Opening      Needed   Direct  Battery  Generator
+    2025-07-01  176.400  151.200    0.000     25.200
 
     Bill of materials
     Item              Quantity   EUR each        EUR
@@ -424,8 +445,8 @@ test "the widest grade is chosen for each stretch, of those that are rated for i
     Open from 07-01 to 07-06, with flows for 1 season.
 
     Designs by cost, with the days supplied in their worst season
-    No.        EUR  Intake  Pipe mm  Nozzles  Full  Partly  Idle  Full in all
-      1  19,390.00  Spring  50       1 x N8      4       0     2            4
+    No.        EUR  Intake  Pipe mm  Nozzles  Battery  Full  Partly  Idle  Full in all  Generator kWh
+      1  19,390.00  Spring  50       1 x N8   none        4       0     2            4             63
 
     Design 1: intake Spring, with a fall of 150.00 m over 500.00 m of pipe
 
@@ -441,6 +462,10 @@ test "the widest grade is chosen for each stretch, of those that are rated for i
     Days supplied in each season
     Opening     Full  Partly  Idle  Days
     2025-07-01     4       0     2     6
+
+    Energy in each season, in kWh
+    Opening      Needed   Direct  Battery  Generator
+    2025-07-01  187.200  124.800    0.000     62.400
 
     Bill of materials
     Item                   Quantity   EUR each        EUR
@@ -469,8 +494,8 @@ test "of equal bores, the widest grading takes the cheaper and then the earlier"
     Open from 07-01 to 07-06, with flows for 1 season.
 
     Designs by cost, with the days supplied in their worst season
-    No.        EUR  Intake  Pipe mm  Nozzles  Full  Partly  Idle  Full in all
-      1  20,390.00  Spring  50       1 x N8      3       0     3            3
+    No.        EUR  Intake  Pipe mm  Nozzles  Battery  Full  Partly  Idle  Full in all  Generator kWh
+      1  20,390.00  Spring  50       1 x N8   none        3       0     3            3            130
 
     Design 1: intake Spring, with a fall of 150.00 m over 500.00 m of pipe
 
@@ -485,6 +510,10 @@ test "of equal bores, the widest grading takes the cheaper and then the earlier"
     Days supplied in each season
     Opening     Full  Partly  Idle  Days
     2025-07-01     3       0     3     6
+
+    Energy in each season, in kWh
+    Opening      Needed   Direct  Battery  Generator
+    2025-07-01  259.200  129.600    0.000    129.600
 
     Bill of materials
     Item                Quantity   EUR each        EUR
@@ -510,8 +539,8 @@ test "of two gradings with the same cost and days, the cheapest stays" with scen
     Open from 07-01 to 07-04, with flows for 1 season.
 
     Designs by cost, with the days supplied in their worst season
-    No.        EUR  Intake  Pipe mm  Nozzles  Full  Partly  Idle  Full in all
-      1  20,380.00  Spring  50       1 x N6      3       0     1            3
+    No.        EUR  Intake  Pipe mm  Nozzles  Battery  Full  Partly  Idle  Full in all  Generator kWh
+      1  20,380.00  Spring  50       1 x N6   none        3       0     1            3             17
 
     Design 1: intake Spring, with a fall of 150.00 m over 500.00 m of pipe
 
@@ -526,6 +555,10 @@ test "of two gradings with the same cost and days, the cheapest stays" with scen
     Days supplied in each season
     Opening     Full  Partly  Idle  Days
     2025-07-01     3       0     1     4
+
+    Energy in each season, in kWh
+    Opening     Needed  Direct  Battery  Generator
+    2025-07-01  67.200  50.400    0.000     16.800
 
     Bill of materials
     Item                   Quantity   EUR each        EUR
@@ -555,8 +588,8 @@ test "a pipe that narrows gets the widest grade of each size" with scenarios {
     Open from 07-01 to 07-04, with flows for 1 season.
 
     Designs by cost, with the days supplied in their worst season
-    No.        EUR  Intake  Pipe mm  Nozzles  Full  Partly  Idle  Full in all
-      1  20,725.00  Spring  63/50    2 x N7      3       1     0            3
+    No.        EUR  Intake  Pipe mm  Nozzles  Battery  Full  Partly  Idle  Full in all  Generator kWh
+      1  20,725.00  Spring  63/50    2 x N7   none        3       1     0            3             19
 
     Design 1: intake Spring, with a fall of 150.00 m over 500.00 m of pipe
 
@@ -573,6 +606,10 @@ test "a pipe that narrows gets the widest grade of each size" with scenarios {
     Days supplied in each season
     Opening     Full  Partly  Idle  Days
     2025-07-01     3       1     0     4
+
+    Energy in each season, in kWh
+    Opening      Needed   Direct  Battery  Generator
+    2025-07-01  222.720  203.856    0.000     18.864
 
     Bill of materials
     Item                   Quantity   EUR each        EUR

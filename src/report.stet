@@ -14,6 +14,10 @@ pub fn euros(amount: Euros) -> Text { amount.text().with_commas() }
 
 fn bar(pressure: Bar) -> Text { pressure.text().without_trailing_zeros() }
 
+fn kilowatt_hours(watt_hours: i128) -> Text {
+  "{watt_hours / 1000}.{Int(watt_hours % 1000).zero_pad(3)}"
+}
+
 // A pressure that a pipe has to hold is never shown as less than it is.
 fn bar_rounded_up(pressure: Bar) -> Text {
   rounded = Hundredths.from_decimal(pressure, :ceiling) else panic("dropping places can't overflow")
@@ -55,7 +59,10 @@ pub fn rejections(rejected: [Rejection]) -> Text {
 
 pub fn design_list(proposals: [Proposal]) -> Text {
   var rows: List<List<Text>> = [
-    ["No.", "EUR", "Intake", "Pipe mm", "Nozzles", "Full", "Partly", "Idle", "Full in all"],
+    [
+      "No.", "EUR", "Intake", "Pipe mm", "Nozzles", "Battery", "Full", "Partly", "Idle",
+      "Full in all", "Generator kWh",
+    ],
   ]
   for i, proposal in proposals {
     design = proposal.design
@@ -68,10 +75,12 @@ pub fn design_list(proposals: [Proposal]) -> Text {
       design.penstock.route.intake.name,
       sizes.join("/"),
       "{design.schedule.steps.size} x {design.nozzle.name}",
+      design.battery?.name else "none",
       "{worst.full}",
       "{worst.partial}",
       "{worst.idle}",
       "{proposal.score.total}",
+      "{(proposal.most_generated() + 999) / 1000}",
     ])
   }
 
@@ -81,6 +90,8 @@ pub fn design_list(proposals: [Proposal]) -> Text {
     :left,
     :left,
     :left,
+    :left,
+    :right,
     :right,
     :right,
     :right,
@@ -98,6 +109,7 @@ pub fn design_details(number: Int, proposal: Proposal, project: Project) -> Text
     + sections(design.penstock)
     + nozzle_schedule(design)
     + season_tallies(proposal.tallies, project.history.seasons)
+    + season_energies(proposal.tallies, project.history.seasons)
     + materials(design.bill)
 }
 
@@ -153,6 +165,22 @@ fn season_tallies(tallies: [Tally], seasons: [Season]) -> Text {
   }
 
   labeled_figures("Days supplied in each season", rows)
+}
+
+fn season_energies(tallies: [Tally], seasons: [Season]) -> Text {
+  var rows: List<List<Text>> = [["Opening", "Needed", "Direct", "Battery", "Generator"]]
+  for i, season in seasons {
+    energy = tallies[i].energy
+    rows.push([
+      "{season.opens}",
+      kilowatt_hours(energy.total()),
+      kilowatt_hours(energy.direct),
+      kilowatt_hours(energy.battery),
+      kilowatt_hours(energy.generator),
+    ])
+  }
+
+  labeled_figures("Energy in each season, in kWh", rows)
 }
 
 fn materials(bill: Bill) -> Text {

@@ -46,6 +46,14 @@ pub fn Proposal.worst_season(self) -> Tally {
   @tallies.min_by(tally => (tally.full, -tally.idle)) else panic("there's a season")
 }
 
+// The most watt-hours that the generator makes in one season, which needn't be the worst.
+pub fn Proposal.most_generated(self) -> i128 {
+  claim any tally in @tallies { tally.energy.generator == result }
+  claim every tally in @tallies { tally.energy.generator <= result }
+
+  @tallies.map(tally => tally.energy.generator).max() else panic("there's a season")
+}
+
 // Why no design at an intake fully supplies the hut on any day.
 pub type Obstacle =
   | barrier(Point)

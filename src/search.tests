@@ -390,3 +390,10 @@ test "of seasons with equally few full days, the one with more idle days is the 
   expect Proposal { ..listed, tallies: [patchy, damp, dry] }.worst_season() == dry
   expect Proposal { ..listed, tallies: [dry, damp, patchy] }.worst_season() == dry
 }
+
+test "the generator's busiest season needn't be the worst" {
+  listed = study(sample_project([9, 9, 9, 9])).proposals[0]
+  damp = Tally { full: 1, partial: 3, idle: 0, energy: storage.Energy { generator: 30 } }
+  dry = Tally { full: 3, partial: 0, idle: 1, energy: storage.Energy { generator: 12_000 } }
+  expect Proposal { ..listed, tallies: [damp, dry, damp] }.most_generated() == 12_000
+}

@@ -30,6 +30,8 @@ pub fn Energy.plus(self, other: Energy) -> Energy {
   }
 }
 
+pub fn Energy.total(self) -> i128 { @direct + @battery + @generator }
+
 // An hour's or a day's energy, and the charge at its end.
 pub data Balance { energy: Energy, stored: Charge }
 

@@ -1,17 +1,17 @@
 Open from 06-10 to 09-30, with flows for 3 seasons.
 
 Designs by cost, with the days supplied in their worst season
-No.        EUR  Intake      Pipe mm  Nozzles  Full  Partly  Idle  Full in all
-  1  20,078.00  Footbridge  75       1 x N16    36      40    37          118
-  2  21,053.00  Footbridge  90/75    3 x N10    37      68     8          131
-  3  21,183.00  Footbridge  90       2 x N13    38      47    28          136
-  4  21,323.00  Footbridge  90       2 x N16    56      17    40          198
-  5  21,633.00  Footbridge  90       3 x N13    58      27    28          223
-  6  21,889.00  Footbridge  110/90   2 x N13    67      18    28          249
-  7  25,516.00  Gorge       75       1 x N13    74       0    39          250
-  8  25,846.00  Gorge       75       2 x N8     87      11    15          305
-  9  27,640.00  Gorge       90/75    3 x N6     89      24     0          311
- 10  30,901.00  Tarn        75/63    2 x N6     90      10    13          310
+No.        EUR  Intake      Pipe mm  Nozzles  Battery  Full  Partly  Idle  Full in all  Generator kWh
+  1  20,078.00  Footbridge  75       1 x N16  none       36      40    37          118           2859
+  2  21,053.00  Footbridge  90/75    3 x N10  none       37      68     8          131           1971
+  3  21,183.00  Footbridge  90       2 x N13  none       38      47    28          136           1965
+  4  21,323.00  Footbridge  90       2 x N16  none       56      17    40          198           2310
+  5  21,633.00  Footbridge  90       3 x N13  none       58      27    28          223           1896
+  6  21,889.00  Footbridge  110/90   2 x N13  none       67      18    28          249           1847
+  7  25,516.00  Gorge       75       1 x N13  none       74       0    39          250           2045
+  8  25,846.00  Gorge       75       2 x N8   none       87      11    15          305            928
+  9  27,640.00  Gorge       90/75    3 x N6   none       89      24     0          311            490
+ 10  30,901.00  Tarn        75/63    2 x N6   none       90      10    13          310            823
 
 Design 10: intake Tarn, with a fall of 194.00 m over 740.00 m of pipe
 
@@ -32,6 +32,12 @@ Opening     Full  Partly  Idle  Days
 2023-06-10   107       6     0   113
 2024-06-10   113       0     0   113
 2025-06-10    90      10    13   113
+
+Energy in each season, in kWh
+Opening       Needed    Direct  Battery  Generator
+2023-06-10  6124.800  5965.392    0.000    159.408
+2024-06-10  6124.800  6124.800    0.000      0.000
+2025-06-10  6124.800  5302.320    0.000    822.480
 
 Bill of materials
 Item                   Quantity   EUR each        EUR

@@ -1,14 +1,14 @@
 // The bill of materials.
 part proofs/bill
 
-import ./catalog { Nozzle, Pipe }
+import ./catalog { Battery, Nozzle, Pipe }
 import ./penstock { Penstock }
 import ./profile { Intake }
 import ./site { Site }
 import ./units { Euros, Metres, Price }
 
 // Pipe is counted in metres, and the rest in pieces.
-pub type Item = intake(Intake) | pipe(Pipe) | reducer | turbine | nozzle(Nozzle)
+pub type Item = intake(Intake) | pipe(Pipe) | reducer | turbine | nozzle(Nozzle) | battery(Battery)
 
 pub fn Item.label(self) -> Text {
   match self {
@@ -17,6 +17,7 @@ pub fn Item.label(self) -> Text {
     :reducer => "Reducer"
     :turbine => "Turbine"
     :nozzle(nozzle) => "Nozzle {nozzle.name}"
+    :battery(battery) => "Battery {battery.name}"
   }
 }
 
@@ -59,10 +60,12 @@ spec fn price_of(item: Item, hut: Site) -> Price {
     :reducer => hut.reducer_price
     :turbine => hut.turbine_price
     :nozzle(nozzle) => nozzle.price
+    :battery(battery) => battery.price
   }
 }
 
-// Apart from nozzles, the bill has just what this penstock needs, and all at the files' prices.
+// Apart from nozzles and a battery, the bill has just what this penstock needs, and all at the
+// files' prices.
 spec fn has_works(bill: Bill, penstock: Penstock, hut: Site) -> Bool {
   changes_size = any upper in penstock.sections {
     any lower in penstock.sections { upper.pipe.size != lower.pipe.size }
@@ -83,12 +86,15 @@ pub spec fn has_parts(
   penstock: Penstock,
   nozzle: Nozzle,
   count: Int,
+  battery: Battery?,
   hut: Site,
 ) -> Bool {
   opaque
-  has_works(bill, penstock, hut) and every kind: Nozzle {
-    bought(bill.lines, :nozzle(kind)) == if kind == nozzle { count } else { 0 }
-  }
+  has_works(bill, penstock, hut)
+    and every kind: Nozzle {
+      bought(bill.lines, :nozzle(kind)) == if kind == nozzle { count } else { 0 }
+    }
+    and every kind: Battery { bought(bill.lines, :battery(kind)) == Int(battery == kind) }
 }
 
 // There's enough of each kind of pipe to lay it, with less than a metre left over.
@@ -110,9 +116,9 @@ fn metres_to_buy(penstock: Penstock, pipe: Pipe) -> Size {
   needed.to_int(:ceiling)
 }
 
-// Everything but the nozzles, since many choices of those share one penstock.
+// Everything but the nozzles and the battery, since many choices of those share one penstock.
 pub fn without_nozzles(penstock: Penstock, hut: Site) -> Bill {
-  claim every nozzle: Nozzle { has_parts(result, penstock, nozzle, 0, hut) }
+  claim every nozzle: Nozzle { has_parts(result, penstock, nozzle, 0, none, hut) }
 
   intake = penstock.route.intake
   var bill = Bill { lines: [], total: 0 }
@@ -151,12 +157,33 @@ pub fn Bill.with_nozzles(take self, nozzle: Nozzle, count: Size) -> Bill {
   claim result.total.units == (old @total).units + nozzle.price.units * count
   claim every penstock: Penstock {
     every hut: Site {
-      if has_parts(old self, penstock, nozzle, 0, hut) {
-        has_parts(result, penstock, nozzle, count, hut)
+      if has_parts(old self, penstock, nozzle, 0, none, hut) {
+        has_parts(result, penstock, nozzle, count, none, hut)
       }
     }
   }
 
   @add(Line { item: :nozzle(nozzle), quantity: count, price: nozzle.price })
+  self
+}
+
+pub fn Bill.with_battery(take self, battery: Battery?) -> Bill {
+  claim result.total.units == (old @total).units + (battery?.price.units else 0)
+  claim every penstock: Penstock {
+    every nozzle: Nozzle {
+      every count: Int {
+        every hut: Site {
+          if has_parts(old self, penstock, nozzle, count, none, hut) {
+            has_parts(result, penstock, nozzle, count, battery, hut)
+          }
+        }
+      }
+    }
+  }
+
+  if battery is some(fitted) {
+    @add(Line { item: :battery(fitted), quantity: 1, price: fitted.price })
+  }
+
   self
 }

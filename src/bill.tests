@@ -37,3 +37,11 @@ test "a change of size needs a reducer" {
   ]
   expect bill.total == 11_860
 }
+
+test "a battery is the last item" {
+  bill = bill_for(samples.route([(0, 2090), (300, 2000)]), :uniform(50))
+  battery = Battery { name: "B5", capacity: 5, power: 3, efficiency: 90, price: 3999.5 }
+  expect bill.with_battery(battery).summary() == bill.summary() + ["1 Battery B5 3999.50"]
+  expect bill.with_battery(battery).total == bill.total + 3999.5
+  expect bill.with_battery(none).summary() == bill.summary()
+}

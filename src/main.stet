@@ -2,7 +2,7 @@
 import cli
 import io
 import system
-import ./catalog
+import ./catalog { Battery }
 import ./diary
 import ./profile
 import ./report
@@ -12,9 +12,10 @@ import ./sheet { Invalid }
 import ./site
 import ./units { Euros, Price }
 
-// Chooses the intake, pipes and nozzles for a mountain hut's water turbine.
+// Chooses the intake, pipes, nozzles and battery for a mountain hut's water turbine.
 data Options {
-  folder: cli.File,       // holds hut.json, flows.csv, profile.csv, pipes.csv and nozzles.csv
+  // holds hut.json, flows.csv, profile.csv, pipes.csv, nozzles.csv and any batteries.csv
+  folder: cli.File,
   budget: Budget?,        // list only the designs that cost no more than this
   design: DesignNumber?,  // show this design from the list, and not the most dependable
   days: Bool,             // print the design's days as CSV, in place of the report
@@ -59,6 +60,19 @@ fn load<T: Owned>(folder: Path, name: Str, parse: fn(Str) -> T fails Invalid) ->
   }
 }
 
+// Only a missing file means that there are no batteries. One that can't be read is a mistake.
+fn load_batteries(folder: Path) -> List<Battery> {
+  is_there = io.exists("{folder}/batteries.csv") catch e {
+    fail Failure { trouble: :bad_input, message: "{e.unquoted()}" }
+  }
+
+  if is_there {
+    load(folder, "batteries.csv", text => catalog.read_batteries(text))
+  } else {
+    []
+  }
+}
+
 fn load_project(folder: Path) -> Project {
   hut = load(folder, "hut.json", text => site.read(text))
   Project {
@@ -67,6 +81,7 @@ fn load_project(folder: Path) -> Project {
     routes: load(folder, "profile.csv", text => profile.read_routes(text)),
     pipes: load(folder, "pipes.csv", text => catalog.read_pipes(text)),
     nozzles: load(folder, "nozzles.csv", text => catalog.read_nozzles(text)),
+    batteries: load_batteries(folder),
   }
 }
 

@@ -1,9 +1,13 @@
 // These tests run the real main on a simulated machine.
 import csv
+import json
 import server/scenarios { CommandResult, run_command, start_command, write_file }
+import ./demand
+import ./samples
 
 const example_files: [(Str, [u8])] = embed "../example/"
 const expected_report: [u8] = embed "../test/example.out"
+const battery_header = "name,usable_kwh,max_kw,efficiency_percent,eur\n"
 
 fn with_example(scene: fn()) {
   scenarios.run(main, autostart: false, () => {
@@ -271,20 +275,24 @@ test "a reader that goes away ends the tool with 141" with scenarios {
 }
 
 // A hut below a spring, with a fall of 150 m over 500 m. It's open for a day for each flow, from
-// 1 July on. `pipes` and `nozzles` are the catalogs' rows.
+// 1 July on. `demand` is what its first period says, and the lists of texts are the catalogs' rows.
 data SmallHut {
-  watts: Int,
+  demand: Text,
   pipes: List<Text>,
   flows: List<units.Flow> = [6, 5, 4.2, 3.4, 2.6, 1.5],
   nozzles: List<Text> = ["N6,6,0.97,380", "N8,8,0.97,390"],
   max_nozzles: Int = 2,
+  batteries: List<Text> = [],
 }
 
-fn SmallHut.expect_result(self, expected: CommandResult) {
+fn steady(watts: Int) -> Text { "\"watts\": {watts}" }
+fn hourly(hours: [demand.Load]) -> Text { "\"hourly_watts\": {json.encode(hours)}" }
+
+fn SmallHut.with_files(self, scene: fn()) {
   settings = """
     \{
       "opens": "07-01", "closes": "07-0{@flows.size}",
-      "demand": [\{"from": "07-01", "watts": {@watts}}],
+      "demand": [\{"from": "07-01", {@demand}}],
       "reserved_flow_l_s": 1, "surge_allowance_bar": 2, "fittings_percent": 10,
       "efficiency_percent": 60, "max_nozzles": {@max_nozzles},
       "turbine_eur": 10000, "reducer_eur": 90
@@ -307,8 +315,16 @@ fn SmallHut.expect_result(self, expected: CommandResult) {
     write_file("hut/flows.csv", flows)
     write_file("hut/pipes.csv", pipes)
     write_file("hut/nozzles.csv", nozzles)
-    expect run_command("hut") == expected
+    if not @batteries.is_empty() {
+      write_file("hut/batteries.csv", battery_header + @batteries.join("\n"))
+    }
+
+    scene()
   })
+}
+
+fn SmallHut.expect_result(self, expected: CommandResult) {
+  @with_files(() => { expect run_command("hut") == expected })
 }
 
 fn SmallHut.expect_report(self, stdout: Str) { @expect_result(CommandResult { stdout }) }
@@ -320,7 +336,7 @@ fn SmallHut.expect_no_design(self, stdout: Str) {
 
 test "a cheaper, narrower grade doesn't hide the design that steel gives" with scenarios {
   hut = SmallHut {
-    watts: 2000,
+    demand: steady(2000),
     pipes: ["50,PE100 PN25,36.4,25,0.03,9.70", "50,Steel,53.0,40,0.05,14.00"],
   }
 
@@ -363,7 +379,7 @@ test "a cheaper, narrower grade doesn't hide the design that steel gives" with s
 
 test "an intake's most watts count the widest grade" with scenarios {
   hut = SmallHut {
-    watts: 9000,
+    demand: steady(9000),
     pipes: ["50,PE100 PN25,36.4,25,0.03,9.70", "50,Steel,53.0,40,0.05,14.00"],
   }
 
@@ -384,7 +400,7 @@ test "a cheaper, narrower grade doesn't raise the cost of the example's 87 days"
 
 test "both gradings compete for the one list" with scenarios {
   hut = SmallHut {
-    watts: 1050,
+    demand: steady(1050),
     pipes: [
       "50,PE100 PN25,36.4,25,0.03,9.70",
       "50,PE100 PN10,44.0,10,0.03,6.70",
@@ -432,7 +448,7 @@ test "both gradings compete for the one list" with scenarios {
 
 test "the widest grade is chosen for each stretch, of those that are rated for it" with scenarios {
   hut = SmallHut {
-    watts: 1300,
+    demand: steady(1300),
     pipes: [
       "50,PE100 PN25,36.4,25,0.03,9.70",
       "50,PVC-U PN10,45.2,10,0.01,11.00",
@@ -481,7 +497,7 @@ test "the widest grade is chosen for each stretch, of those that are rated for i
 
 test "of equal bores, the widest grading takes the cheaper and then the earlier" with scenarios {
   hut = SmallHut {
-    watts: 1800,
+    demand: steady(1800),
     pipes: [
       "50,PE100 PN25,36.4,25,0.03,9.70",
       "50,Stainless,53.0,40,0.05,31.00",
@@ -528,7 +544,7 @@ test "of equal bores, the widest grading takes the cheaper and then the earlier"
 
 test "of two gradings with the same cost and days, the cheapest stays" with scenarios {
   hut = SmallHut {
-    watts: 700,
+    demand: steady(700),
     pipes: ["50,PE100 PN25,36.4,25,0.03,14.00", "50,Steel,53.0,40,0.05,14.00"],
     flows: [6, 5, 4.2, 1.5],
     nozzles: ["N6,6,0.97,380"],
@@ -573,7 +589,7 @@ test "of two gradings with the same cost and days, the cheapest stays" with scen
 
 test "a pipe that narrows gets the widest grade of each size" with scenarios {
   hut = SmallHut {
-    watts: 2320,
+    demand: steady(2320),
     pipes: [
       "50,PE100 PN25,36.4,25,0.03,9.70",
       "50,Steel,53.0,40,0.05,14.00",
@@ -626,7 +642,7 @@ test "a pipe that narrows gets the widest grade of each size" with scenarios {
 
 test "rough steel below smooth PE slows the jets by its own roughness" with scenarios {
   hut = SmallHut {
-    watts: 1500,
+    demand: steady(1500),
     pipes: ["50,PE100 PN10,44.0,10,0.03,6.70", "50,Old steel,44.0,40,1.5,12.00"],
   }
 
@@ -635,4 +651,107 @@ test "rough steel below smooth PE slows the jets by its own roughness" with scen
     Intake Spring is ruled out: it gives at most 1139 W, which is less than the demand.
 
     """)
+}
+
+fn hut_with_meals(batteries: List<Text>) -> SmallHut {
+  SmallHut {
+    demand: hourly(samples.meals().hours),
+    pipes: ["90,PE100 PN25,65.6,25,0.03,20.00"],
+    flows: [7, 4, 1.5, 1.5, 1.5, 4],
+    nozzles: ["N8,8,0.97,390"],
+    batteries,
+  }
+}
+
+test "with no battery, a day is full only if the turbine meets its highest hour" with scenarios {
+  hut_with_meals([]).expect_report("""
+    Open from 07-01 to 07-06, with flows for 1 season.
+
+    Designs by cost, with the days supplied in their worst season
+    No.        EUR  Intake  Pipe mm  Nozzles  Battery  Full  Partly  Idle  Full in all  Generator kWh
+      1  23,780.00  Spring  90       2 x N8   none        1       2     3            1             81
+
+    Design 1: intake Spring, with a fall of 150.00 m over 500.00 m of pipe
+
+    Pipe sections, allowing 2 bar for surge
+    Pipe              From m    To m  Needs bar  Rated bar
+    90 mm PE100 PN25    0.00  500.00      16.72         25
+
+    Nozzles to open by the flow at the intake, leaving 1 L/s in the stream
+    Open  Stream from L/s  Takes L/s  Friction m  Jet m/s  Watts
+    1               3.591      2.591         6.1     51.5   2064
+    2               5.931      4.931        19.7     49.0   3558
+
+    Days supplied in each season
+    Opening     Full  Partly  Idle  Days
+    2025-07-01     1       2     3     6
+
+    Energy in each season, in kWh
+    Opening      Needed  Direct  Battery  Generator
+    2025-07-01  148.800  68.784    0.000     80.016
+
+    Bill of materials
+    Item                   Quantity   EUR each        EUR
+    Intake Spring                 1   3,000.00   3,000.00
+    Pipe 90 mm PE100 PN25     500 m      20.00  10,000.00
+    Turbine                       1  10,000.00  10,000.00
+    Nozzle N8                     2     390.00     780.00
+    Total                                       23,780.00
+
+    """)
+}
+
+test "designs with a battery and without compete for the one list" with scenarios {
+  hut_with_meals(["B5,5,3,90,4000", "B30,30,5,87.5,15000"]).expect_report("""
+    Open from 07-01 to 07-06, with flows for 1 season.
+
+    Designs by cost, with the days supplied in their worst season
+    No.        EUR  Intake  Pipe mm  Nozzles  Battery  Full  Partly  Idle  Full in all  Generator kWh
+      1  23,780.00  Spring  90       2 x N8   none        1       2     3            1             81
+      2  27,390.00  Spring  90       1 x N8   B5          3       1     2            3             70
+      3  38,390.00  Spring  90       1 x N8   B30         4       1     1            4             45
+
+    Design 3: intake Spring, with a fall of 150.00 m over 500.00 m of pipe
+
+    Pipe sections, allowing 2 bar for surge
+    Pipe              From m    To m  Needs bar  Rated bar
+    90 mm PE100 PN25    0.00  500.00      16.72         25
+
+    Nozzles to open by the flow at the intake, leaving 1 L/s in the stream
+    Open  Stream from L/s  Takes L/s  Friction m  Jet m/s  Watts
+    1               3.591      2.591         6.1     51.5   2064
+
+    Days supplied in each season
+    Opening     Full  Partly  Idle  Days
+    2025-07-01     4       1     1     6
+
+    Energy in each season, in kWh
+    Opening      Needed  Direct  Battery  Generator
+    2025-07-01  148.800  65.976   38.424     44.400
+
+    Bill of materials
+    Item                   Quantity   EUR each        EUR
+    Intake Spring                 1   3,000.00   3,000.00
+    Pipe 90 mm PE100 PN25     500 m      20.00  10,000.00
+    Turbine                       1  10,000.00  10,000.00
+    Nozzle N8                     1     390.00     390.00
+    Battery B30                   1  15,000.00  15,000.00
+    Total                                       38,390.00
+
+    """)
+}
+
+test "a battery can fully supply a day with no nozzle open" with scenarios {
+  hut_with_meals(["B5,5,3,90,4000", "B30,30,5,87.5,15000"]).with_files(() => {
+    expect run_command("hut --days").stdout == """
+      date,stream_l_s,nozzles,taken_l_s,left_l_s,watts,demand_watts,supply,direct_wh,battery_wh,generator_wh,stored_wh
+      2025-07-01,7.000,1,2.591,4.409,2064,3000,full,21992,2808,0,21289
+      2025-07-02,4.000,1,2.591,1.409,2064,3000,full,21992,2808,0,30000
+      2025-07-03,1.500,0,0.000,1.500,0,3000,full,0,24800,0,5200
+      2025-07-04,1.500,0,0.000,1.500,0,3000,partial,0,5200,19600,0
+      2025-07-05,1.500,0,0.000,1.500,0,3000,idle,0,0,24800,0
+      2025-07-06,4.000,1,2.591,1.409,2064,3000,full,21992,2808,0,21289
+
+      """
+  })
 }

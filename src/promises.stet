@@ -24,16 +24,23 @@ spec fn is_stream_for(stream: Stream, laid: Penstock, project: Project) -> Bool 
   stream.share == laid.route.intake.share and stream.reserve == project.hut.reserve
 }
 
+// A design has no battery, or one from the catalog.
+spec fn is_on_sale(battery: Battery?, project: Project) -> Bool {
+  if battery is some(fitted) { project.batteries.has(fitted) } else { true }
+}
+
 spec fn is_design_for(design: Design, project: Project) -> Bool {
   opaque
   count = design.schedule.steps.size
   is_laid_for(design.penstock, project)
     and is_stream_for(design.stream, design.penstock, project)
     and project.nozzles.has(design.nozzle)
-    and design.battery is none
+    and is_on_sale(design.battery, project)
     and 1 <= count <= project.hut.max_nozzles
     and operation.is_solved(design.schedule, design.penstock, design.nozzle, project.hut)
-    and bill.has_parts(design.bill, design.penstock, design.nozzle, count, project.hut)
+    and bill.has_parts(
+      design.bill, design.penstock, design.nozzle, count, design.battery, project.hut,
+    )
 }
 
 spec fn is_score_of(score: Score, design: Design, project: Project) -> Bool {

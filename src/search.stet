@@ -1,5 +1,5 @@
-// Tries every intake, grading, pipe sizing, nozzle and number of nozzles. None can be skipped as
-// plainly worse: a narrow pipe loses power, but it also draws less, and so may run on a drier day.
+// Tries every intake, grading, pipe sizing, nozzle, number of nozzles and battery. None is plainly
+// worse: a narrow pipe loses power, but it also draws less, and so may run on a drier day.
 part promises, proofs/search
 
 import ./bill { Bill }
@@ -20,6 +20,7 @@ pub data Project {
   routes: List<Route>,
   pipes: List<Pipe>,
   nozzles: List<Nozzle>,
+  batteries: List<Battery>,
 }
 
 pub data Design {
@@ -220,7 +221,8 @@ fn try_nozzle(
   proved require is_laid_for(laid, project),
     scores_for(scorer, laid, project),
     is_sound(best, project)
-  proved require project.nozzles.has(nozzle), bill.has_parts(works, laid, nozzle, 0, project.hut)
+  proved require project.nozzles.has(nozzle),
+    bill.has_parts(works, laid, nozzle, 0, none, project.hut)
   claim is_sound(best, project)
   claim keeps_cover(old best, best)
   claim every design: Design {
@@ -242,27 +244,71 @@ fn try_nozzle(
 
     count = schedule.steps.size
     found.most_watts = max(found.most_watts, schedule.steps[count - 1].watts)
-    score = scorer.score(schedule)
-    proof ranked_alike(project, laid, works, nozzle, schedule, scorer.stream, score)
-    if score.total == 0 { continue }
-    found.is_useful = true
 
-    // Nearly every candidate is beaten, so ask before copying it.
-    rank = Rank { cost: works.total + nozzle.price * count, score }
-    if best.covers(rank) { continue }
-    parts = works.with_nozzles(nozzle, count)
-    candidate = Design {
-      penstock: laid,
-      nozzle,
-      stream: scorer.stream,
-      schedule,
-      battery: none,
-      bill: parts,
+    // Of two designs with the same cost and days the first stays, so no battery goes first.
+    try_design(edit best, edit found, project, laid, scorer, works, nozzle, schedule, none)
+    for battery in project.batteries {
+      try_design(edit best, edit found, project, laid, scorer, works, nozzle, schedule, battery)
     }
-
-    prove is_design_for(candidate, project)
-    best.offer(rank, candidate)
   }
+}
+
+fn try_design(
+  edit best: Shortlist<Design>,
+  edit found: Findings,
+  project: Project,
+  laid: Penstock,
+  scorer: Scorer,
+  works: Bill,
+  nozzle: Nozzle,
+  schedule: Schedule,
+  battery: Battery?,
+) {
+  proved require is_laid_for(laid, project),
+    scores_for(scorer, laid, project),
+    is_sound(best, project)
+  proved require project.nozzles.has(nozzle),
+    bill.has_parts(works, laid, nozzle, 0, none, project.hut)
+  proved require operation.is_solved(schedule, laid, nozzle, project.hut),
+    1 <= schedule.steps.size <= project.hut.max_nozzles,
+    is_on_sale(battery, project)
+  claim is_sound(best, project)
+  claim keeps_cover(old best, best)
+  claim every design: Design {
+    if has_turbine(design, laid, nozzle, schedule.steps.size) and design.battery == battery {
+      is_covered(design, best, project)
+    }
+  }
+
+  score = if battery is none {
+    scorer.score(schedule)
+  } else {
+    full_days = project.history.seasons.map(
+      season => schedule.tally(scorer.stream, Storage.of(battery), season).full
+    )
+    Score { worst: full_days.min() else panic("there's a season"), total: full_days.sum() }
+  }
+
+  proof ranked_alike(project, laid, works, nozzle, schedule, battery, scorer.stream, score)
+  if score.total == 0 { return }
+  found.is_useful = true
+
+  // Nearly every candidate is beaten, so ask before copying it.
+  count = schedule.steps.size
+  rank = Rank { cost: works.total + nozzle.price * count + (battery?.price else 0), score }
+  if best.covers(rank) { return }
+  parts = works.with_nozzles(nozzle, count).with_battery(battery)
+  candidate = Design {
+    penstock: laid,
+    nozzle,
+    stream: scorer.stream,
+    schedule,
+    battery,
+    bill: parts,
+  }
+
+  prove is_design_for(candidate, project)
+  best.offer(rank, candidate)
 }
 
 // What's reported is counted again day by day, by the code that's proved to leave the reserve.

@@ -30,6 +30,7 @@ fn sample_project(
       Nozzle { ..samples.nozzle(7), price: 350 },
       Nozzle { ..samples.nozzle(11), price: 420 },
     ],
+    batteries: [],
   }
 }
 

@@ -27,18 +27,26 @@ proof fn same_goods_same_cost(a: [Line], b: [Line], hut: Site) {
   }
 }
 
-pub proof fn nozzles_add_their_price(
+pub proof fn parts_add_their_price(
   works: Bill,
   whole: Bill,
   penstock: Penstock,
   nozzle: Nozzle,
   count: Size,
+  battery: Battery?,
   hut: Site,
 ) {
-  require has_parts(works, penstock, nozzle, 0, hut), has_parts(whole, penstock, nozzle, count, hut)
-  claim whole.total.units == works.total.units + nozzle.price.units * count
+  require has_parts(works, penstock, nozzle, 0, none, hut)
+  require has_parts(whole, penstock, nozzle, count, battery, hut)
+  claim whole.total.units
+    == works.total.units + nozzle.price.units * count + (battery?.price.units else 0)
 
   lines = works.lines + [Line { item: :nozzle(nozzle), quantity: count, price: nozzle.price }]
-  same_goods_same_cost(lines, whole.lines, hut)
   prove cents(works.lines, hut) == works.total.units
+  if battery is some(fitted) {
+    last = Line { item: :battery(fitted), quantity: 1, price: fitted.price }
+    same_goods_same_cost(lines + [last], whole.lines, hut)
+  } else {
+    same_goods_same_cost(lines, whole.lines, hut)
+  }
 }

@@ -37,39 +37,47 @@ spec fn is_tried(
   }
 }
 
+spec fn has_turbine(design: Design, laid: Penstock, nozzle: Nozzle, count: Int) -> Bool {
+  design.penstock == laid and design.nozzle == nozzle and design.schedule.steps.size == count
+}
+
 spec fn keeps_cover(before: Shortlist<Design>, after: Shortlist<Design>) -> Bool {
   every rank: Rank {
     if before.covers(rank) { after.covers(rank) }
   }
 }
 
-// A design's pipe, nozzle and number of nozzles settle its cost and its score.
+// A design's pipe, nozzles and battery settle its cost and its score.
 proof fn ranked_alike(
   project: Project,
   laid: Penstock,
   works: Bill,
   nozzle: Nozzle,
   schedule: Schedule,
+  battery: Battery?,
   stream: Stream,
   score: Score,
 ) {
-  require bill.has_parts(works, laid, nozzle, 0, project.hut)
+  require bill.has_parts(works, laid, nozzle, 0, none, project.hut)
   require operation.is_solved(schedule, laid, nozzle, project.hut),
     is_stream_for(stream, laid, project)
-  require scoring.is_score(score, schedule, stream, Storage.of(none), project.history.seasons)
+  require scoring.is_score(score, schedule, stream, Storage.of(battery), project.history.seasons)
   claim every design: Design {
     every other: Score {
       if is_useful(design, other, project)
-          and design.penstock == laid
-          and design.nozzle == nozzle
-          and design.schedule.steps.size == schedule.steps.size {
+          and has_turbine(design, laid, nozzle, schedule.steps.size)
+          and design.battery == battery {
         other == score
           and design.bill.total.units
-            == works.total.units + nozzle.price.units * schedule.steps.size
+            == works.total.units
+              + nozzle.price.units * schedule.steps.size
+              + (battery?.price.units else 0)
       }
     }
   } by {
-    bill.nozzles_add_their_price(works, design.bill, laid, nozzle, schedule.steps.size, project.hut)
+    bill.parts_add_their_price(
+      works, design.bill, laid, nozzle, schedule.steps.size, battery, project.hut,
+    )
     prove identical(design.schedule.steps, schedule.steps)
   }
 }

@@ -127,10 +127,12 @@ test "no price with a mark for thousands is read as a smaller one" with scenario
     ("profile.csv", "2178,", "4800"),
     ("pipes.csv", "0.03,", "31.60"),
     ("nozzles.csv", "0.98,", "520"),
+    ("batteries.csv", "90,", "4000"),
   )
   written = each("1.000", "6.500", "120.250")
   has_semicolons = name != "hut.json" and each(false, true)
   with_example(() => {
+    write_file("hut/batteries.csv", battery_header + "B5,5,3,90,4000\n")
     change(name, before + price, before + written)
     if has_semicolons {
       change(name, ",", ";")
@@ -753,5 +755,130 @@ test "a battery can fully supply a day with no nozzle open" with scenarios {
       2025-07-06,4.000,1,2.591,1.409,2064,3000,full,21992,2808,0,21289
 
       """
+  })
+}
+
+test "a battery starts each season empty, under steady and hourly demand" with scenarios {
+  hours: List<demand.Load> = [
+    0, 0, 0, 0, 0, 0, 1000, 1000, 1000, 1000, 1000, 1000,
+    1000, 1000, 1000, 1000, 1000, 1000, 2500, 2500, 2500, 0, 0, 0,
+  ]
+  hut = SmallHut { ..hut_with_meals([]), demand: steady(500), flows: [4, 1, 4, 4], max_nozzles: 1 }
+  hut.with_files(() => {
+    change("hut.json", "500}", "500}, \{\"from\": \"07-03\", {hourly(hours)}}")
+    change("flows.csv", "2025", "2024")
+    change("flows.csv", "l_s\n", "l_s\n2025-07-01,1\n2025-07-02,4\n2025-07-03,1\n2025-07-04,4\n")
+    write_file(
+      "hut/batteries.csv",
+      "name;usable_kwh;max_kw;efficiency_percent;eur\nLead;12,5;0,75;81,25;3999,50\n",
+    )
+    expect run_command("hut --days").stdout == """
+      date,stream_l_s,nozzles,taken_l_s,left_l_s,watts,demand_watts,supply,direct_wh,battery_wh,generator_wh,stored_wh
+      2024-07-01,4.000,1,2.591,1.409,2064,500,full,12000,0,0,12500
+      2024-07-02,1.000,0,0.000,1.000,0,500,full,0,12000,0,500
+      2024-07-03,4.000,1,2.591,1.409,2064,2500,full,18192,1308,0,11981
+      2024-07-04,4.000,1,2.591,1.409,2064,2500,full,18192,1308,0,12500
+      2025-07-01,1.000,0,0.000,1.000,0,500,idle,0,0,12000,0
+      2025-07-02,4.000,1,2.591,1.409,2064,500,full,12000,0,0,12500
+      2025-07-03,1.000,0,0.000,1.000,0,2500,partial,0,11250,8250,1250
+      2025-07-04,4.000,1,2.591,1.409,2064,2500,full,18192,1308,0,12500
+
+      """
+  })
+}
+
+test "a weak battery isn't listed, and of two as good the earlier stays" with scenarios {
+  batteries: List<Text> = ["Weak,50,0.5,100,100", "First,5,3,90,4000", "Second,8,3,90,4000"]
+  SmallHut { ..hut_with_meals(batteries), flows: [7, 4, 4] }.expect_report("""
+    Open from 07-01 to 07-03, with flows for 1 season.
+
+    Designs by cost, with the days supplied in their worst season
+    No.        EUR  Intake  Pipe mm  Nozzles  Battery  Full  Partly  Idle  Full in all  Generator kWh
+      1  23,780.00  Spring  90       2 x N8   none        1       2     0            1              6
+      2  27,390.00  Spring  90       1 x N8   First       3       0     0            3              0
+
+    Design 2: intake Spring, with a fall of 150.00 m over 500.00 m of pipe
+
+    Pipe sections, allowing 2 bar for surge
+    Pipe              From m    To m  Needs bar  Rated bar
+    90 mm PE100 PN25    0.00  500.00      16.72         25
+
+    Nozzles to open by the flow at the intake, leaving 1 L/s in the stream
+    Open  Stream from L/s  Takes L/s  Friction m  Jet m/s  Watts
+    1               3.591      2.591         6.1     51.5   2064
+
+    Days supplied in each season
+    Opening     Full  Partly  Idle  Days
+    2025-07-01     3       0     0     3
+
+    Energy in each season, in kWh
+    Opening     Needed  Direct  Battery  Generator
+    2025-07-01  74.400  65.976    8.424      0.000
+
+    Bill of materials
+    Item                   Quantity   EUR each        EUR
+    Intake Spring                 1   3,000.00   3,000.00
+    Pipe 90 mm PE100 PN25     500 m      20.00  10,000.00
+    Turbine                       1  10,000.00  10,000.00
+    Nozzle N8                     1     390.00     390.00
+    Battery First                 1   4,000.00   4,000.00
+    Total                                       27,390.00
+
+    """)
+}
+
+test "an intake is ruled out if no battery can carry its highest hour" with scenarios {
+  SmallHut { ..hut_with_meals(["Tiny,1,3,90,900"]), max_nozzles: 1 }.expect_no_design("""
+    Open from 07-01 to 07-06, with flows for 1 season.
+    Intake Spring is ruled out: it gives at most 2064 W, which is less than the demand.
+
+    """)
+}
+
+test "an intake that needs a battery isn't ruled out, and the budget counts it" with scenarios {
+  SmallHut { ..hut_with_meals(["B5,5,3,90,4000"]), max_nozzles: 1 }.with_files(() => {
+    exact = run_command("hut --budget 27390")
+    expect exact.exit_code == 0 and not exact.stdout.contains("ruled out")
+    expect run_command("hut --budget 27389.99").stderr
+      == "hut-turbine: the cheapest design costs 27,390.00 EUR, which is over the budget\n"
+  })
+}
+
+test "a mistake in the hourly demand names the setting" with scenarios {
+  SmallHut { ..hut_with_meals([]), demand: hourly(samples.meals().hours[..23]) }.expect_result(
+    refusal(`hut.json: "demand[0].hourly_watts": must have 24 numbers, one for each hour`)
+  )
+}
+
+test "a mistake in the batteries names the file" with scenarios {
+  hut_with_meals(["B5,5,3,90,4000", "B5,10,3,90,7000"])
+    .expect_result(refusal("batteries.csv: B5 is listed twice"))
+}
+
+test "batteries that can't be read aren't taken for none" with scenarios {
+  with_example(() => {
+    write_file("hut/batteries.csv", [u8(0xff), 0xfe])
+    printed = run_command("hut")
+    expect printed.exit_code == 2 and printed.stderr.starts_with("hut-turbine: hut/batteries.csv: ")
+  })
+}
+
+test "a battery's name can't send control characters to the terminal" with scenarios {
+  hut_with_meals(["B\u{1b}5,5,3,90,4000"]).with_files(() => {
+    printed = run_command("hut").stdout
+    expect printed.contains("\nBattery B") and not printed.contains("\u{1b}")
+  })
+}
+
+// In each case a battery costs what a second nozzle does, or nothing, and every day is full.
+test "among equal designs, fewer nozzles come first, and then no battery" with scenarios {
+  (battery, watts, expected) = each(
+    ("Cheap,5,3,90,390", 3000, " 23,780.00  Spring  90       1 x N8   Cheap "),
+    ("Free,5,3,90,0", 2000, " 23,390.00  Spring  90       1 x N8   none "),
+  )
+  hours: List<demand.Load> = samples.meals().hours.map(load => min(load, watts))
+  SmallHut { ..hut_with_meals([battery]), demand: hourly(hours), flows: [7, 7] }.with_files(() => {
+    lines = run_command("hut").stdout.lines()
+    expect lines[4].contains(expected) and lines[5] == ""
   })
 }

@@ -12,7 +12,7 @@ const profile_text = """
   Hut,400,2000,,
   """
 
-// The flows are for 1 to 4 July of 2023, and then of 2024.
+// The flows are for 1 to 4 July of 2023, and then of each later year.
 fn sample_project(
   flows: [Flow],
   hut: Site = samples.summer_hut(),
@@ -35,7 +35,7 @@ fn sample_project(
 }
 
 // A plain model, which shares only the jet solver and the laying of pipe with the search. It counts
-// in cents and millilitres, and goes through every day with every number of nozzles open.
+// in cents and millilitres, tries every number of nozzles on every day, and runs every hour.
 data Merit { cents: Int, worst: Int, total: Int }
 
 fn model_cents(project: Project, laid: Penstock, nozzle: Nozzle, count: Int) -> Int {
@@ -53,26 +53,61 @@ fn model_cents(project: Project, laid: Penstock, nozzle: Nozzle, count: Int) -> 
   cents + (sizes.size - 1) * project.hut.reducer_price.units
 }
 
-fn model_merit(project: Project, laid: Penstock, nozzle: Nozzle, count: Int) -> Merit {
+// The most whole watts that any number of open nozzles gives, on each day of each season.
+fn model_watts(project: Project, laid: Penstock, nozzle: Nozzle, count: Int) -> List<List<Int>> {
   hut = project.hut
   var choices = List<hydraulics.Jets>()
   for open in 1..=count {
     if hydraulics.jets(laid, nozzle, open, hut.fittings) is some(jets) { choices.push(jets) }
   }
 
-  full_days = project.history.seasons.map(season => season.days.count(day => {
+  project.history.seasons.map(season => season.days.map(day => {
     spare = day.gauged.units * laid.route.intake.share.units / 10_000 - hut.reserve.units
-    choices.any(jets => {
-      jets.flow * 1e6 <= F64(spare)
-        and day.demand.hours.all(load => jets.power * F64(hut.efficiency) / 100.0 >= F64(load))
-    })
+    power = choices.filter(jets => jets.flow * 1e6 <= F64(spare)).map(jets => jets.power).max()
+    ((power else 0.0) * F64(hut.efficiency) / 100.0).floor().to_int() else panic("it's finite")
   }))
+}
 
-  Merit {
-    cents: model_cents(project, laid, nozzle, count),
-    worst: full_days.min() else panic("there's a season"),
-    total: full_days.sum(),
+fn model_full_days(days: [seasons.Day], watts: [Int], battery: Battery?) -> Int {
+  var charge = 0, full = 0
+  for i, day in days {
+    var generated = 0
+    for load in day.demand.hours {
+      var lacking = max(load - watts[i], 0)
+      if battery is some(fitted) {
+        taken = min(max(watts[i] - load, 0), fitted.power.units)
+        charge = min(charge + taken * fitted.efficiency.units / 10_000, fitted.capacity.units)
+        given = min(lacking, min(charge, fitted.power.units))
+        charge -= given
+        lacking -= given
+      }
+
+      generated += lacking
+    }
+
+    if generated == 0 { full += 1 }
   }
+
+  full
+}
+
+// With no battery, and with each.
+fn model_merits(project: Project, laid: Penstock, nozzle: Nozzle, count: Int) -> List<Merit> {
+  watts = model_watts(project, laid, nozzle, count)
+  var batteries: List<Battery?> = [none]
+  for battery in project.batteries { batteries.push(battery) }
+
+  batteries.map(battery => {
+    full_days = List.filled_by(watts.size, i => {
+      model_full_days(project.history.seasons[i].days, watts[i], battery)
+    })
+
+    Merit {
+      cents: model_cents(project, laid, nozzle, count) + (battery?.price.units else 0),
+      worst: full_days.min() else panic("there's a season"),
+      total: full_days.sum(),
+    }
+  })
 }
 
 fn model_sizings(route: Route, pipes: [Pipe]) -> List<penstock.Sizing> {
@@ -96,7 +131,7 @@ fn model(project: Project) -> List<Merit> {
           else continue
         for nozzle in project.nozzles {
           for count in 1..=project.hut.max_nozzles {
-            all.push(model_merit(project, laid, nozzle, count))
+            all.append(model_merits(project, laid, nozzle, count))
           }
         }
       }
@@ -198,6 +233,48 @@ test "lists the same costs and days as a plain model, from a catalog of mixed ma
   sample = sample_project(flows_at(levels))
   project = Project { ..sample, pipes: sample.pipes + offered(offers) }
   expect merits(study(project)) == model(project)
+}
+
+// It holds up to 15.1 kWh, gives up to 1.51 kW, and costs up to 1,500 euros.
+data BatteryOffer { capacity: Level, power: Level, efficiency: Level, price: Level }
+
+fn BatteryOffer.battery(self, number: Int) -> Battery {
+  Battery {
+    name: "Offer {number}",
+    capacity: units.Kilos.units(100 + @capacity * 1000),
+    power: units.Kilos.units(10 + @power * 100),
+    efficiency: units.Percent.units(10_000 - @efficiency * 333),
+    price: Euros(@price * 100),
+  }
+}
+
+// The hut's demand is steady for two days, and then changes every three hours.
+test "lists the same costs and days as a plain model, with hourly demand and batteries" (
+  levels: [Level; 12],
+  steady: Level,
+  loads: [Level; 8],
+  offers: [BatteryOffer; 2],
+) {
+  sample = samples.summer_hut()
+  hourly_watts = List.filled_by(24, hour => demand.Load(loads[hour / 3] * 120 + hour % 3))
+  hut = Site {
+    ..sample,
+    demand: [
+      site.Period { ..sample.demand[0], watts: 100 + steady * 60 },
+      site.Period { ..sample.demand[1], watts: none, hourly_watts },
+    ],
+  }
+
+  batteries = List.filled_by(offers.size, i => offers[i].battery(i))
+  project = Project { ..sample_project(flows_at(levels), hut), batteries }
+  found = study(project)
+  expect merits(found) == model(project)
+
+  // An intake is ruled out just if none of its designs is useful, however well the others do.
+  for route in project.routes {
+    expect found.rejections.any(rejection => rejection.intake == route.intake)
+      == model(Project { ..project, routes: [route] }).is_empty()
+  }
 }
 
 // The sample's catalog is of one material, whose cheaper grades are also wider.

@@ -141,3 +141,43 @@ pub spec fn is_balanced(
     and (energy.battery + balance.stored - start) * 10_000
       <= put_in(storage, watts, hours) * storage.efficiency.units
 }
+
+// What a day does to the battery, whatever charge it begins with. Each hour moves the charge by a
+// fixed amount and stops it at empty or full, so the whole day also moves it between two limits.
+// The day is fully supplied if it begins with the charge `needed`, which may be more than fits.
+pub data Effect { shift: Int, least: Charge, most: Charge, needed: Int }
+
+pub fn Effect.charge_after(self, start: Charge) -> Charge {
+  max(min(start + @shift, @most), @least)
+}
+
+pub spec fn is_effect(effect: Effect, storage: Storage, watts: Int, hours: [Load]) -> Bool {
+  effect.least <= effect.most <= storage.capacity and every start in 0..storage.capacity + 1 {
+    charge_after(storage, start, watts, hours)
+        == max(min(start + effect.shift, effect.most), effect.least)
+      and is_met(storage, start, watts, hours) == (start >= effect.needed)
+  }
+}
+
+pub fn Storage.effect(self, watts: Size, needs: Demand) -> Effect {
+  claim is_effect(result, self, watts, needs.hours)
+
+  var shift = 0, least: Charge = 0, most = @capacity, needed = 0
+  for done, load in needs.hours {
+    invariant is_effect(Effect { shift, least, most, needed }, self, watts, needs.hours[..done])
+
+    shortfall = load - watts
+    if shortfall > min(most, @power) {
+      needed = @capacity + 1
+    } else if shortfall > least {
+      needed = max(needed, shortfall - shift)
+    }
+
+    change: Int = if shortfall > 0 { -min(shortfall, @power) } else { @gain(-shortfall) }
+    shift += change
+    least = (least + change).clamp(0, @capacity)
+    most = (most + change).clamp(0, @capacity)
+  }
+
+  Effect { shift, least, most, needed }
+}

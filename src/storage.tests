@@ -47,4 +47,25 @@ test "the largest demand and battery don't overflow" {
   expect huge.run_day(most, 0, Demand.steady(Int.max_value())).energy.generator
     == i128(Int.max_value()) * 24 - most
   expect huge.run_day(most, 1 << 56, Demand.steady(1)).stored == most
+  expect huge.effect(0, Demand.steady(Int.max_value())).needed > most
+}
+
+// Small numbers, so that the battery often fills, empties or just lasts.
+type Level = Int where 0 <= it <= 15
+
+test "a day's effect is what running its hours gives, from any charge" (
+  loads: [Level; 24],
+  watts: Level,
+  capacity: Level,
+  power: Level,
+  efficiency: Share,
+) {
+  store = Storage { capacity: capacity * 3, power, efficiency }
+  needs = Demand { hours: List.filled_by(24, hour => Load(loads[hour] + Int(hour == 18))) }
+  effect = store.effect(watts, needs)
+  for start in 0..=store.capacity {
+    day = store.run_day(start, watts, needs)
+    expect effect.charge_after(start) == day.stored
+    expect (start >= effect.needed) == (day.energy.supply() == :full)
+  }
 }

@@ -75,6 +75,16 @@ pub fn Stream.needed_for(self, step: Step) -> LitresPerSecond {
   step.draw + @reserve
 }
 
+// The most nozzles that this flow at the intake can feed.
+pub fn Schedule.open_at(self, stream: Stream, flow: LitresPerSecond) -> Size {
+  at = @steps.find_last_where(step => stream.needed_for(step) <= flow) else return 0
+  at + 1
+}
+
+pub fn Schedule.watts_with(self, open: Size) -> Size {
+  if open == 0 { 0 } else { @steps[open - 1].watts }
+}
+
 pub data Outcome { nozzles: Size, taken: LitresPerSecond, watts: Size }
 
 // Opens as many nozzles as the day's water allows.
@@ -99,11 +109,9 @@ pub fn Schedule.run(self, stream: Stream, day: Day) -> Outcome {
   claim result.watts == watts_on(self, stream, day)
   claim (result.watts >= day.demand.peak()) == can_supply(self, stream, day)
 
-  flow = stream.flow(day.gauged)
-  at = @steps.find_last_where(step => stream.needed_for(step) <= flow)
-    else return Outcome { nozzles: 0, taken: 0, watts: 0 }
-  open = @steps[at]
-  Outcome { nozzles: at + 1, taken: open.draw, watts: open.watts }
+  nozzles = @open_at(stream, stream.flow(day.gauged))
+  if nozzles == 0 { return Outcome { nozzles, taken: 0, watts: 0 } }
+  Outcome { nozzles, taken: @steps[nozzles - 1].draw, watts: @watts_with(nozzles) }
 }
 
 spec fn leaves_reserve(taken: LitresPerSecond, stream: Stream, day: Day) -> Bool {

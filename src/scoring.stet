@@ -1,6 +1,7 @@
-// Counts a schedule's fully supplied days by binary search, since going through every day for
-// every candidate would take too long.
+// Counts a candidate's fully supplied days, since running every hour for every candidate would take
+// too long. With no battery the order of the days doesn't matter, so a binary search does it.
 import ./operation { Schedule, Stream, can_supply, days_supplied }
+import ./replay { Replay }
 import ./seasons { Day, Season }
 import ./shortlist { Score }
 import ./storage { Storage }
@@ -49,7 +50,9 @@ pub type Scorer {
   pub readonly stream: Stream,
   pub readonly seasons: ProofOnly<List<Season>>,
   groups: List<List<Group>>,
+  replay: Replay,
 }
+  claim @replay.stream == @stream and @replay.seasons == @seasons
   claim @groups.size == @seasons.size
   claim every i, season in @seasons { stands_for(@groups[i], @stream, season) }
 
@@ -60,6 +63,7 @@ pub fn Scorer.new(stream: Stream, seasons: List<Season>) -> Scorer {
     stream,
     seasons: proof_only(seasons),
     groups: seasons.map(season => groups(stream, season)),
+    replay: Replay(stream, seasons),
   }
 }
 
@@ -100,11 +104,15 @@ fn group(stream: Stream, demand: Watts, days: [Day]) -> Group {
   Group { demand, flows: days.map(day => stream.flow(day.gauged)).sorted() }
 }
 
-pub fn Scorer.score(self, schedule: Schedule) -> Score {
-  claim is_score(result, schedule, @stream, Storage.of(none), @seasons)
+pub fn Scorer.score(self, schedule: Schedule, store: Storage) -> Score {
+  claim is_score(result, schedule, @stream, store, @seasons)
 
-  counts = @groups.map(season => season_days(season, schedule, @stream))
-  prove every i, season in @seasons { counts[i] == supplied_unaided(schedule, @stream, season) }
+  counts = if store.capacity == 0 {
+    @groups.map(season => season_days(season, schedule, @stream))
+  } else {
+    @replay.full_days(schedule, store)
+  }
+
   Score { worst: counts.min() else panic("there's a season"), total: counts.sum() }
 }
 

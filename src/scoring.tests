@@ -8,7 +8,7 @@ fn score(flows: [Str]) -> Score {
 
   var schedule = Schedule.new()
   while schedule.add_nozzle(samples.steady_slope(), samples.nozzle(6), hut) {}
-  Scorer(Stream { share: 100, reserve: 1 }, history.seasons).score(schedule)
+  Scorer(Stream { share: 100, reserve: 1 }, history.seasons).score(schedule, Storage.of(none))
 }
 
 // The first two days need one nozzle and 2.269 L/s, and the others need two and 3.288 L/s.

@@ -280,15 +280,7 @@ fn try_design(
     }
   }
 
-  score = if battery is none {
-    scorer.score(schedule)
-  } else {
-    full_days = project.history.seasons.map(
-      season => schedule.tally(scorer.stream, Storage.of(battery), season).full
-    )
-    Score { worst: full_days.min() else panic("there's a season"), total: full_days.sum() }
-  }
-
+  score = scorer.score(schedule, Storage.of(battery))
   proof ranked_alike(project, laid, works, nozzle, schedule, battery, scorer.stream, score)
   if score.total == 0 { return }
   found.is_useful = true

@@ -2,7 +2,7 @@
 """Runs the built program on a large project, and checks what it prints against the input files.
 
 The arguments, which are optional, are the number of surveyed points, and then `mixed` to have a
-wider and rougher steel on sale beside the PE.
+wider and rougher steel on sale beside the PE, or `batteries` for hourly demand and four batteries.
 """
 import csv, datetime, json, math, os, random, re, subprocess, sys
 from collections import Counter
@@ -10,6 +10,7 @@ from decimal import Decimal
 
 POINTS = int(sys.argv[1]) if len(sys.argv) > 1 else 100
 IS_MIXED = sys.argv[2:] == ["mixed"]
+HAS_BATTERIES = sys.argv[2:] == ["batteries"]
 YEARS, RESERVE, SURGE = 40, Decimal("1.5"), Decimal("2.5")
 random.seed(1)
 
@@ -87,10 +88,23 @@ for offset in range(YEARS * 365):
 write("flows.csv", "date,flow_l_s", gauged.items())
 
 demand = {"06-01": 2000, "07-01": 4500, "09-01": 3000, "09-20": 1200}
+periods = [{"from": day, "watts": watts} for day, watts in demand.items()]
+loads = {day: [watts] * 24 for day, watts in demand.items()}
+batteries = []
+if HAS_BATTERIES:
+    meals = [30] * 6 + [180] * 2 + [60] * 4 + [180] * 2 + [70] * 3 + [230] * 3 + [100] * 2 + [40] * 2
+    loads = {day: [watts * percent // 100 for percent in meals] for day, watts in demand.items()}
+    periods = [{"from": day, "hourly_watts": hours} for day, hours in loads.items()]
+    batteries = [
+        ["B5", 5, 3, 90, 4000], ["B10", 10, 5, 92.5, 7000],
+        ["B20", 20, 6, 90, 12000], ["B60", 60, 10, 87.5, 30000],
+    ]
+    write("batteries.csv", "name,usable_kwh,max_kw,efficiency_percent,eur", batteries)
+
 with open("hut.json", "w") as file:
     json.dump({
         "opens": "06-01", "closes": "10-15",
-        "demand": [{"from": day, "watts": watts} for day, watts in demand.items()],
+        "demand": periods,
         "reserved_flow_l_s": float(RESERVE), "surge_allowance_bar": float(SURGE),
         "fittings_percent": 10, "efficiency_percent": 62, "max_nozzles": 6,
         "turbine_eur": 14000, "reducer_eur": 90,
@@ -122,6 +136,11 @@ count, _, nozzle = table(report, "Designs by cost")[-1][4].split()
 _, jet, _, nozzle_price = next(row for row in nozzles if row[0] == nozzle)
 prices |= {f"Intake {intake}": intake_price, "Reducer": 90, "Turbine": 14000}
 prices[f"Nozzle {nozzle}"] = nozzle_price
+battery = table(report, "Designs by cost")[-1][5]
+_, kwh, kw, efficiency, prices[f"Battery {battery}"] = next(
+    row for row in batteries + [["none", 0, 0, 0, None]] if row[0] == battery
+)
+assert (battery != "none") == HAS_BATTERIES == (lines[-1][0] == f"Battery {battery}")
 assert all(euros(price) == prices[item] for item, _, price, _ in lines)
 assert bought[f"Nozzle {nozzle}"] == int(count)
 
@@ -138,7 +157,7 @@ for opened, needed, taken, _, _, watts in table(report, "Nozzles to open"):
     steps.append((Decimal(taken), int(watts)))
 assert len(steps) == int(count) + 1
 
-supply = Counter()
+supply, energy, charges = Counter(), Counter(), Counter()
 for day in csv.DictReader(run("--days").splitlines()):
     taken = Decimal(day["taken_l_s"])
     left = gauged[day["date"]] * shares[intake] / 100 - taken
@@ -147,11 +166,24 @@ for day in csv.DictReader(run("--days").splitlines()):
     spare = left + taken - RESERVE
     opened = max(n for n, (draw, _) in enumerate(steps) if n == 0 or draw <= spare)
     assert (int(day["nozzles"]), taken, int(day["watts"])) == (opened, *steps[opened])
-    needs = demand[max(begins for begins in demand if begins <= day["date"][5:])]
-    assert int(day["demand_watts"]) == needs
-    assert (day["supply"] == "full") == (steps[opened][1] >= needs)
+    needs = loads[max(begins for begins in loads if begins <= day["date"][5:])]
+    assert int(day["demand_watts"]) == max(needs)
     assert 0 <= left + taken - Decimal(day["stream_l_s"]) < Decimal("0.001")
-    supply[day["date"][:4], day["supply"]] += 1
+
+    year, watts, given = day["date"][:4], steps[opened][1], 0
+    for load in needs:
+        gain = int(min(max(watts - load, 0), kw * 1000) * Decimal(str(efficiency)) / 100)
+        drawn = min(max(load - watts, 0), kw * 1000, charges[year])
+        charges[year] = min(charges[year] + gain, kwh * 1000) - drawn
+        given += drawn
+    direct = sum(min(watts, load) for load in needs)
+    made = sum(needs) - direct - given
+    printed = [int(day[f"{column}_wh"]) for column in ("direct", "battery", "generator", "stored")]
+    assert printed == [direct, given, made, charges[year]], f"the energy on {day['date']}"
+    assert day["supply"] == ("full" if made == 0 else "idle" if made == sum(needs) else "partial")
+    supply[year, day["supply"]] += 1
+    for column, watt_hours in enumerate([sum(needs), direct, given, made]):
+        energy[year, column] += watt_hours
 
 seasons = table(report, "Days supplied")
 assert len(seasons) == YEARS
@@ -159,3 +191,10 @@ for opening, *counts, days in seasons:
     counts = [int(count) for count in counts]
     assert counts == [supply[opening[:4], kind] for kind in ("full", "partial", "idle")]
     assert sum(counts) == int(days) == 137
+
+energies = table(report, "Energy in each season")
+assert [row[0] for row in energies] == [row[0] for row in seasons]
+for opening, *cells in energies:
+    assert [Decimal(cell) * 1000 for cell in cells] == [energy[opening[:4], i] for i in range(4)]
+most_made = max(Decimal(row[-1]) for row in energies)
+assert int(table(report, "Designs by cost")[-1][-1]) == math.ceil(most_made)

@@ -1,0 +1,95 @@
+// Counts the days that a schedule fully supplies with a battery. They have to be taken in order,
+// but many have the same demand and power, so the hours of each kind of day are run only once.
+import ./demand { Demand }
+import ./operation { Schedule, Stream, charge_left, days_supplied, watts_on }
+import ./seasons { Day, Season }
+import ./storage { Charge, Effect, Storage }
+import ./units { LitresPerSecond }
+
+// A day's flow at the intake, and its demand's position in `demands`.
+data ShortDay { flow: LitresPerSecond, demand: Size }
+
+pub type Replay {
+  pub readonly stream: Stream,
+  pub readonly seasons: ProofOnly<List<Season>>,
+  demands: List<Demand>,
+  days: List<List<ShortDay>>,
+}
+  claim @days.size == @seasons.size
+  claim every i, season in @seasons { stands_for(@days[i], @demands, @stream, season.days) }
+
+spec fn stands_for(short: [ShortDay], demands: [Demand], stream: Stream, days: [Day]) -> Bool {
+  short.size == days.size and every i, day in days {
+    short[i].flow == stream.flow(day.gauged) and demands.get(short[i].demand) == day.demand
+  }
+}
+
+pub fn Replay.new(stream: Stream, seasons: List<Season>) -> Replay {
+  claim result.stream == stream and result.seasons == seasons
+
+  var demands = List<Demand>()
+  for season in seasons {
+    for day in season.days { demands.push_unique(day.demand) }
+  }
+
+  days = seasons.map(season => shortened(season.days, demands, stream))
+  Replay { stream, seasons: proof_only(seasons), demands, days }
+}
+
+fn shortened(days: [Day], demands: [Demand], stream: Stream) -> List<ShortDay> {
+  claim stands_for(result, demands, stream, days)
+
+  days.map(day => ShortDay {
+    flow: stream.flow(day.gauged),
+    demand: demands.find(day.demand) else panic("every demand was collected"),
+  })
+}
+
+// The effects that have been needed so far, by the number of open nozzles and then by the demand.
+type Known = List<List<Effect?>>
+
+spec fn is_right(known: Known, schedule: Schedule, store: Storage, demands: [Demand]) -> Bool {
+  known.size == schedule.steps.size + 1 and every open, row in known {
+    row.size == demands.size and every at, entry in row {
+      if entry is some(effect) {
+        storage.is_effect(effect, store, schedule.watts_with(open), demands[at].hours)
+      }
+    }
+  }
+}
+
+// The fully supplied days of each season.
+pub fn Replay.full_days(self, schedule: Schedule, store: Storage) -> List<Size> {
+  var known: Known = List.filled(schedule.steps.size + 1, List.filled(@demands.size, none))
+  var counts = List<Size>()
+  for at in 0..@days.size { counts.push(@season_days(at, schedule, store, edit known)) }
+  counts
+}
+
+fn Replay.season_days(
+  self,
+  at: Size,
+  schedule: Schedule,
+  store: Storage,
+  edit known: Known,
+) -> Size {
+  proved require at < @days.size, is_right(known, schedule, store, @demands)
+  claim is_right(known, schedule, store, @demands)
+  claim result == days_supplied(schedule, @stream, store, @seasons[at].days)
+
+  var full = 0, stored: Charge = 0
+  for done, day in @days[at] {
+    invariant is_right(known, schedule, store, @demands)
+    invariant stored == charge_left(schedule, @stream, store, @seasons[at].days[..done])
+    invariant full == days_supplied(schedule, @stream, store, @seasons[at].days[..done])
+
+    open = schedule.open_at(@stream, day.flow)
+    edit entry = known[open][day.demand]
+    effect = entry else store.effect(schedule.watts_with(open), @demands[day.demand])
+    if entry is none { entry = effect }
+    if stored >= effect.needed { full += 1 }
+    stored = effect.charge_after(stored)
+  }
+
+  full
+}

@@ -2,7 +2,9 @@
 // but many have the same demand and power, so the hours of each kind of day are run only once.
 import ./demand { Demand }
 import ./operation { Schedule, Stream, charge_left, days_supplied, watts_on }
+import ./scoring
 import ./seasons { Day, Season }
+import ./shortlist { Score }
 import ./storage { Charge, Effect, Storage }
 import ./units { LitresPerSecond }
 
@@ -58,12 +60,21 @@ spec fn is_right(known: Known, schedule: Schedule, store: Storage, demands: [Dem
   }
 }
 
-// The fully supplied days of each season.
-pub fn Replay.full_days(self, schedule: Schedule, store: Storage) -> List<Size> {
+// Returns none as soon as the score can't exceed `to_beat`, even if every remaining day is full.
+pub fn Replay.score_above(self, schedule: Schedule, store: Storage, to_beat: Score) -> Score? {
+  proved require @seasons.size >= 1
+  claim scoring.is_score_above(result, to_beat, schedule, @stream, store, @seasons)
+
   var known: Known = List.filled(schedule.steps.size + 1, List.filled(@demands.size, none))
-  var counts = List<Size>()
-  for at in 0..@days.size { counts.push(@season_days(at, schedule, store, edit known)) }
-  counts
+  all_days = @days.sum(days => days.size)
+  var at_most = Score { worst: all_days, total: all_days }
+  for at, days in @days {
+    full = @season_days(at, schedule, store, edit known)
+    at_most = Score { worst: min(at_most.worst, full), total: at_most.total - (days.size - full) }
+    if not at_most.exceeds(to_beat) { return none }
+  }
+
+  at_most
 }
 
 fn Replay.season_days(

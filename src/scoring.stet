@@ -25,6 +25,24 @@ pub spec fn is_score(
     }
 }
 
+// The answer is the score if that's better than `to_beat`, and none if it isn't.
+pub spec fn is_score_above(
+  answer: Score?,
+  to_beat: Score,
+  schedule: Schedule,
+  stream: Stream,
+  store: Storage,
+  seasons: [Season],
+) -> Bool {
+  if answer is some(score) {
+    is_score(score, schedule, stream, store, seasons) and score.exceeds(to_beat)
+  } else {
+    every score: Score {
+      if is_score(score, schedule, stream, store, seasons) { not score.exceeds(to_beat) }
+    }
+  }
+}
+
 spec fn supplied_unaided(schedule: Schedule, stream: Stream, season: Season) -> Int {
   season.days.count(day => can_supply(schedule, stream, day))
 }
@@ -104,16 +122,19 @@ fn group(stream: Stream, demand: Watts, days: [Day]) -> Group {
   Group { demand, flows: days.map(day => stream.flow(day.gauged)).sorted() }
 }
 
-pub fn Scorer.score(self, schedule: Schedule, store: Storage) -> Score {
-  claim is_score(result, schedule, @stream, store, @seasons)
+pub fn Scorer.score_above(self, schedule: Schedule, store: Storage, to_beat: Score) -> Score? {
+  proved require @seasons.size >= 1
+  claim is_score_above(result, to_beat, schedule, @stream, store, @seasons)
 
-  counts = if store.capacity == 0 {
-    @groups.map(season => season_days(season, schedule, @stream))
-  } else {
-    @replay.full_days(schedule, store)
+  if store.capacity > 0 { return @replay.score_above(schedule, store, to_beat) }
+
+  counts = @groups.map(season => season_days(season, schedule, @stream))
+  prove every i, season in @seasons {
+    counts[i] == days_supplied(schedule, @stream, store, season.days)
   }
 
-  Score { worst: counts.min() else panic("there's a season"), total: counts.sum() }
+  score = Score { worst: counts.min() else panic("there's a season"), total: counts.sum() }
+  if score.exceeds(to_beat) { score } else { none }
 }
 
 fn season_days(groups: [Group], schedule: Schedule, stream: Stream) -> Size {

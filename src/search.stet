@@ -280,15 +280,16 @@ fn try_design(
     }
   }
 
-  score = scorer.score(schedule, Storage.of(battery))
-  proof ranked_alike(project, laid, works, nozzle, schedule, battery, scorer.stream, score)
-  if score.total == 0 { return }
+  count = schedule.steps.size
+  cost = works.total + nozzle.price * count + (battery?.price else 0)
+  proof priced_alike(project, laid, works, nozzle, schedule, battery, scorer.stream)
+
+  // Nearly every candidate is beaten, which mostly shows in its first seasons. But until one of
+  // this intake's is useful, even a beaten one has to be scored, or the intake might be ruled out.
+  to_beat = if found.is_useful { best.best_for(cost) } else { shortlist.no_days }
+  score = scorer.score_above(schedule, Storage.of(battery), to_beat) else return
   found.is_useful = true
 
-  // Nearly every candidate is beaten, so ask before copying it.
-  count = schedule.steps.size
-  rank = Rank { cost: works.total + nozzle.price * count + (battery?.price else 0), score }
-  if best.covers(rank) { return }
   parts = works.with_nozzles(nozzle, count).with_battery(battery)
   candidate = Design {
     penstock: laid,
@@ -300,7 +301,7 @@ fn try_design(
   }
 
   prove is_design_for(candidate, project)
-  best.offer(rank, candidate)
+  best.offer(Rank { cost, score }, candidate)
 }
 
 // What's reported is counted again day by day, by the code that's proved to leave the reserve.

@@ -4,6 +4,8 @@ import ./units { Euros }
 // Days fully supplied, in the design's worst season and in all seasons together.
 pub data Score { worst: Size, total: Size }
 
+pub const no_days = Score { worst: 0, total: 0 }
+
 // The worst season decides, since that's when the hut would miss its generator.
 pub fn Score.exceeds(self, other: Score) -> Bool {
   @worst > other.worst or (@worst == other.worst and @total > other.total)
@@ -34,6 +36,13 @@ pub type Shortlist<T> { pub readonly entries: List<Entry<T>> }
 pub fn Shortlist.new() -> Shortlist<T> { Shortlist { entries: [] } }
 
 pub fn Shortlist.covers(self, rank: Rank) -> Bool { @entries.any(entry => entry.rank.covers(rank)) }
+
+// The score that a design of this cost has to exceed to be worth listing.
+pub fn Shortlist.best_for(self, cost: Euros) -> Score {
+  claim result == no_days or @covers(Rank { cost, score: result })
+
+  @entries.last_where(entry => entry.rank.cost <= cost)?.rank.score else no_days
+}
 
 // Of two designs with the same rank, the one that's offered first stays.
 pub fn Shortlist.offer(edit self, rank: Rank, take design: T) {

@@ -37,3 +37,13 @@ test "keeps just those that no other beats, and the first of a tie" (
 
   expect kept(offers.map(((cost, worst, total)) => rank(cost, worst, total))) == expected
 }
+
+test "the score to beat is the best that the cost already buys" {
+  var list = Shortlist<Int>()
+  (low, high) = (Score { worst: 1, total: 5 }, Score { worst: 2, total: 4 })
+  list.offer(Rank { cost: 100, score: low }, 1)
+  list.offer(Rank { cost: 200, score: high }, 2)
+  expect list.best_for(99.99) == no_days
+  expect list.best_for(each(100, 199.99)) == low
+  expect list.best_for(200) == high
+}

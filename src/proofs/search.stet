@@ -47,8 +47,8 @@ spec fn keeps_cover(before: Shortlist<Design>, after: Shortlist<Design>) -> Bool
   }
 }
 
-// A design's pipe, nozzles and battery settle its cost and its score.
-proof fn ranked_alike(
+// A design's pipe, nozzles and battery settle its cost, and all that its score depends on.
+proof fn priced_alike(
   project: Project,
   laid: Penstock,
   works: Bill,
@@ -56,28 +56,23 @@ proof fn ranked_alike(
   schedule: Schedule,
   battery: Battery?,
   stream: Stream,
-  score: Score,
 ) {
   require bill.has_parts(works, laid, nozzle, 0, none, project.hut)
   require operation.is_solved(schedule, laid, nozzle, project.hut),
     is_stream_for(stream, laid, project)
-  require scoring.is_score(score, schedule, stream, Storage.of(battery), project.history.seasons)
+
+  spec count = schedule.steps.size
   claim every design: Design {
-    every other: Score {
-      if is_useful(design, other, project)
-          and has_turbine(design, laid, nozzle, schedule.steps.size)
-          and design.battery == battery {
-        other == score
-          and design.bill.total.units
-            == works.total.units
-              + nozzle.price.units * schedule.steps.size
-              + (battery?.price.units else 0)
-      }
+    if is_design_for(design, project)
+        and has_turbine(design, laid, nozzle, count)
+        and design.battery == battery {
+      identical(design.schedule, schedule)
+        and design.stream == stream
+        and design.bill.total.units
+          == works.total.units + nozzle.price.units * count + (battery?.price.units else 0)
     }
   } by {
-    bill.parts_add_their_price(
-      works, design.bill, laid, nozzle, schedule.steps.size, battery, project.hut,
-    )
+    bill.parts_add_their_price(works, design.bill, laid, nozzle, count, battery, project.hut)
     prove identical(design.schedule.steps, schedule.steps)
   }
 }

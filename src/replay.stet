@@ -16,8 +16,9 @@ pub type Replay {
   pub readonly seasons: ProofOnly<List<Season>>,
   demands: List<Demand>,
   days: List<List<ShortDay>>,
+  driest: Size,
 }
-  claim @days.size == @seasons.size
+  claim @driest < @days.size and @days.size == @seasons.size
   claim every i, season in @seasons { stands_for(@days[i], @demands, @stream, season.days) }
 
 spec fn stands_for(short: [ShortDay], demands: [Demand], stream: Stream, days: [Day]) -> Bool {
@@ -35,7 +36,12 @@ pub fn Replay.new(stream: Stream, seasons: List<Season>) -> Replay {
   }
 
   days = seasons.map(season => shortened(season.days, demands, stream))
-  Replay { stream, seasons: proof_only(seasons), demands, days }
+  driest = seasons.find_min_by(season => median_flow(season)) else panic("there's a season")
+  Replay { stream, seasons: proof_only(seasons), demands, days, driest }
+}
+
+fn median_flow(season: Season) -> LitresPerSecond {
+  season.days.map(day => day.gauged).sorted()[season.days.size / 2]
 }
 
 fn shortened(days: [Day], demands: [Demand], stream: Stream) -> List<ShortDay> {
@@ -62,19 +68,23 @@ spec fn is_right(known: Known, schedule: Schedule, store: Storage, demands: [Dem
 
 // Returns none as soon as the score can't exceed `to_beat`, even if every remaining day is full.
 pub fn Replay.score_above(self, schedule: Schedule, store: Storage, to_beat: Score) -> Score? {
-  proved require @seasons.size >= 1
   claim scoring.is_score_above(result, to_beat, schedule, @stream, store, @seasons)
 
   var known: Known = List.filled(schedule.steps.size + 1, List.filled(@demands.size, none))
-  all_days = @days.sum(days => days.size)
-  var at_most = Score { worst: all_days, total: all_days }
-  for at, days in @days {
-    full = @season_days(at, schedule, store, edit known)
-    at_most = Score { worst: min(at_most.worst, full), total: at_most.total - (days.size - full) }
-    if not at_most.exceeds(to_beat) { return none }
+
+  // The driest season is likely to be the worst, so it alone settles most candidates.
+  var at_most = Score {
+    worst: @season_days(@driest, schedule, store, edit known),
+    total: @days.sum(days => days.size),
   }
 
-  at_most
+  for at, days in @days {
+    if not at_most.exceeds(to_beat) { return none }
+    full = @season_days(at, schedule, store, edit known)
+    at_most = Score { worst: min(at_most.worst, full), total: at_most.total - (days.size - full) }
+  }
+
+  if at_most.exceeds(to_beat) { at_most } else { none }
 }
 
 fn Replay.season_days(

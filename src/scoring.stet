@@ -123,7 +123,6 @@ fn group(stream: Stream, demand: Watts, days: [Day]) -> Group {
 }
 
 pub fn Scorer.score_above(self, schedule: Schedule, store: Storage, to_beat: Score) -> Score? {
-  proved require @seasons.size >= 1
   claim is_score_above(result, to_beat, schedule, @stream, store, @seasons)
 
   if store.capacity > 0 { return @replay.score_above(schedule, store, to_beat) }

@@ -24,9 +24,9 @@ spec fn is_stream_for(stream: Stream, laid: Penstock, project: Project) -> Bool 
   stream.share == laid.route.intake.share and stream.reserve == project.hut.reserve
 }
 
-// A design has no battery, or one from the catalog.
-spec fn is_on_sale(battery: Battery?, project: Project) -> Bool {
-  if battery is some(fitted) { project.batteries.has(fitted) } else { true }
+// It's no battery, or one of these.
+spec fn is_among(battery: Battery?, batteries: [Battery]) -> Bool {
+  if battery is some(fitted) { batteries.has(fitted) } else { true }
 }
 
 spec fn is_design_for(design: Design, project: Project) -> Bool {
@@ -35,7 +35,7 @@ spec fn is_design_for(design: Design, project: Project) -> Bool {
   is_laid_for(design.penstock, project)
     and is_stream_for(design.stream, design.penstock, project)
     and project.nozzles.has(design.nozzle)
-    and is_on_sale(design.battery, project)
+    and is_among(design.battery, project.batteries)
     and 1 <= count <= project.hut.max_nozzles
     and operation.is_solved(design.schedule, design.penstock, design.nozzle, project.hut)
     and bill.has_parts(

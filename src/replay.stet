@@ -79,6 +79,22 @@ pub fn Replay.score_above(self, schedule: Schedule, store: Storage, to_beat: Sco
   }
 
   for at, days in @days {
+    invariant is_right(known, schedule, store, @demands)
+    invariant at_most.total
+      == @seasons[..at].sum(season => days_supplied(schedule, @stream, store, season.days))
+        + @days[at..].sum(each => each.size)
+    invariant every season in @seasons[..at] {
+      at_most.worst <= days_supplied(schedule, @stream, store, season.days)
+    }
+
+    invariant any season in @seasons {
+      at_most.worst == days_supplied(schedule, @stream, store, season.days)
+    }
+
+    prove @seasons[at..].sum(season => days_supplied(schedule, @stream, store, season.days))
+      <= @days[at..].sum(each => each.size)
+    prove @seasons.sum(season => days_supplied(schedule, @stream, store, season.days))
+      <= at_most.total
     if not at_most.exceeds(to_beat) { return none }
     full = @season_days(at, schedule, store, edit known)
     at_most = Score { worst: min(at_most.worst, full), total: at_most.total - (days.size - full) }

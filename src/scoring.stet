@@ -1,5 +1,8 @@
 // Counts a candidate's fully supplied days, since running every hour for every candidate would take
 // too long. With no battery the order of the days doesn't matter, so a binary search does it.
+part proofs/scoring
+
+import ./demand { Load }
 import ./operation { Schedule, Stream, can_supply, days_supplied }
 import ./replay { Replay }
 import ./seasons { Day, Season }
@@ -130,6 +133,8 @@ pub fn Scorer.score_above(self, schedule: Schedule, store: Storage, to_beat: Sco
   counts = @groups.map(season => season_days(season, schedule, @stream))
   prove every i, season in @seasons {
     counts[i] == days_supplied(schedule, @stream, store, season.days)
+  } by {
+    with_no_capacity(schedule, @stream, store, season.days)
   }
 
   score = Score { worst: counts.min() else panic("there's a season"), total: counts.sum() }

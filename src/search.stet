@@ -247,7 +247,23 @@ fn try_nozzle(
 
     // Of two designs with the same cost and days the first stays, so no battery goes first.
     try_design(edit best, edit found, project, laid, scorer, works, nozzle, schedule, none)
-    for battery in project.batteries {
+    for done, battery in project.batteries {
+      invariant is_sound(best, project) and keeps_cover(old best, best)
+      invariant every design: Design {
+        if design.penstock == laid
+            and design.nozzle == nozzle
+            and design.schedule.steps.size < count {
+          is_covered(design, best, project)
+        }
+      }
+
+      invariant every design: Design {
+        if has_turbine(design, laid, nozzle, count)
+            and is_among(design.battery, project.batteries[..done]) {
+          is_covered(design, best, project)
+        }
+      }
+
       try_design(edit best, edit found, project, laid, scorer, works, nozzle, schedule, battery)
     }
   }
@@ -271,7 +287,7 @@ fn try_design(
     bill.has_parts(works, laid, nozzle, 0, none, project.hut)
   proved require operation.is_solved(schedule, laid, nozzle, project.hut),
     1 <= schedule.steps.size <= project.hut.max_nozzles,
-    is_on_sale(battery, project)
+    is_among(battery, project.batteries)
   claim is_sound(best, project)
   claim keeps_cover(old best, best)
   claim every design: Design {

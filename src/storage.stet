@@ -11,6 +11,10 @@ pub type Charge = Int where 0 <= it <= 1_000_000_000_000
 pub data Storage { capacity: Charge, power: Charge, efficiency: Share }
 
 pub fn Storage.of(battery: Battery?) -> Storage {
+  claim result.capacity == (battery?.capacity.units else 0)
+  claim result.power == (battery?.power.units else 0)
+  claim if battery is some(fitted) { result.efficiency == fitted.efficiency }
+
   fitted = battery else return Storage { capacity: 0, power: 0, efficiency: 100 }
   Storage {
     capacity: fitted.capacity.units,
@@ -73,6 +77,13 @@ pub spec fn is_met(storage: Storage, start: Int, watts: Int, hours: [Load]) -> B
     and load <= watts + min(charge_after(storage, start, watts, earlier), storage.power)
 }
 
+spec fn given_over(storage: Storage, start: Int, watts: Int, hours: [Load]) -> Int {
+  load = hours.last() else return 0
+  earlier = hours[..hours.size - 1]
+  given_over(storage, start, watts, earlier)
+    + given_in(storage, charge_after(storage, start, watts, earlier), watts, load)
+}
+
 // What the turbine puts into the battery in these hours, before the loss.
 pub spec fn put_in(storage: Storage, watts: Int, hours: [Load]) -> Int {
   hours.sum(load => taken_in(storage, watts, load))
@@ -133,6 +144,7 @@ pub spec fn is_balanced(
   energy = balance.energy
   energy.direct + energy.battery + energy.generator == hours.sum()
     and energy.direct == hours.sum(load => min(watts, load))
+    and energy.battery == given_over(storage, start, watts, hours)
     and energy.battery >= 0
     and energy.generator >= 0
     and (energy.generator == 0) == is_met(storage, start, watts, hours)

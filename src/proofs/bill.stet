@@ -45,6 +45,13 @@ pub proof fn parts_add_their_price(
   prove cents(works.lines, hut) == works.total.units
   if battery is some(fitted) {
     last = Line { item: :battery(fitted), quantity: 1, price: fitted.price }
+    prove every item: Item { bought(lines + [last], item) == bought(whole.lines, item) } by {
+      cases item
+      prove bought(lines + [last], item) == bought(lines, item) + Int(item == :battery(fitted))
+      prove bought(lines, item)
+        == bought(works.lines, item) + if item == :nozzle(nozzle) { count } else { 0 }
+    }
+
     same_goods_same_cost(lines + [last], whole.lines, hut)
   } else {
     same_goods_same_cost(lines, whole.lines, hut)

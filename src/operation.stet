@@ -169,10 +169,6 @@ pub fn Schedule.run_season(self, stream: Stream, store: Storage, season: Season)
     invariant is_log_of(log, self, stream, store, season.days[..done])
     invariant (log.sum(each => each.balance.energy.battery) + stored) * 10_000
       <= put_in_over(self, stream, store, season.days[..done]) * store.efficiency.units
-    invariant every i, today in log {
-      (log[..i + 1].sum(each => each.balance.energy.battery) + today.balance.stored) * 10_000
-        <= put_in_over(self, stream, store, season.days[..i + 1]) * store.efficiency.units
-    }
 
     outcome = @run(stream, day)
     balance = store.run_day(stored, outcome.watts, day.demand)

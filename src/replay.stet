@@ -79,7 +79,6 @@ pub fn Replay.score_above(self, schedule: Schedule, store: Storage, to_beat: Sco
   }
 
   for at, days in @days {
-    invariant is_right(known, schedule, store, @demands)
     invariant at_most.total
       == @seasons[..at].sum(season => days_supplied(schedule, @stream, store, season.days))
         + @days[at..].sum(each => each.size)

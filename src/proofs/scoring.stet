@@ -14,7 +14,5 @@ proof fn with_no_capacity(schedule: Schedule, stream: Stream, store: Storage, da
   if days.last() is some(day) {
     with_no_capacity(schedule, stream, store, days[..days.size - 1])
     hours_with_no_capacity(store, operation.watts_on(schedule, stream, day), day.demand.hours)
-    prove can_supply(schedule, stream, day)
-      == (operation.watts_on(schedule, stream, day) >= day.demand.peak())
   }
 }

@@ -1,8 +1,9 @@
 # hut-turbine
 
-Chooses the intake, pipe sizes and nozzles for a mountain hut's small water turbine. It tries every
-candidate, lists those that are worth their cost, and shows one in full: its pipe sections, how many
-nozzles to open at each flow, its days in each season and its bill of materials.
+Chooses the intake, pipe sizes, nozzles and battery for a mountain hut's small water turbine. It
+tries every candidate, lists those that are worth their cost, and shows one in full: its pipe
+sections, how many nozzles to open at each flow, its days and energy in each season and its bill of
+materials.
 
     stet release -o out/hut-turbine                     # builds it
     out/hut-turbine example                             # shows the most dependable design
@@ -14,8 +15,35 @@ nozzles to open at each flow, its days in each season and its bill of materials.
 are made up. The exit code is 1 if no design fully supplies a single day or fits the budget, 2 for a
 mistake in the input, 3 if output was lost, and 141 if a pipe's reader went away.
 
+example-meals/ is the same hut with the same mean demand, but dinner takes 2.3 times that mean, and
+three batteries are on sale.
+
+    out/hut-turbine example-meals --budget 35000
+
+That prints [test/example-meals.out](test/example-meals.out), which has this list:
+
+    No.        EUR  Intake      Pipe mm  Nozzles  Battery  Full  Partly  Idle  Full in all  Generator kWh
+      1  22,337.00  Footbridge  110/90   2 x N16  none        0      87    26            6           2853
+      2  22,599.00  Footbridge  110      2 x N16  none       30      56    27           96           2767
+      3  25,183.00  Footbridge  90       2 x N13  B5         31      75     7          103           2239
+      4  25,213.00  Footbridge  90/75    2 x N16  B5         34      59    20          113           2683
+      5  26,789.00  Footbridge  110      3 x N10  B5         37      67     9          126           1666
+      6  27,119.00  Footbridge  110      3 x N16  B5         41      35    37          152           2434
+      7  27,359.00  Footbridge  110      4 x N13  B5         45      42    26          158           1963
+      8  28,721.00  Footbridge  110/90   2 x N16  B10        55      22    36          195           2307
+      9  29,031.00  Footbridge  110/90   3 x N13  B10        57      30    26          218           1914
+     10  29,937.00  Footbridge  110/90   4 x N10  B10        61      43     9          225           1414
+     11  32,384.00  Gorge       110/90   2 x N10  B5         67      20    26          252           1523
+     12  32,516.00  Gorge       75       1 x N13  B10        74       3    36          250           2027
+     13  33,236.00  Gorge       75       3 x N8   B10        79      22    12          287            946
+     14  34,007.00  Gorge       90/75    2 x N8   B10        86      15    12          303            927
+
+`Generator kWh` is the most that the generator makes in any one season, rounded up. In the report's
+table of energy, `Battery` is what the battery gave the hut. With `--days`, `demand_watts` is the
+day's highest hour, and `stored_wh` is the charge at its end.
+
 ## The input
-Copy example/ and change its five files. The CSV files are UTF-8, with either commas and decimal
+Copy either example and change its files. The CSV files are UTF-8, with either commas and decimal
 points, or semicolons and decimal commas. Write numbers with no mark for thousands.
 
 | File | What it holds |
@@ -24,12 +52,13 @@ points, or semicolons and decimal commas. Write numbers with no mark for thousan
 | profile.csv | The pipe's line, from the top down to the turbine, which is the last row. `slope_distance_m` is measured **along the ground**. A point that could have an intake has its price, and in `flow_percent` the share of the gauged flow that the stream has there. Its elevation is the water level. |
 | pipes.csv | A row for each size and grade, with its bore, pressure rating, wall roughness and price per metre. |
 | nozzles.csv | Each nozzle's price, velocity coefficient and the diameter of its **jet**, which for a plain orifice is less than the hole's. |
+| batteries.csv | May be left out. Each battery's `name`, its `usable_kwh`, the `max_kw` that it can take or give, the `efficiency_percent` of what it takes that it keeps, and its price in `eur`. |
 | hut.json | The settings below, all of which are needed. |
 
 | Setting | Meaning |
 |-|-|
 | `opens`, `closes` | The first and last open days, as 06-10. A season may run over the new year. |
-| `demand` | The steady `watts` that the hut needs `from` each day on, beginning with the opening day. |
+| `demand` | What the hut needs `from` each day on, beginning with the opening day. Each period has either steady `watts`, or `hourly_watts`: 24 whole numbers from midnight on, none negative and not all zero. |
 | `reserved_flow_l_s` | What has to stay in the stream below the intake. |
 | `surge_allowance_bar` | Is added to each section's standing pressure. |
 | `fittings_percent` | Extra friction for bends and valves, as a share of the pipe's own. |
@@ -38,8 +67,8 @@ points, or semicolons and decimal commas. Write numbers with no mark for thousan
 | `turbine_eur`, `reducer_eur` | The turbine with all other fixed costs, and a joint between two pipe sizes. |
 
 ## How it decides
-- A candidate is an intake, a pipe that keeps one size or narrows once, a grading, and some nozzles
-  of one kind.
+- A candidate is an intake, a pipe that keeps one size or narrows once, a grading, some nozzles of
+  one kind, and one battery or none.
 - Each stretch between two surveyed points gets a grade of its size that's rated for its lower end.
   Sizes and grades change only at those points, so a finer survey can save money.
 - There are two gradings, and each holds along the whole pipe. By one, every stretch gets the
@@ -50,21 +79,34 @@ points, or semicolons and decimal commas. Write numbers with no mark for thousan
   Each section has its own bore and roughness.
 - No loss is counted at the inlet. A sharp-edged one loses about 10 cm of head at 2 m/s, which matters
   where the pipe is nearly level just below the intake, and could suck air.
-- A nozzle is open or shut. Each day, as many are open as the flow above the reserve can feed. The
-  day is fully supplied if they meet the demand, partly if they don't, and idle if none can open.
+- A nozzle is open or shut. Each day, as many are open as the flow above the reserve can feed, and they
+  give the same watts all day.
+- In each hour the turbine serves the hut first, which is **direct** energy. The battery takes the
+  surplus, up to `max_kw`, and gains that times its efficiency, rounded down to a watt-hour, until
+  it's full. It covers a shortfall as far as its charge and `max_kw` allow, with no further loss. The
+  generator makes the rest, and never charges it.
+- The battery starts each season empty, and keeps its charge from day to day. **It neither ages nor
+  leaks,** and **peaks shorter than an hour aren't seen.**
+- A day is fully supplied if the generator makes nothing, idle if it makes everything, and otherwise
+  partly supplied. So a day with no nozzle open can be full.
 - The more dependable design has more fully supplied days in its worst season, or else in all seasons
   together. A design is listed if it's more dependable than every cheaper one.
 
-The example takes a moment. With 10 intakes, 10 pipe sizes, 15 kinds of nozzle, up to 6 of them and
+The examples take a moment. With 10 intakes, 10 pipe sizes, 15 kinds of nozzle, up to 6 of them and
 40 years of flows, it takes about 8 s for 100 surveyed points, 35 s for 400 and 4 min for 2,000.
 A catalog whose widest grades aren't its cheapest takes about twice as long, or a little more if
 they're so much wider that they feed more nozzles.
+
+With hourly demand and four batteries, the project of 100 points and 40 years takes about 12 s, on a
+machine where it takes 4.5 s without them. It's slower when few candidates can be dismissed early:
+about 50 s if one season is wholly dry, 70 s with a different demand on every day, and 95 s if no
+design supplies any day.
 
 ## For the builder
 **Build the intake so that it passes the reserve first,** before any water can enter the pipe. The
 program keeps the reserve against each day's one flow and a calculated draw. It can't see a stream
 that dips overnight, or a pipe that's smoother than the catalog says. With a smooth pipe and no
-fittings, the example's last design would draw about 0.04 L/s more than its 3.087.
+fittings, the first example's last design would draw about 0.04 L/s more than its 3.087.
 
 ## What's proved, and what's tested
 The proofs begin with the numbers that were read from the files, and end with the list before it's
@@ -82,19 +124,24 @@ Proved, for every input:
   sizes is refused for pressure only if some stretch has no such grade.
 - Its draw and power are the solver's answers for its own pipe and nozzles, and its jets together
   are narrower than every section.
-- A day is fully supplied exactly when the calculated power meets the demand, which is that of the
-  last period to have begun. A season has the hut's opening and closing dates, and its fully
-  supplied, partly supplied and idle days add up to its length.
+- A day's demand is that of the last period to have begun. Its direct, battery and generator energy
+  follow the rules above, from the calculated power, and add up exactly to that demand. A season's
+  energy is the sum of its days'.
+- A battery starts each season empty, and stays between empty and full. By the end of any day, what
+  it has given and still holds is no more than the turbine has put into it that season, less its loss.
+- A day is fully supplied exactly when the turbine and the battery meet the demand in every hour, and
+  idle exactly when the generator makes everything. A season has the hut's opening and closing dates,
+  and its fully supplied, partly supplied and idle days add up to its length.
 - A listed design's bill has enough of each kind of pipe, with less than a metre over. It also has
-  the intake, the turbine, the nozzles, a reducer if the size changes, and nothing else. The prices
-  are the files', and the total is the sum of the lines.
+  the intake, the turbine, the nozzles, a reducer if the size changes, its battery if it has one,
+  and nothing else. The prices are the files', and the total is the sum of the lines.
 - On the list, a higher cost always buys a more dependable design, going by each one's bill and a
-  count of its days. Any candidate of either grading that the solver accepts and that fully supplies
-  a day is listed, or else one that's at least as good on both counts is. A budget cuts off just the
-  designs that cost more.
+  count of its days. Any candidate of either grading, with a battery or without, that the solver
+  accepts and that fully supplies a day is listed, or else one that's at least as good on both counts
+  is. A budget cuts off just the designs that cost more.
 - The season that's picked as a design's worst has its fewest fully supplied days, and of those, the
-  most idle ones.
-- No two intakes, pipes or nozzles that were read have the same label.
+  most idle ones. The generator's most is that of its busiest season.
+- No two intakes, pipes, nozzles or batteries that were read have the same label.
 
 Also checked on every run: a listed design was ranked by the cost on its bill, and by the days that
 a day-by-day count gives. The program stops if the jet speed doesn't converge.
@@ -105,5 +152,6 @@ Only tested:
   also in pipes whose sections differ in roughness, but with no real turbine. The whole list is also
   compared with a plain model's, which shares the solver.
 - Which of two equally good designs stays, and which intakes are reported as ruled out, and why.
-- Reading the files, which seasons are left out, and printing. test/large.py checks a large report
-  and its days against its input files, and test/mixed.sh does so for two materials.
+- Reading the files, which seasons are left out, and printing, with its rounding to kWh.
+  test/large.py checks a large report and its days against its input files. test/mixed.sh does so for
+  two materials, and test/batteries.sh for hourly demand and four batteries.

@@ -6,15 +6,18 @@ import ./demand
 import ./samples
 
 const example_files: [(Str, [u8])] = embed "../example/"
+const meals_files: [(Str, [u8])] = embed "../example-meals/"
 const expected_report: [u8] = embed "../test/example.out"
 const battery_header = "name,usable_kwh,max_kw,efficiency_percent,eur\n"
 
-fn with_example(scene: fn()) {
+fn with_folder(files: [(Str, [u8])], scene: fn()) {
   scenarios.run(main, autostart: false, () => {
-    for (name, contents) in example_files { write_file("hut/{name}", contents) }
+    for (name, contents) in files { write_file("hut/{name}", contents) }
     scene()
   })
 }
+
+fn with_example(scene: fn()) { with_folder(example_files, scene) }
 
 fn change(name: Str, original: Str, replacement: Str) {
   text = scenarios.read_file("hut/{name}") else panic("the example has the file")
@@ -97,6 +100,29 @@ test "every listed design's days leave the reserve, and agree with the list" wit
       else panic("there's a season")
     expect list_row.words().list().last_items(2).join(" ")
       == "{days.count(day => day.supply == "full")} {most_wh.ceil_div(1000)}"
+  })
+}
+
+// The example's hourly demand has the other example's steady watts as its mean.
+test "with meals, every day's energy adds up and the battery makes none" with scenarios {
+  (number, capacity) = each((2, 0), (3, 5000), (14, 10_000), (20, 20_000))
+  with_folder(meals_files, () => {
+    days = csv.decode<DayRow>(run_command("hut --days --design {number}").stdout, ',')
+    expect days.size == 3 * 113
+    for season in days.chunks(113) {
+      var surplus = 0, given = 0
+      for i, day in season {
+        mean = if i < 30 { 1800 } else if i < 87 { 2800 } else { 1600 }
+        expect day.direct_wh + day.battery_wh + day.generator_wh == 24 * mean
+        expect (day.supply == "full") == (day.generator_wh == 0)
+        expect 0 <= day.stored_wh <= capacity
+        surplus += 24 * day.watts - day.direct_wh
+        given += day.battery_wh
+        expect (given + day.stored_wh) * 100 <= surplus * 90
+      }
+
+      expect (given > 0) == (capacity > 0)
+    }
   })
 }
 
@@ -254,15 +280,17 @@ test "the largest demand's energy is printed in full" with scenarios {
 
 // Changes one byte of one file, or cuts the file off there.
 test "a damaged file is refused or studied, and never causes a panic" (
+  has_meals: Bool,
   file: u8,
   position: u16,
   new_byte: u8?,
 ) with scenarios {
-  (name, original) = example_files[Int(file) % example_files.size]
+  files = if has_meals { meals_files } else { example_files }
+  (name, original) = files[Int(file) % files.size]
   var damaged = copy original
   at = Int(position) % damaged.size
   if new_byte is some(byte) { damaged[at] = byte } else { damaged.truncate(at) }
-  with_example(() => {
+  with_folder(files, () => {
     write_file("hut/{name}", damaged)
     expect run_command("hut").exit_code is 0 | 1 | 2
   })

@@ -1,10 +1,17 @@
 #!/bin/sh
-# Runs the built program, $PROGRAM, on the example.
+# Runs the built program, $PROGRAM, on the examples.
 set -eu
 tests=$(dirname "$0")
 
 "$PROGRAM" "$tests/../example" > out
 diff "$tests/example.out" out
+
+"$PROGRAM" "$tests/../example-meals" --budget 35000 > out
+diff "$tests/example-meals.out" out
+
+# README.md shows that report's list.
+sed -n '/^    No\. /,/^$/s/^    //p' "$tests/../README.md" > shown
+sed -n '/^No\. /,/^$/p' out | grep . | diff - shown
 
 code=0
 "$PROGRAM" missing 2> err || code=$?

@@ -144,15 +144,16 @@ assert (battery != "none") == HAS_BATTERIES == (lines[-1][0] == f"Battery {batte
 assert all(euros(price) == prices[item] for item, _, price, _ in lines)
 assert bought[f"Nozzle {nozzle}"] == int(count)
 
-# Swamee and Jain's factor is within 2% of Colebrook's here. The rest allows for rounding.
+# Swamee and Jain's factor is within 2% of Colebrook's here. The draw was rounded up to 0.001 L/s,
+# so the true flow lies between `low` and `high`.
 steps = [(Decimal(0), 0)]
 for opened, needed, taken, _, _, watts in table(report, "Nozzles to open"):
-    flow = float(taken) / 1000
-    speed = flow / (int(opened) * math.pi / 4 * (jet / 1000) ** 2)
-    head, lost = float(level - elevations[reached]), friction(runs, flow)
-    left_over = head - lost - (speed / 0.97) ** 2 / (2 * 9.81)
-    assert abs(left_over) <= 0.02 * lost + 0.002 * head, "friction and the jets use up the head"
-    assert math.isclose(int(watts), 0.62 * 1000 * flow * speed**2 / 2, rel_tol=0.003)
+    low, high = (float(taken) - 0.001) / 1000, float(taken) / 1000
+    slow, fast = (flow / (int(opened) * math.pi / 4 * (jet / 1000) ** 2) for flow in (low, high))
+    least = 0.98 * friction(runs, low) + (slow / 0.97) ** 2 / (2 * 9.81)
+    most = 1.02 * friction(runs, high) + (fast / 0.97) ** 2 / (2 * 9.81)
+    assert least <= level - elevations[reached] <= most, "friction and the jets use up the head"
+    assert math.floor(620 * low * slow**2 / 2) <= int(watts) <= 620 * high * fast**2 / 2
     assert Decimal(needed) == Decimal(taken) + RESERVE
     steps.append((Decimal(taken), int(watts)))
 assert len(steps) == int(count) + 1

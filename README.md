@@ -98,9 +98,9 @@ A catalog whose widest grades aren't its cheapest takes about twice as long, or 
 they're so much wider that they feed more nozzles.
 
 With hourly demand and four batteries, the project of 100 points and 40 years takes about 12 s, on a
-machine where it takes 4.5 s without them. It's slower when few candidates can be dismissed early:
-about 50 s if one season is wholly dry, 70 s with a different demand on every day, and 95 s if no
-design supplies any day.
+machine where it takes 5 s without them, and 400 points take 45 s. It's slower when few candidates
+can be dismissed early. At 100 points, that's about 50 s if one season is wholly dry, 65 s with a
+different demand on every day, and 90 s if no design supplies any day.
 
 ## For the builder
 **Build the intake so that it passes the reserve first,** before any water can enter the pipe. The

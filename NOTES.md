@@ -1,11 +1,13 @@
 # Notes
 
 ## Open questions
-- Should a battery called `none` be refused? The ticket doesn't forbid the name, so it's accepted,
-  and then only the bill tells it from no battery.
+- May the hut drink from the reserve when the stream is too low for both? The ticket doesn't say, and
+  SPEC.md says that the reserve is never taken. So the hut draws only what's above the reserve, which
+  may be less than it asks for, or nothing. Only `--days` shows such a day. The list is the same
+  either way, since the turbine is shut.
 
 ## Rules that must always hold
-1. The turbine never takes the flow that's reserved for the stream.
+1. Neither the turbine nor the drinking water ever takes the flow that's reserved for the stream.
 2. Every pipe section is rated for its standing pressure plus the surge allowance, however it was
    graded, and the sections reach from the intake to the turbine with no gap.
 3. Fully supplied, partly supplied and idle days add up exactly to the season's length.
@@ -18,6 +20,9 @@
 7. On every day, direct, battery and generator energy add up exactly to what the hut needs.
 8. A battery stays between empty and full, and has never given more than the turbine put into it
    that season, less its loss.
+9. The turbine never runs on water that the hut needs for drinking.
+10. On every day, the drinking water, the turbine's water and what's left add up exactly to the
+    stream's flow at the intake.
 
 ## Other rules
 - The surge allowance is a pressure in bar, the same for every section.
@@ -38,6 +43,11 @@
   seasons breaks ties.
 - The reserve is the same at every intake and on every day, and is left in full even at a high
   intake, where the stream is smaller.
+- The hut draws its drinking water at the design's intake, after the reserve and ahead of the turbine.
+  It asks for the same at every intake and on every open day, and its line adds no friction and no
+  cost. README.md must describe the setting.
+- `Stream from L/s` includes the drinking water, and that table's title names it if it's above 0.
+  An intake whose water all goes to drinking is still said to lack water "above the reserve".
 - The reserve is kept against each day's one flow and the calculated draw. README.md must tell the
   builder to make the intake pass the reserve first.
 - No loss is counted at the inlet. README.md must say so.
@@ -46,6 +56,7 @@
   and a season that has only blanks is left out and named too.
 - A season or a demand period can't begin or end on 29 February.
 - No two intakes, nozzles or batteries may have one name, and no two pipes one size and grade.
+  No battery may be named `none`, in any mix of capitals.
 - An intake is ruled out if any later point is as high as it is, so there are no siphons.
 - A nozzle is added only while it adds power, the jets together are narrower than the pipe, and
   the water stays above air pressure at every surveyed point, after its friction and its speed.
@@ -65,6 +76,6 @@
 - A number with too many decimal places is refused and not rounded: lengths, percentages and euros
   have 2, flows, kWh and kW 3, millimetres and coefficients 4, and pressures 6. So is one far outside
   any real range, such as a jet under 1 mm, over 100 nozzles, a battery of over a billion kWh or kW,
-  or roughness above a twentieth of the bore.
+  a flow of over a billion L/s, drinking water included, or roughness above a twentieth of the bore.
   Extra zeros at the end are allowed, except in euros, where 14.000 may mean fourteen thousand.
 - With `--days`, the notes on seasons and intakes go to standard error.

@@ -52,7 +52,7 @@ points, or semicolons and decimal commas. Write numbers with no mark for thousan
 | profile.csv | The pipe's line, from the top down to the turbine, which is the last row. `slope_distance_m` is measured **along the ground**. A point that could have an intake has its price, and in `flow_percent` the share of the gauged flow that the stream has there. Its elevation is the water level. |
 | pipes.csv | A row for each size and grade, with its bore, pressure rating, wall roughness and price per metre. |
 | nozzles.csv | Each nozzle's price, velocity coefficient and the diameter of its **jet**, which for a plain orifice is less than the hole's. |
-| batteries.csv | May be left out. Each battery's `name`, its `usable_kwh`, the `max_kw` that it can take or give, the `efficiency_percent` of what it takes that it keeps, and its price in `eur`. |
+| batteries.csv | May be left out. Each battery's `name`, which can't be `none` in any mix of capitals, its `usable_kwh`, the `max_kw` that it can take or give, the `efficiency_percent` of what it takes that it keeps, and its price in `eur`. |
 | hut.json | The settings below, all of which are needed. |
 
 | Setting | Meaning |

@@ -39,8 +39,12 @@ pub data Nozzle {
 
 pub Nozzle is csv.Csv { jet as "jet_mm", price as "eur" }
 
+// The list shows "none" for a design with no battery.
+pub type BatteryName = Name
+  where not it.bytes.equals_no_case_ascii("none"), "can't be none, which means no battery"
+
 pub data Battery {
-  name: Name,
+  name: BatteryName,
   capacity: BatterySize,
   power: BatterySize,  // the most that it takes or gives
   efficiency: Share,

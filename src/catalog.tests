@@ -86,3 +86,11 @@ test "batteries are checked like the other catalogs" {
   expect battery_problem("B5,5,3,90,4.000\n")
     == "eur: 4.000 has over 2 decimal places, or a mark for thousands"
 }
+
+test "a battery can't be named none, in any mix of capitals" {
+  name = each("none", "None", "NONE", "nOnE", " none ", `"none"`, `" none "`)
+  expect battery_problem("B5,5,3,90,4000\n{name},10,3,90,7000\n")
+    == "name: can't be none, which means no battery, on line 3"
+  expect battery_problem("Nonesuch,5,3,90,4000\nNone 2,10,3,90,7000\n") == "none"
+  expect nozzle_problem("none,8,1,1\n") == "none"
+}

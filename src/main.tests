@@ -883,6 +883,11 @@ test "a mistake in the batteries names the file" with scenarios {
     .expect_result(refusal("batteries.csv: B5 is listed twice"))
 }
 
+test "a battery named none is refused with the file's name" with scenarios {
+  hut_with_meals(["None,5,3,90,4000", "B30,30,5,87.5,15000"])
+    .expect_result(refusal("batteries.csv: name: can't be none, which means no battery, on line 2"))
+}
+
 test "batteries that can't be read aren't taken for none" with scenarios {
   with_example(() => {
     write_file("hut/batteries.csv", [u8(0xff), 0xfe])

@@ -313,6 +313,7 @@ data SmallHut {
   nozzles: List<Text> = ["N6,6,0.97,380", "N8,8,0.97,390"],
   max_nozzles: Int = 2,
   batteries: List<Text> = [],
+  drinking: Text? = none,  // as it's written in hut.json
 }
 
 fn steady(watts: Int) -> Text { "\"watts\": {watts}" }
@@ -347,6 +348,10 @@ fn SmallHut.with_files(self, scene: fn()) {
     write_file("hut/nozzles.csv", nozzles)
     if not @batteries.is_empty() {
       write_file("hut/batteries.csv", battery_header + @batteries.join("\n"))
+    }
+
+    if @drinking is some(written) {
+      change("hut.json", `"max_nozzles"`, "\"drinking_water_l_s\": {written}, \"max_nozzles\"")
     }
 
     scene()
@@ -913,5 +918,117 @@ test "among equal designs, fewer nozzles come first, and then no battery" with s
   SmallHut { ..hut_with_meals([battery]), demand: hourly(hours), flows: [7, 7] }.with_files(() => {
     lines = run_command("hut").stdout.lines()
     expect lines[4].contains(expected) and lines[5] == ""
+  })
+}
+
+// With 0.25 L/s for drinking, there's just enough for two nozzles on the second day, and for one on
+// the fourth.
+fn hut_with_taps(drinking: Text?) -> SmallHut {
+  SmallHut { ..hut_with_meals([]), flows: [7, 6.181, 6.18, 3.841, 3.84, 1.5], drinking }
+}
+
+test "nozzles open by the flow that remains after the drinking water" with scenarios {
+  hut_with_taps("0.25").expect_report("""
+    Open from 07-01 to 07-06, with flows for 1 season.
+
+    Designs by cost, with the days supplied in their worst season
+    No.        EUR  Intake  Pipe mm  Nozzles  Battery  Full  Partly  Idle  Full in all  Generator kWh
+      1  23,780.00  Spring  90       2 x N8   none        2       2     2            2             56
+
+    Design 1: intake Spring, with a fall of 150.00 m over 500.00 m of pipe
+
+    Pipe sections, allowing 2 bar for surge
+    Pipe              From m    To m  Needs bar  Rated bar
+    90 mm PE100 PN25    0.00  500.00      16.72         25
+
+    Nozzles to open by the flow at the intake, leaving 1 L/s in the stream and 0.25 L/s for drinking
+    Open  Stream from L/s  Takes L/s  Friction m  Jet m/s  Watts
+    1               3.841      2.591         6.1     51.5   2064
+    2               6.181      4.931        19.7     49.0   3558
+
+    Days supplied in each season
+    Opening     Full  Partly  Idle  Days
+    2025-07-01     2       2     2     6
+
+    Energy in each season, in kWh
+    Opening      Needed  Direct  Battery  Generator
+    2025-07-01  148.800  93.584    0.000     55.216
+
+    Bill of materials
+    Item                   Quantity   EUR each        EUR
+    Intake Spring                 1   3,000.00   3,000.00
+    Pipe 90 mm PE100 PN25     500 m      20.00  10,000.00
+    Turbine                       1  10,000.00  10,000.00
+    Nozzle N8                     2     390.00     780.00
+    Total                                       23,780.00
+
+    """)
+}
+
+test "a hut that drinks nothing has the report of one with no such setting" with scenarios {
+  drinking: Text? = each(none, "0", "0.000")
+  hut_with_taps(drinking).expect_report("""
+    Open from 07-01 to 07-06, with flows for 1 season.
+
+    Designs by cost, with the days supplied in their worst season
+    No.        EUR  Intake  Pipe mm  Nozzles  Battery  Full  Partly  Idle  Full in all  Generator kWh
+      1  23,780.00  Spring  90       2 x N8   none        3       2     1            3             31
+
+    Design 1: intake Spring, with a fall of 150.00 m over 500.00 m of pipe
+
+    Pipe sections, allowing 2 bar for surge
+    Pipe              From m    To m  Needs bar  Rated bar
+    90 mm PE100 PN25    0.00  500.00      16.72         25
+
+    Nozzles to open by the flow at the intake, leaving 1 L/s in the stream
+    Open  Stream from L/s  Takes L/s  Friction m  Jet m/s  Watts
+    1               3.591      2.591         6.1     51.5   2064
+    2               5.931      4.931        19.7     49.0   3558
+
+    Days supplied in each season
+    Opening     Full  Partly  Idle  Days
+    2025-07-01     3       2     1     6
+
+    Energy in each season, in kWh
+    Opening      Needed   Direct  Battery  Generator
+    2025-07-01  148.800  118.384    0.000     30.416
+
+    Bill of materials
+    Item                   Quantity   EUR each        EUR
+    Intake Spring                 1   3,000.00   3,000.00
+    Pipe 90 mm PE100 PN25     500 m      20.00  10,000.00
+    Turbine                       1  10,000.00  10,000.00
+    Nozzle N8                     2     390.00     780.00
+    Total                                       23,780.00
+
+    """)
+}
+
+test "the drinking water is shown with no needless zeros" with scenarios {
+  (written, shown) = each(("0.001", "0.001"), ("0.200", "0.2"), ("10.0", "10"))
+  SmallHut { ..hut_with_taps(written), flows: [20] }.with_files(() => {
+    expect run_command("hut").stdout.contains(" in the stream and {shown} L/s for drinking\n")
+  })
+}
+
+test "an intake is ruled out if the drinking water leaves too little" with scenarios {
+  hut = SmallHut { ..hut_with_taps(each("2", "1000000000")), flows: [5, 5, 5.5, 4, 4, 5] }
+  hut.expect_no_design("""
+    Open from 07-01 to 07-06, with flows for 1 season.
+    Intake Spring is ruled out: the stream never has enough water above the reserve.
+
+    """)
+}
+
+test "a mistake in the drinking water names the setting" with scenarios {
+  hut_with_taps("-0.1")
+    .expect_result(refusal(`hut.json: "drinking_water_l_s": must be from 0 to 1000000000`))
+}
+
+test "0.2 L/s for the taps cuts the example's 89 days to 86" with scenarios {
+  with_example(() => {
+    change("hut.json", `"max_nozzles"`, `"drinking_water_l_s": 0.2, "max_nozzles"`)
+    expect run_command("hut").stdout
+      .contains(" 27,640.00  Gorge       90/75    3 x N6   none       86 ")
   })
 }

@@ -58,8 +58,9 @@ pub fn Schedule.add_nozzle(edit self, penstock: Penstock, nozzle: Nozzle, hut: S
   true
 }
 
-// The stream at one intake: its share of the gauged flow, and what has to stay in it.
-pub data Stream { share: Share, reserve: Flow }
+// The stream at one intake: its share of the gauged flow, what has to stay in it, and what the hut
+// asks of it for drinking.
+pub data Stream { share: Share, reserve: Flow, drinking: Flow }
 
 // The flow that reaches the intake, rounded down.
 pub fn Stream.flow(self, gauged: Flow) -> LitresPerSecond {
@@ -70,9 +71,9 @@ pub fn Stream.flow(self, gauged: Flow) -> LitresPerSecond {
 
 // The least flow at the intake at which this step can run.
 pub fn Stream.needed_for(self, step: Step) -> LitresPerSecond {
-  claim result.units - step.draw.units == @reserve.units
+  claim result.units - step.draw.units == @reserve.units + @drinking.units
 
-  step.draw + @reserve
+  step.draw + @reserve + @drinking
 }
 
 // The most nozzles that this flow at the intake can feed.
@@ -89,8 +90,9 @@ pub data Outcome { nozzles: Size, taken: LitresPerSecond, watts: Size }
 
 // Opens as many nozzles as the day's water allows.
 pub fn Schedule.run(self, stream: Stream, day: Day) -> Outcome {
-  // The turbine takes nothing, or else leaves the whole reserve, with no help from rounding.
-  claim result.taken == 0 or leaves_reserve(result.taken, stream, day)
+  // The turbine takes nothing, or else leaves the whole reserve and all the drinking water, with no
+  // help from rounding.
+  claim result.taken == 0 or leaves_enough(result.taken, stream, day)
 
   // The water and the power are those of the nozzles that are open.
   claim if result.nozzles == 0 {
@@ -101,9 +103,9 @@ pub fn Schedule.run(self, stream: Stream, day: Day) -> Outcome {
       and result.watts == @steps[result.nozzles - 1].watts
   }
 
-  // No other number of nozzles would give more power and still leave the reserve.
+  // No other number of nozzles would give more power and still leave both.
   claim every step in @steps {
-    if leaves_reserve(step.draw, stream, day) { step.watts <= result.watts }
+    if leaves_enough(step.draw, stream, day) { step.watts <= result.watts }
   }
 
   claim result.watts == watts_on(self, stream, day)
@@ -114,19 +116,21 @@ pub fn Schedule.run(self, stream: Stream, day: Day) -> Outcome {
   Outcome { nozzles, taken: @steps[nozzles - 1].draw, watts: @watts_with(nozzles) }
 }
 
-spec fn leaves_reserve(taken: LitresPerSecond, stream: Stream, day: Day) -> Bool {
-  day.gauged.units * stream.share.units - taken.units * 10_000 >= stream.reserve.units * 10_000
+spec fn leaves_enough(taken: LitresPerSecond, stream: Stream, day: Day) -> Bool {
+  day.gauged.units * stream.share.units - taken.units * 10_000
+    >= (stream.reserve.units + stream.drinking.units) * 10_000
 }
 
-// The power of the most nozzles that leave the reserve.
+// The power of the most nozzles that leave the reserve and the drinking water.
 pub spec fn watts_on(schedule: Schedule, stream: Stream, day: Day) -> Int {
-  schedule.steps.last_where(step => leaves_reserve(step.draw, stream, day))?.watts else 0
+  schedule.steps.last_where(step => leaves_enough(step.draw, stream, day))?.watts else 0
 }
 
-// Some number of nozzles meets the day's highest hour, and leaves the reserve.
+// Some number of nozzles meets the day's highest hour, and leaves the reserve and the drinking
+// water.
 pub spec fn can_supply(schedule: Schedule, stream: Stream, day: Day) -> Bool {
   any step in schedule.steps {
-    step.watts >= day.demand.peak() and leaves_reserve(step.draw, stream, day)
+    step.watts >= day.demand.peak() and leaves_enough(step.draw, stream, day)
   }
 }
 

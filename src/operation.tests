@@ -2,15 +2,17 @@ import ./demand { Demand }
 import ./samples
 import ./units { Diameter }
 
+const whole_stream = Stream { share: 100, reserve: 1, drinking: 0 }
+
 fn schedule_of(jet: Diameter) -> Schedule {
   var schedule = Schedule.new()
   while schedule.add_nozzle(samples.steady_slope(), samples.nozzle(jet), samples.summer_hut()) {}
   schedule
 }
 
-fn run(gauged: Flow, share: Share = 100) -> Outcome {
+fn run(gauged: Flow, share: Share = 100, drinking: Flow = 0) -> Outcome {
   day = Day { date: samples.date("2024-07-01"), gauged, demand: Demand.steady(1) }
-  schedule_of(6).run(Stream { share, reserve: 1 }, day)
+  schedule_of(6).run(Stream { share, reserve: 1, drinking }, day)
 }
 
 // With no battery.
@@ -48,6 +50,15 @@ test "a high intake has only its share of the stream" {
   expect run(needed * 2 - 0.001, share: 50).nozzles == 0
 }
 
+test "a nozzle opens only when the drinking water is left too, whatever the intake's share" {
+  open = each(1..=3)
+  needed = schedule_of(6).steps[open - 1].draw + 1.25
+  expect run(needed, drinking: 0.25).nozzles == open
+  expect run(needed - 0.001, drinking: 0.25).nozzles == open - 1
+  expect run(needed * 2, share: 50, drinking: 0.25).nozzles == open
+  expect run(needed * 2 - 0.001, share: 50, drinking: 0.25).nozzles == open - 1
+}
+
 test "a day that's one watt short is partly supplied" {
   step = schedule_of(6).steps[0]
   expect supply(step.draw + 1, step.watts) == :full
@@ -62,13 +73,13 @@ fn patchy_season() -> Season {
 
 test "counts a season's days and energy" {
   energy = Energy { direct: 24 * (500 + 766 + 900), battery: 0, generator: 24 * (500 + 134) }
-  expect schedule_of(6).tally(Stream { share: 100, reserve: 1 }, Storage.of(none), patchy_season())
+  expect schedule_of(6).tally(whole_stream, Storage.of(none), patchy_season())
     == Tally { full: 2, partial: 1, idle: 1, energy }
 }
 
 test "a battery starts the season empty, and keeps its charge overnight" {
   store = Storage { capacity: 9000, power: 200, efficiency: 100 }
-  log = schedule_of(6).run_season(Stream { share: 100, reserve: 1 }, store, patchy_season())
+  log = schedule_of(6).run_season(whole_stream, store, patchy_season())
   expect log.map(day => day.balance.stored) == [4800, 0, 0, 4800]
   expect log.map(day => day.balance.energy.battery) == [0, 4800, 0, 0]
   expect log.map(day => day.balance.energy.supply()) == [:full, :partial, :partial, :full]

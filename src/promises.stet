@@ -19,9 +19,11 @@ spec fn is_downhill(route: Route) -> Bool {
   every at in 1..route.points.size { route.points[at].elevation < route.points[0].elevation }
 }
 
-// The stream has this intake's share of the flow, and the hut's own reserve.
+// The stream has this intake's share of the flow, and the hut's own reserve and drinking water.
 spec fn is_stream_for(stream: Stream, laid: Penstock, project: Project) -> Bool {
-  stream.share == laid.route.intake.share and stream.reserve == project.hut.reserve
+  stream.share == laid.route.intake.share
+    and stream.reserve == project.hut.reserve
+    and stream.drinking == project.hut.drinking
 }
 
 // It's no battery, or one of these.

@@ -6,13 +6,15 @@ import ./operation { Tally }
 import ./penstock { Penstock }
 import ./seasons { Season }
 import ./search { Design, Obstacle, Project, Proposal, Rejection }
-import ./units { Bar, Euros }
+import ./units { Bar, Euros, Flow }
 
 type Hundredths = Decimal(2)
 
 pub fn euros(amount: Euros) -> Text { amount.text().with_commas() }
 
 fn bar(pressure: Bar) -> Text { pressure.text().without_trailing_zeros() }
+
+fn litres_per_second(flow: Flow) -> Text { "{flow.text().without_trailing_zeros()} L/s" }
 
 fn kilowatt_hours(watt_hours: i128) -> Text {
   "{watt_hours / 1000}.{Int(watt_hours % 1000).zero_pad(3)}"
@@ -144,11 +146,13 @@ fn nozzle_schedule(design: Design) -> Text {
     ])
   }
 
-  reserve = design.stream.reserve.text().without_trailing_zeros()
-  labeled_figures(
-    "Nozzles to open by the flow at the intake, leaving {reserve} L/s in the stream",
-    rows,
-  )
+  stream = design.stream
+  var left = "{litres_per_second(stream.reserve)} in the stream"
+  if stream.drinking > 0 {
+    left.add(" and {litres_per_second(stream.drinking)} for drinking")
+  }
+
+  labeled_figures("Nozzles to open by the flow at the intake, leaving {left}", rows)
 }
 
 fn season_tallies(tallies: [Tally], seasons: [Season]) -> Text {

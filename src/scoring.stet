@@ -56,7 +56,8 @@ type Group { demand: Watts, flows: List<LitresPerSecond> }
 
 spec fn supplied_in(group: Group, schedule: Schedule, stream: Stream) -> Int {
   group.flows.count(flow => any step in schedule.steps {
-    step.watts >= group.demand and step.draw.units + stream.reserve.units <= flow.units
+    step.watts >= group.demand
+      and step.draw.units + stream.reserve.units + stream.drinking.units <= flow.units
   })
 }
 
@@ -161,10 +162,13 @@ fn least_flow(schedule: Schedule, stream: Stream, demand: Watts) -> LitresPerSec
   claim (result is none) == not schedule.steps.any(step => step.watts >= demand)
   claim if result is some(least) {
     (any step in schedule.steps {
-      step.watts >= demand and least.units == step.draw.units + stream.reserve.units
+      step.watts >= demand
+        and least.units == step.draw.units + stream.reserve.units + stream.drinking.units
     })
       and every step in schedule.steps {
-        if step.watts >= demand { least.units <= step.draw.units + stream.reserve.units }
+        if step.watts >= demand {
+          least.units <= step.draw.units + stream.reserve.units + stream.drinking.units
+        }
       }
   }
 

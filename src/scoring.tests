@@ -12,7 +12,8 @@ fn score(
 
   var schedule = Schedule.new()
   while schedule.add_nozzle(samples.steady_slope(), samples.nozzle(6), hut) {}
-  Scorer(Stream { share: 100, reserve: 1 }, history.seasons).score_above(schedule, store, to_beat)
+  stream = Stream { share: 100, reserve: 1, drinking: 0 }
+  Scorer(stream, history.seasons).score_above(schedule, store, to_beat)
 }
 
 // The first two days need one nozzle and 2.269 L/s, and the others need two and 3.288 L/s.

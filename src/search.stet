@@ -129,8 +129,8 @@ fn try_route(edit best: Shortlist<Design>, project: Project, route: Frozen<Route
   if route.first_barrier() is some(point) { return :barrier(point) }
 
   hut = project.hut
-  scorer =
-    Scorer(Stream { share: route.intake.share, reserve: hut.reserve }, project.history.seasons)
+  stream = Stream { share: route.intake.share, reserve: hut.reserve, drinking: hut.drinking }
+  scorer = Scorer(stream, project.history.seasons)
   var found = Findings {}
   sizings = penstock.sizings(route, project.pipes)
 
@@ -168,7 +168,12 @@ fn try_grading(
 ) {
   proved require project.routes.has(route), is_downhill(route), is_sound(best, project)
   proved require every sizing in sizings { penstock.is_candidate(sizing, route, project.pipes) }
-  proved require scorer.stream == Stream { share: route.intake.share, reserve: project.hut.reserve }
+  proved require scorer.stream == Stream {
+    share: route.intake.share,
+    reserve: project.hut.reserve,
+    drinking: project.hut.drinking,
+  }
+
   proved require scorer.seasons == project.history.seasons
   claim is_sound(best, project)
   claim keeps_cover(old best, best)

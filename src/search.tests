@@ -62,7 +62,8 @@ fn model_watts(project: Project, laid: Penstock, nozzle: Nozzle, count: Int) -> 
   }
 
   project.history.seasons.map(season => season.days.map(day => {
-    spare = day.gauged.units * laid.route.intake.share.units / 10_000 - hut.reserve.units
+    at_intake = day.gauged.units * laid.route.intake.share.units / 10_000
+    spare = at_intake - hut.drinking.units - hut.reserve.units
     power = choices.filter(jets => jets.flow * 1e6 <= F64(spare)).map(jets => jets.power).max()
     ((power else 0.0) * F64(hut.efficiency) / 100.0).floor().to_int() else panic("it's finite")
   }))
@@ -178,6 +179,7 @@ test "lists the same costs and days as a plain model" (
   low: Level,
   high: Level,
   reserve: Level,
+  drinking: Level,
   surge: Level,
   middle_price: Level?,
 ) {
@@ -189,6 +191,7 @@ test "lists the same costs and days as a plain model" (
       site.Period { ..sample.demand[1], watts: 300 + high * 110 },
     ],
     reserve: units.LitresPerSecond.units(reserve * 100),
+    drinking: units.LitresPerSecond.units(drinking * 70),
     surge: Bar.units(surge * 400_000),
   }
 
@@ -199,8 +202,11 @@ test "lists the same costs and days as a plain model" (
 
   for listed in found.proposals {
     expect listed.design.penstock.surge == hut.surge
-    expect listed.design.stream
-      == Stream { share: listed.design.penstock.route.intake.share, reserve: hut.reserve }
+    expect listed.design.stream == Stream {
+      share: listed.design.penstock.route.intake.share,
+      reserve: hut.reserve,
+      drinking: hut.drinking,
+    }
   }
 }
 
@@ -254,6 +260,7 @@ test "lists the same costs and days as a plain model, with hourly demand and bat
   steady: Level,
   loads: [Level; 8],
   offers: [BatteryOffer; 2],
+  drinking: Level,
 ) {
   sample = samples.summer_hut()
   hourly_watts = List.filled_by(24, hour => demand.Load(loads[hour / 3] * 120 + hour % 3))
@@ -263,6 +270,7 @@ test "lists the same costs and days as a plain model, with hourly demand and bat
       site.Period { ..sample.demand[0], watts: 100 + steady * 60 },
       site.Period { ..sample.demand[1], watts: none, hourly_watts },
     ],
+    drinking: units.LitresPerSecond.units(drinking * 70),
   }
 
   batteries = List.filled_by(offers.size, i => offers[i].battery(i))

@@ -45,6 +45,7 @@ pub data Site {
   closes: MonthDay,  // This day is still open. If it's before `opens`, it's in the next year.
   demand: List<Period>,
   reserve: Flow,
+  drinking: Flow = 0,  // what the hut asks for at the intake, on every open day
   surge: Pressure,
   fittings: Extra,
   efficiency: Share,  // from the jets to the hut's sockets
@@ -58,6 +59,7 @@ pub data Site {
 
 Site is Json {
   reserve as "reserved_flow_l_s"
+  drinking as "drinking_water_l_s"
   surge as "surge_allowance_bar"
   fittings as "fittings_percent"
   efficiency as "efficiency_percent"

@@ -69,3 +69,17 @@ test "a period has one kind of demand" {
   expect problem(`, "watts": 900`, each("", both))
     == `"demand[1]": needs either watts or hourly_watts, and not both`
 }
+
+fn with_drinking(written: Str) -> Text { `"drinking_water_l_s": ` + written + `, "max_nozzles"` }
+
+test "the drinking water is 0 if it's left out" {
+  expect samples.summer_hut().drinking == 0
+  hut = read(samples.site_text.replace(`"max_nozzles"`, with_drinking(each("0.125", "0.1250"))))
+  expect hut == Site { ..samples.summer_hut(), drinking: 0.125 }
+}
+
+test "a mistake in the drinking water names the setting" {
+  written =
+    each("-0.001", "0.0005", "1000000000.001", "1e30", "null", "true", `"lots"`, `""`, "[1]")
+  expect problem(`"max_nozzles"`, with_drinking(written)).starts_with(`"drinking_water_l_s": `)
+}

@@ -7,20 +7,19 @@ pub fn text(design: Design, seasons: [Season]) -> Text {
   var out = csv.Writer.for_programs(',', line_ending: :lf)
   out.write_row([
     "date", "stream_l_s", "nozzles", "taken_l_s", "left_l_s", "watts", "demand_watts", "supply",
-    "direct_wh", "battery_wh", "generator_wh", "stored_wh",
+    "direct_wh", "battery_wh", "generator_wh", "stored_wh", "drinking_l_s",
   ])
   for season in seasons {
     log = design.schedule.run_season(design.stream, design.storage(), season)
     for i, day in season.days {
-      flow = design.stream.flow(day.gauged)
       outcome = log[i].outcome
       energy = log[i].balance.energy
       out.write_row([
         "{day.date}",
-        "{flow}",
+        "{design.stream.flow(day.gauged)}",
         "{outcome.nozzles}",
         "{outcome.taken}",
-        "{flow - outcome.taken}",
+        "{outcome.left}",
         "{outcome.watts}",
         "{day.demand.peak()}",
         energy.supply().name,
@@ -28,6 +27,7 @@ pub fn text(design: Design, seasons: [Season]) -> Text {
         "{energy.battery}",
         "{energy.generator}",
         "{log[i].balance.stored}",
+        "{outcome.drinking}",
       ])
     }
   }

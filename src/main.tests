@@ -72,6 +72,7 @@ data DayRow {
   battery_wh: Int,
   generator_wh: Int,
   stored_wh: Int,
+  drinking_l_s: units.Flow,
 }
 
 DayRow is csv.Csv
@@ -85,6 +86,7 @@ test "every listed design's days leave the reserve, and agree with the list" wit
     expect days.size == 3 * 113
     for day in days {
       expect day.left_l_s >= 1.2 and day.left_l_s + day.taken_l_s == day.stream_l_s
+      expect day.drinking_l_s == 0
       expect (day.supply == "full") == (day.watts >= day.demand_watts)
       expect (day.supply == "idle") == (day.taken_l_s == 0)
       expect day.direct_wh == 24 * min(day.watts, day.demand_watts)
@@ -779,13 +781,13 @@ test "designs with a battery and without compete for the one list" with scenario
 test "a battery can fully supply a day with no nozzle open" with scenarios {
   hut_with_meals(["B5,5,3,90,4000", "B30,30,5,87.5,15000"]).with_files(() => {
     expect run_command("hut --days").stdout == """
-      date,stream_l_s,nozzles,taken_l_s,left_l_s,watts,demand_watts,supply,direct_wh,battery_wh,generator_wh,stored_wh
-      2025-07-01,7.000,1,2.591,4.409,2064,3000,full,21992,2808,0,21289
-      2025-07-02,4.000,1,2.591,1.409,2064,3000,full,21992,2808,0,30000
-      2025-07-03,1.500,0,0.000,1.500,0,3000,full,0,24800,0,5200
-      2025-07-04,1.500,0,0.000,1.500,0,3000,partial,0,5200,19600,0
-      2025-07-05,1.500,0,0.000,1.500,0,3000,idle,0,0,24800,0
-      2025-07-06,4.000,1,2.591,1.409,2064,3000,full,21992,2808,0,21289
+      date,stream_l_s,nozzles,taken_l_s,left_l_s,watts,demand_watts,supply,direct_wh,battery_wh,generator_wh,stored_wh,drinking_l_s
+      2025-07-01,7.000,1,2.591,4.409,2064,3000,full,21992,2808,0,21289,0.000
+      2025-07-02,4.000,1,2.591,1.409,2064,3000,full,21992,2808,0,30000,0.000
+      2025-07-03,1.500,0,0.000,1.500,0,3000,full,0,24800,0,5200,0.000
+      2025-07-04,1.500,0,0.000,1.500,0,3000,partial,0,5200,19600,0,0.000
+      2025-07-05,1.500,0,0.000,1.500,0,3000,idle,0,0,24800,0,0.000
+      2025-07-06,4.000,1,2.591,1.409,2064,3000,full,21992,2808,0,21289,0.000
 
       """
   })
@@ -806,15 +808,15 @@ test "a battery starts each season empty, under steady and hourly demand" with s
       "name;usable_kwh;max_kw;efficiency_percent;eur\nLead;12,5;0,75;81,25;3999,50\n",
     )
     expect run_command("hut --days").stdout == """
-      date,stream_l_s,nozzles,taken_l_s,left_l_s,watts,demand_watts,supply,direct_wh,battery_wh,generator_wh,stored_wh
-      2024-07-01,4.000,1,2.591,1.409,2064,500,full,12000,0,0,12500
-      2024-07-02,1.000,0,0.000,1.000,0,500,full,0,12000,0,500
-      2024-07-03,4.000,1,2.591,1.409,2064,2500,full,18192,1308,0,11981
-      2024-07-04,4.000,1,2.591,1.409,2064,2500,full,18192,1308,0,12500
-      2025-07-01,1.000,0,0.000,1.000,0,500,idle,0,0,12000,0
-      2025-07-02,4.000,1,2.591,1.409,2064,500,full,12000,0,0,12500
-      2025-07-03,1.000,0,0.000,1.000,0,2500,partial,0,11250,8250,1250
-      2025-07-04,4.000,1,2.591,1.409,2064,2500,full,18192,1308,0,12500
+      date,stream_l_s,nozzles,taken_l_s,left_l_s,watts,demand_watts,supply,direct_wh,battery_wh,generator_wh,stored_wh,drinking_l_s
+      2024-07-01,4.000,1,2.591,1.409,2064,500,full,12000,0,0,12500,0.000
+      2024-07-02,1.000,0,0.000,1.000,0,500,full,0,12000,0,500,0.000
+      2024-07-03,4.000,1,2.591,1.409,2064,2500,full,18192,1308,0,11981,0.000
+      2024-07-04,4.000,1,2.591,1.409,2064,2500,full,18192,1308,0,12500,0.000
+      2025-07-01,1.000,0,0.000,1.000,0,500,idle,0,0,12000,0,0.000
+      2025-07-02,4.000,1,2.591,1.409,2064,500,full,12000,0,0,12500,0.000
+      2025-07-03,1.000,0,0.000,1.000,0,2500,partial,0,11250,8250,1250,0.000
+      2025-07-04,4.000,1,2.591,1.409,2064,2500,full,18192,1308,0,12500,0.000
 
       """
   })
@@ -1030,5 +1032,68 @@ test "0.2 L/s for the taps cuts the example's 89 days to 86" with scenarios {
     change("hut.json", `"max_nozzles"`, `"drinking_water_l_s": 0.2, "max_nozzles"`)
     expect run_command("hut").stdout
       .contains(" 27,640.00  Gorge       90/75    3 x N6   none       86 ")
+  })
+}
+
+test "each day's row ends with what the hut drank, and the rest is left" with scenarios {
+  hut_with_taps("0.25").with_files(() => {
+    expect run_command("hut --days").stdout == """
+      date,stream_l_s,nozzles,taken_l_s,left_l_s,watts,demand_watts,supply,direct_wh,battery_wh,generator_wh,stored_wh,drinking_l_s
+      2025-07-01,7.000,2,4.931,1.819,3558,3000,full,24800,0,0,0,0.250
+      2025-07-02,6.181,2,4.931,1.000,3558,3000,full,24800,0,0,0,0.250
+      2025-07-03,6.180,1,2.591,3.339,2064,3000,partial,21992,0,2808,0,0.250
+      2025-07-04,3.841,1,2.591,1.000,2064,3000,partial,21992,0,2808,0,0.250
+      2025-07-05,3.840,0,0.000,3.590,0,3000,idle,0,0,24800,0,0.250
+      2025-07-06,1.500,0,0.000,1.250,0,3000,idle,0,0,24800,0,0.250
+
+      """
+  })
+}
+
+test "the hut drinks as much at an intake that has only a share of the stream" with scenarios {
+  flows: List<units.Flow> = [10, 6, 5.845, 5.844, 5.5, 3]
+  SmallHut { ..hut_with_taps("0.5"), demand: steady(1200), flows }.with_files(() => {
+    change("profile.csv", "3000,100", "3000,70")
+    expect run_command("hut --days").stdout == """
+      date,stream_l_s,nozzles,taken_l_s,left_l_s,watts,demand_watts,supply,direct_wh,battery_wh,generator_wh,stored_wh,drinking_l_s
+      2025-07-01,7.000,1,2.591,3.909,2064,1200,full,28800,0,0,0,0.500
+      2025-07-02,4.200,1,2.591,1.109,2064,1200,full,28800,0,0,0,0.500
+      2025-07-03,4.091,1,2.591,1.000,2064,1200,full,28800,0,0,0,0.500
+      2025-07-04,4.090,0,0.000,3.590,0,1200,idle,0,0,28800,0,0.500
+      2025-07-05,3.850,0,0.000,3.350,0,1200,idle,0,0,28800,0,0.500
+      2025-07-06,2.100,0,0.000,1.600,0,1200,idle,0,0,28800,0,0.500
+
+      """
+  })
+}
+
+test "a battery carries the days on which the drinking water shuts the turbine" with scenarios {
+  hut = hut_with_meals(["B5,5,3,90,4000", "B30,30,5,87.5,15000"])
+  SmallHut { ..hut, flows: [7, 4, 4.1, 2, 2, 4], drinking: "0.5" }.with_files(() => {
+    expect run_command("hut --days").stdout == """
+      date,stream_l_s,nozzles,taken_l_s,left_l_s,watts,demand_watts,supply,direct_wh,battery_wh,generator_wh,stored_wh,drinking_l_s
+      2025-07-01,7.000,2,4.931,1.569,3558,3000,full,24800,0,0,30000,0.500
+      2025-07-02,4.000,0,0.000,3.500,0,3000,full,0,24800,0,5200,0.500
+      2025-07-03,4.100,1,2.591,1.009,2064,3000,full,21992,2808,0,26489,0.500
+      2025-07-04,2.000,0,0.000,1.500,0,3000,full,0,24800,0,1689,0.500
+      2025-07-05,2.000,0,0.000,1.500,0,3000,partial,0,1689,23111,0,0.500
+      2025-07-06,4.000,0,0.000,3.500,0,3000,idle,0,0,24800,0,0.500
+
+      """
+  })
+}
+
+test "on a dry day the hut drinks less than it asks for, and never the reserve" with scenarios {
+  SmallHut { ..hut_with_taps("0.25"), flows: [7, 1.25, 1.1, 1, 0.6, 0] }.with_files(() => {
+    expect run_command("hut --days").stdout == """
+      date,stream_l_s,nozzles,taken_l_s,left_l_s,watts,demand_watts,supply,direct_wh,battery_wh,generator_wh,stored_wh,drinking_l_s
+      2025-07-01,7.000,2,4.931,1.819,3558,3000,full,24800,0,0,0,0.250
+      2025-07-02,1.250,0,0.000,1.000,0,3000,idle,0,0,24800,0,0.250
+      2025-07-03,1.100,0,0.000,1.000,0,3000,idle,0,0,24800,0,0.100
+      2025-07-04,1.000,0,0.000,1.000,0,3000,idle,0,0,24800,0,0.000
+      2025-07-05,0.600,0,0.000,0.600,0,3000,idle,0,0,24800,0,0.000
+      2025-07-06,0.000,0,0.000,0.000,0,3000,idle,0,0,24800,0,0.000
+
+      """
   })
 }

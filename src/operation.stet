@@ -69,6 +69,12 @@ pub fn Stream.flow(self, gauged: Flow) -> LitresPerSecond {
   LitresPerSecond.units(gauged.units * @share.units / 10_000)
 }
 
+// What the hut draws from this flow at the intake. The reserve comes first, so on a dry day that's
+// less than it asks for.
+fn Stream.drawn_for_drinking(self, flow: LitresPerSecond) -> LitresPerSecond {
+  if flow <= @reserve { 0 } else { min(@drinking, flow - @reserve) }
+}
+
 // The least flow at the intake at which this step can run.
 pub fn Stream.needed_for(self, step: Step) -> LitresPerSecond {
   claim result.units - step.draw.units == @reserve.units + @drinking.units
@@ -86,7 +92,13 @@ pub fn Schedule.watts_with(self, open: Size) -> Size {
   if open == 0 { 0 } else { @steps[open - 1].watts }
 }
 
-pub data Outcome { nozzles: Size, taken: LitresPerSecond, watts: Size }
+pub data Outcome {
+  nozzles: Size,
+  watts: Size,
+  drinking: LitresPerSecond,
+  taken: LitresPerSecond,  // by the turbine
+  left: LitresPerSecond,   // in the stream, after both
+}
 
 // Opens as many nozzles as the day's water allows.
 pub fn Schedule.run(self, stream: Stream, day: Day) -> Outcome {
@@ -111,9 +123,11 @@ pub fn Schedule.run(self, stream: Stream, day: Day) -> Outcome {
   claim result.watts == watts_on(self, stream, day)
   claim (result.watts >= day.demand.peak()) == can_supply(self, stream, day)
 
-  nozzles = @open_at(stream, stream.flow(day.gauged))
-  if nozzles == 0 { return Outcome { nozzles, taken: 0, watts: 0 } }
-  Outcome { nozzles, taken: @steps[nozzles - 1].draw, watts: @watts_with(nozzles) }
+  flow = stream.flow(day.gauged)
+  drinking = stream.drawn_for_drinking(flow)
+  nozzles = @open_at(stream, flow)
+  taken: LitresPerSecond = if nozzles == 0 { 0 } else { @steps[nozzles - 1].draw }
+  Outcome { nozzles, watts: @watts_with(nozzles), drinking, taken, left: flow - drinking - taken }
 }
 
 spec fn leaves_enough(taken: LitresPerSecond, stream: Stream, day: Day) -> Bool {

@@ -37,9 +37,11 @@ test "draw is rounded up, and power down" {
 test "a nozzle opens only when the reserve is left in full" {
   step = schedule_of(6).steps[0]
   too_little: Flow = each(0, 0.5, 1, step.draw + 0.999)
-  expect run(too_little) == Outcome { nozzles: 0, taken: 0, watts: 0 }
+  expect run(too_little)
+    == Outcome { nozzles: 0, watts: 0, drinking: 0, taken: 0, left: too_little }
   expect supply(too_little, 1) == :idle
-  expect run(step.draw + 1) == Outcome { nozzles: 1, taken: step.draw, watts: step.watts }
+  expect run(step.draw + 1)
+    == Outcome { nozzles: 1, watts: step.watts, drinking: 0, taken: step.draw, left: 1 }
   expect supply(step.draw + 1, 1) == :full
   expect run(1000).nozzles == 3
 }
@@ -57,6 +59,21 @@ test "a nozzle opens only when the drinking water is left too, whatever the inta
   expect run(needed - 0.001, drinking: 0.25).nozzles == open - 1
   expect run(needed * 2, share: 50, drinking: 0.25).nozzles == open
   expect run(needed * 2 - 0.001, share: 50, drinking: 0.25).nozzles == open - 1
+}
+
+test "the hut drinks only what's above the reserve" {
+  (flow, drinking, left): (Flow, Flow, Flow) = each(
+    (0, 0, 0),
+    (0.2, 0, 0.2),
+    (1, 0, 1),
+    (1.001, 0.001, 1),
+    (1.249, 0.249, 1),
+    (1.25, 0.25, 1),
+    (1.251, 0.25, 1.001),
+  )
+  expected = Outcome { nozzles: 0, watts: 0, drinking, taken: 0, left }
+  expect run(flow, drinking: 0.25) == expected
+  expect run(flow * 2 + 0.001, share: 50, drinking: 0.25) == expected
 }
 
 test "a day that's one watt short is partly supplied" {

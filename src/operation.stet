@@ -8,7 +8,7 @@ import ./storage { Balance, Charge, Energy, Storage }
 import ./units { Flow, LitresPerSecond, Share, Watts }
 
 // What happens with some number of nozzles open. `speed` is in m/s, and `friction` in metres.
-pub data Step { draw: LitresPerSecond, watts: Watts, speed: F64, friction: F64 }
+pub data Step { draw: Flow, watts: Watts, speed: F64, friction: F64 }
 
 // `steps[0]` is for one open nozzle, `steps[1]` for two, and so on.
 pub type Schedule { pub readonly steps: List<Step> }
@@ -105,6 +105,21 @@ pub fn Schedule.run(self, stream: Stream, day: Day) -> Outcome {
   // The turbine takes nothing, or else leaves the whole reserve and all the drinking water, with no
   // help from rounding.
   claim result.taken == 0 or leaves_enough(result.taken, stream, day)
+
+  // The hut is never short of drinking water while the turbine runs.
+  claim if result.nozzles > 0 { result.drinking == stream.drinking }
+
+  // The three parts add up to the flow at the intake, and none is negative.
+  claim result.drinking.units + result.taken.units + result.left.units
+    == stream.flow(day.gauged).units
+  claim result.drinking >= 0 and result.taken >= 0 and result.left >= 0
+
+  // If any water is drawn, for either use, the whole reserve is left.
+  claim if result.drinking > 0 or result.taken > 0 { result.left >= stream.reserve }
+
+  // The hut gets no more than it asks for, and less only if nothing above the reserve is left.
+  claim result.drinking <= stream.drinking
+  claim if result.drinking < stream.drinking { result.left <= stream.reserve }
 
   // The water and the power are those of the nozzles that are open.
   claim if result.nozzles == 0 {

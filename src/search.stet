@@ -325,7 +325,7 @@ fn try_design(
   best.offer(Rank { cost, score }, candidate)
 }
 
-// What's reported is counted again day by day, by the code that's proved to leave the reserve.
+// What's reported is counted again day by day, by the code that's proved to leave enough water.
 fn proposal(entry: Entry<Design>, history: History) -> Proposal {
   design = entry.design
   tallies =

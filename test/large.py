@@ -2,15 +2,17 @@
 """Runs the built program on a large project, and checks what it prints against the input files.
 
 The arguments, which are optional, are the number of surveyed points, and then `mixed` to have a
-wider and rougher steel on sale beside the PE, or `batteries` for hourly demand and four batteries.
+wider and rougher steel on sale beside the PE, `batteries` for hourly demand and four batteries, or
+`drinking` for more drinking water than the driest days have.
 """
 import csv, datetime, json, math, os, random, re, subprocess, sys
 from collections import Counter
 from decimal import Decimal
 
 POINTS = int(sys.argv[1]) if len(sys.argv) > 1 else 100
-IS_MIXED = sys.argv[2:] == ["mixed"]
-HAS_BATTERIES = sys.argv[2:] == ["batteries"]
+IS_MIXED = "mixed" in sys.argv[2:]
+HAS_BATTERIES = "batteries" in sys.argv[2:]
+DRINKING = Decimal("1.125" if "drinking" in sys.argv[2:] else 0)
 YEARS, RESERVE, SURGE = 40, Decimal("1.5"), Decimal("2.5")
 random.seed(1)
 
@@ -108,6 +110,7 @@ with open("hut.json", "w") as file:
         "reserved_flow_l_s": float(RESERVE), "surge_allowance_bar": float(SURGE),
         "fittings_percent": 10, "efficiency_percent": 62, "max_nozzles": 6,
         "turbine_eur": 14000, "reducer_eur": 90,
+        **({"drinking_water_l_s": float(DRINKING)} if DRINKING else {}),
     }, file)
 
 report = run()
@@ -154,22 +157,28 @@ for opened, needed, taken, _, _, watts in table(report, "Nozzles to open"):
     most = 1.02 * friction(runs, high) + (fast / 0.97) ** 2 / (2 * 9.81)
     assert least <= level - elevations[reached] <= most, "friction and the jets use up the head"
     assert math.floor(620 * low * slow**2 / 2) <= int(watts) <= 620 * high * fast**2 / 2
-    assert Decimal(needed) == Decimal(taken) + RESERVE
+    assert Decimal(needed) == Decimal(taken) + RESERVE + DRINKING
     steps.append((Decimal(taken), int(watts)))
 assert len(steps) == int(count) + 1
 
 supply, energy, charges = Counter(), Counter(), Counter()
+thirsty_days = 0
 for day in csv.DictReader(run("--days").splitlines()):
-    taken = Decimal(day["taken_l_s"])
-    left = gauged[day["date"]] * shares[intake] / 100 - taken
-    assert taken == 0 or left >= RESERVE, f"the reserve is taken on {day['date']}"
+    taken, drunk = Decimal(day["taken_l_s"]), Decimal(day["drinking_l_s"])
+    flow = gauged[day["date"]] * shares[intake] / 100
+    left = flow - drunk - taken
+    assert taken == drunk == 0 or left >= RESERVE, f"the reserve is taken on {day['date']}"
+    assert taken == 0 or drunk == DRINKING, f"the turbine has the drinking water on {day['date']}"
+    assert drunk == min(DRINKING, max(Decimal(day["stream_l_s"]) - RESERVE, 0))
+    assert drunk + taken + Decimal(day["left_l_s"]) == Decimal(day["stream_l_s"])
+    thirsty_days += drunk < DRINKING
 
-    spare = left + taken - RESERVE
+    spare = flow - RESERVE - DRINKING
     opened = max(n for n, (draw, _) in enumerate(steps) if n == 0 or draw <= spare)
     assert (int(day["nozzles"]), taken, int(day["watts"])) == (opened, *steps[opened])
     needs = loads[max(begins for begins in loads if begins <= day["date"][5:])]
     assert int(day["demand_watts"]) == max(needs)
-    assert 0 <= left + taken - Decimal(day["stream_l_s"]) < Decimal("0.001")
+    assert 0 <= flow - Decimal(day["stream_l_s"]) < Decimal("0.001")
 
     year, watts, given = day["date"][:4], steps[opened][1], 0
     for load in needs:
@@ -185,6 +194,7 @@ for day in csv.DictReader(run("--days").splitlines()):
     supply[year, day["supply"]] += 1
     for column, watt_hours in enumerate([sum(needs), direct, given, made]):
         energy[year, column] += watt_hours
+assert (thirsty_days > 0) == (DRINKING > 0), "some days are too dry for the drinking water"
 
 seasons = table(report, "Days supplied")
 assert len(seasons) == YEARS

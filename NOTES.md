@@ -46,6 +46,8 @@
 - The hut draws its drinking water at the design's intake, after the reserve and ahead of the turbine.
   It asks for the same at every intake and on every open day, and its line adds no friction and no
   cost. README.md must describe the setting.
+- A mistake in `drinking_water_l_s` names the setting, unless it breaks hut.json's syntax, as `0,25`
+  does. Then the message gives the line and column, as for any setting.
 - `Stream from L/s` includes the drinking water, and that table's title names it if it's above 0.
   An intake whose water all goes to drinking is still said to lack water "above the reserve".
 - The reserve is kept against each day's one flow and the calculated draw. README.md must tell the

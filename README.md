@@ -40,7 +40,8 @@ That prints [test/example-meals.out](test/example-meals.out), which has this lis
 
 `Generator kWh` is the most that the generator makes in any one season, rounded up. In the report's
 table of energy, `Battery` is what the battery gave the hut. With `--days`, `demand_watts` is the
-day's highest hour, and `stored_wh` is the charge at its end.
+day's highest hour, and `stored_wh` is the charge at its end. `drinking_l_s` is what the hut drew,
+`taken_l_s` is the turbine's water, and `left_l_s` is what stays in the stream after both.
 
 ## The input
 Copy either example and change its files. The CSV files are UTF-8, with either commas and decimal
@@ -53,13 +54,14 @@ points, or semicolons and decimal commas. Write numbers with no mark for thousan
 | pipes.csv | A row for each size and grade, with its bore, pressure rating, wall roughness and price per metre. |
 | nozzles.csv | Each nozzle's price, velocity coefficient and the diameter of its **jet**, which for a plain orifice is less than the hole's. |
 | batteries.csv | May be left out. Each battery's `name`, which can't be `none` in any mix of capitals, its `usable_kwh`, the `max_kw` that it can take or give, the `efficiency_percent` of what it takes that it keeps, and its price in `eur`. |
-| hut.json | The settings below, all of which are needed. |
+| hut.json | The settings below, all of which are needed except `drinking_water_l_s`. |
 
 | Setting | Meaning |
 |-|-|
 | `opens`, `closes` | The first and last open days, as 06-10. A season may run over the new year. |
 | `demand` | What the hut needs `from` each day on, beginning with the opening day. Each period has either steady `watts`, or `hourly_watts`: 24 whole numbers from midnight on, none negative and not all zero. |
 | `reserved_flow_l_s` | What has to stay in the stream below the intake. |
+| `drinking_water_l_s` | The flow that the hut asks for at the intake on its open days: 0 or more, with up to three decimals, and 0 if left out. It's the same at every intake, whatever its `flow_percent`. |
 | `surge_allowance_bar` | Is added to each section's standing pressure. |
 | `fittings_percent` | Extra friction for bends and valves, as a share of the pipe's own. |
 | `efficiency_percent` | The share of the jets' power that reaches the hut. |
@@ -79,8 +81,15 @@ points, or semicolons and decimal commas. Write numbers with no mark for thousan
   Each section has its own bore and roughness.
 - No loss is counted at the inlet. A sharp-edged one loses about 10 cm of head at 2 m/s, which matters
   where the pipe is nearly level just below the intake, and could suck air.
-- A nozzle is open or shut. Each day, as many are open as the flow above the reserve can feed, and they
-  give the same watts all day.
+- The hut draws its drinking water at the design's intake, ahead of the turbine, through a small line
+  of its own that adds no friction and nothing to the bill. With 0.2 L/s for the taps, the first
+  example's 27,640 EUR design has 86 full days, and not 89.
+- **The reserve comes before the drinking water.** On a day that's too dry for both, the hut gets only
+  what's above the reserve, which may be nothing. Only `--days` shows that, and it doesn't count
+  against a design.
+- A nozzle is open or shut. Each day, as many are open as the flow that remains after the reserve and
+  the drinking water can feed, and they give the same watts all day. In the table of nozzles,
+  `Stream from L/s` includes both, and `Takes L/s` is the turbine's alone.
 - In each hour the turbine serves the hut first, which is **direct** energy. The battery takes the
   surplus, up to `max_kw`, and gains that times its efficiency, rounded down to a watt-hour, until
   it's full. It covers a shortfall as far as its charge and `max_kw` allow, with no further loss. The
@@ -103,10 +112,11 @@ can be dismissed early. At 100 points, that's about 50 s if one season is wholly
 different demand on every day, and 90 s if no design supplies any day.
 
 ## For the builder
-**Build the intake so that it passes the reserve first,** before any water can enter the pipe. The
-program keeps the reserve against each day's one flow and a calculated draw. It can't see a stream
-that dips overnight, or a pipe that's smoother than the catalog says. With a smooth pipe and no
-fittings, the first example's last design would draw about 0.04 L/s more than its 3.087.
+**Build the intake so that it passes the reserve first,** and then feeds any drinking line, before
+any water can enter the turbine's pipe. The program keeps both against each day's one flow and a
+calculated draw. It can't see a stream that dips overnight, or a pipe that's smoother than the
+catalog says. With a smooth pipe and no fittings, the first example's last design would draw about
+0.04 L/s more than its 3.087.
 
 ## What's proved, and what's tested
 The proofs begin with the numbers that were read from the files, and end with the list before it's
@@ -115,8 +125,12 @@ nothing about a run that crashes. src/promises.stet defines the terms of the cla
 
 Proved, for every input:
 - On any day a listed design takes nothing, or its calculated draw leaves the whole of the hut's
-  reserve, out of its own intake's share of the flow. None of its other numbers of nozzles would give
-  more power and still leave it.
+  reserve and all the drinking water that it asks for, out of its own intake's share of the flow. None
+  of its other numbers of nozzles would give more power and still leave both.
+- On any day the drinking water, the turbine's water and what's left add up exactly to the flow at the
+  intake, rounded down to 0.001 L/s, and none is negative. If any water is drawn, the whole reserve is
+  left. The hut gets just what it asks for, or less if nothing above the reserve is left, and then no
+  nozzle is open.
 - Its sections reach from the intake to the turbine with no gap, and each is rated for the standing
   pressure plus the hut's surge allowance at every surveyed point on it, however it was graded.
   Either every stretch has the catalog's cheapest such grade of its size, or every stretch has the
@@ -154,4 +168,5 @@ Only tested:
 - Which of two equally good designs stays, and which intakes are reported as ruled out, and why.
 - Reading the files, which seasons are left out, and printing, with its rounding to kWh.
   test/large.py checks a large report and its days against its input files. test/mixed.sh does so for
-  two materials, and test/batteries.sh for hourly demand and four batteries.
+  two materials, test/batteries.sh for hourly demand and four batteries, and test/drinking.sh for
+  drinking water.

@@ -129,8 +129,8 @@ Proved, for every input:
   of its other numbers of nozzles would give more power and still leave both.
 - On any day the drinking water, the turbine's water and what's left add up exactly to the flow at the
   intake, rounded down to 0.001 L/s, and none is negative. If any water is drawn, the whole reserve is
-  left. The hut gets just what it asks for, or less if nothing above the reserve is left, and then no
-  nozzle is open.
+  left. The hut never gets more than it asks for. It gets less only if nothing above the reserve is
+  left, and then no nozzle is open.
 - Its sections reach from the intake to the turbine with no gap, and each is rated for the standing
   pressure plus the hut's surge allowance at every surveyed point on it, however it was graded.
   Either every stretch has the catalog's cheapest such grade of its size, or every stretch has the

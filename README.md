@@ -120,24 +120,25 @@ catalog says. With a smooth pipe and no fittings, the first example's last desig
 
 ## What's proved, and what's tested
 The proofs begin with the numbers that were read from the files, and end with the list before it's
-printed. They take each number of nozzles' draw and power as the solver calculates them, and say
-nothing about a run that crashes. src/promises.stet defines the terms of the claims on the list.
+printed. They trust the solver, which calculates how much water the open nozzles draw and what power
+they give, and they say nothing about a run that crashes. src/promises.stet defines the terms of the
+claims on the list.
 
 Proved, for every input:
-- On any day a listed design takes nothing, or its calculated draw leaves the whole of the hut's
-  reserve and all the drinking water that it asks for, out of its own intake's share of the flow. None
-  of its other numbers of nozzles would give more power and still leave both.
+- A listed design's turbine runs only if the flow at its intake also covers the whole reserve and all
+  the drinking water that the hut asks for. Each day it opens the number of nozzles that gives the
+  most power and still leaves both.
 - On any day the drinking water, the turbine's water and what's left add up exactly to the flow at the
   intake, rounded down to 0.001 L/s, and none is negative. If any water is drawn, the whole reserve is
   left. The hut never gets more than it asks for. It gets less only if nothing above the reserve is
   left, and then no nozzle is open.
-- Its sections reach from the intake to the turbine with no gap, and each is rated for the standing
-  pressure plus the hut's surge allowance at every surveyed point on it, however it was graded.
-  Either every stretch has the catalog's cheapest such grade of its size, or every stretch has the
-  widest, and of equal bores the cheaper. The first in the catalog wins any other tie. A choice of
-  sizes is refused for pressure only if some stretch has no such grade.
-- Its draw and power are the solver's answers for its own pipe and nozzles, and its jets together
-  are narrower than every section.
+- A listed design's pipe sections reach from the intake to the turbine with no gap. Each is rated for
+  the standing pressure plus the surge allowance at every surveyed point on it.
+- Of the grades of its size that are rated for it, either every stretch has the cheapest, or every
+  stretch has the widest, and of equal bores the cheaper. The first in the catalog wins any other tie.
+  A choice of sizes is refused for pressure only if some stretch has no such grade.
+- A listed design's draw and power are the solver's answers for its own pipe and nozzles, and its
+  jets together are narrower than every section.
 - A day's demand is that of the last period to have begun. Its direct, battery and generator energy
   follow the rules above, from the calculated power, and add up exactly to that demand. A season's
   energy is the sum of its days'.
@@ -149,13 +150,15 @@ Proved, for every input:
 - A listed design's bill has enough of each kind of pipe, with less than a metre over. It also has
   the intake, the turbine, the nozzles, a reducer if the size changes, its battery if it has one,
   and nothing else. The prices are the files', and the total is the sum of the lines.
-- On the list, a higher cost always buys a more dependable design, going by each one's bill and a
-  count of its days. Any candidate of either grading, with a battery or without, that the solver
-  accepts and that fully supplies a day is listed, or else one that's at least as good on both counts
-  is. A budget cuts off just the designs that cost more.
+- On the list, a higher cost always buys a more dependable design. A budget cuts off just the designs
+  that cost more than it.
+- If the solver accepts a candidate, and it fully supplies a day, then the list has it or one that
+  costs no more and is at least as dependable. That covers only the candidates in "How it decides":
+  **a pipe with another mix of grades may beat the list.**
 - The season that's picked as a design's worst has its fewest fully supplied days, and of those, the
-  most idle ones. The generator's most is that of its busiest season.
-- No two intakes, pipes, nozzles or batteries that were read have the same label.
+  most idle ones. `Generator kWh` comes from the season in which the generator makes the most.
+- No two intakes, pipes, nozzles or batteries that were read have the same name. A pipe's name is
+  its size and grade.
 
 Also checked on every run: a listed design was ranked by the cost on its bill, and by the days that
 a day-by-day count gives. The program stops if the jet speed doesn't converge.
@@ -164,7 +167,8 @@ Only tested:
 - The solver: the draw, the power, their rounding, and which nozzles it refuses, as when the pipe
   would suck air. It's compared with Bernoulli's, Colebrook's, Poiseuille's and Torricelli's laws,
   also in pipes whose sections differ in roughness, but with no real turbine. The whole list is also
-  compared with a plain model's, which shares the solver.
+  compared with a plain model's, which shares the solver. **Sucking air is checked only at surveyed
+  points,** so a listed design may still do it between them, above all just below its intake.
 - Which of two equally good designs stays, and which intakes are reported as ruled out, and why.
 - Reading the files, which seasons are left out, and printing, with its rounding to kWh.
   test/large.py checks a large report and its days against its input files. test/mixed.sh does so for

@@ -48,3 +48,59 @@ These follow README.md or NOTES.md, but could hurt a user. Each input is example
    going by the catalog's roughness and the fittings. A smoother pipe draws more, so only the way that
    the intake is built protects the reserve and the taps, as README.md tells the builder. Should the
    report say that too?
+
+## 2027-01-07, a second look at the same program
+No wrong answer and no panic was found. There's one more minor bug, a good file that's refused. The
+slow run above wasn't tried again.
+
+### Tried
+- 1,500 random projects, 1,026 of which had a design, each compared with changed copies of itself.
+  Costs and full days stayed the same with shuffled catalogs, a shifted survey, and the drinking water
+  moved into the reserve. More water, more efficiency or more nozzles never made a list worse. A lower
+  surge allowance did in 43. The first question below shows how it can.
+- All 3,555 designs on those lists. `--design` and `--budget` gave the same details, and `--days` added
+  up to the report's days and energy.
+- 6,000 projects saved as spreadsheets might: either separator, columns in any order, a column of
+  notes, empty rows and quoted cells. The only difference seen was the refusal below.
+- About 130 odd files and commands: lines above the header, doubled or missing columns, other
+  encodings, ditto marks, fractions for percentages, repeated options, a named pipe and closed outputs.
+- Larger projects from test/large.py, some run side by side, all in under 15 MB. 2,000 points took
+  160 s, and 400 with batteries 40 s, within README.md's times. At 100 points, an intake at every
+  point took 29 s, 20 pipe sizes 22 s and 20 batteries 36 s. A different demand on every day of the
+  year took 35 s, or 161 s with four batteries.
+
+### Bugs
+1. **A good file with semicolons can be refused, if it has a note of two lines.**
+   - Input: example-meals/ with this batteries.csv.
+
+         efficiency_percent;note, source;usable_kwh;name;eur;max_kw
+         97,5;"two
+         lines";13;B26;5486;2,4
+
+   - Right: a report. README.md allows semicolons with decimal commas, and the same sheet is read if
+     it's saved with commas, or the note has one line, or its heading has no comma.
+   - Seen: exit 2, with "name: there's no column with this name", though there is. 70 of the 6,000
+     projects were refused, some for "text after a cell's closing quote". Each had a note of two
+     lines, but not all had a comma in a heading.
+
+### For the owner to decide
+None of these breaks README.md or NOTES.md, but each could hurt a user with no warning.
+1. **The examples' own catalog can give a list that's 2,639 EUR too dear.** Give example/ one period
+   of 1,500 W. 103 full days, and 329 in all, then cost 27,504 EUR. Raise `surge_allowance_bar` from 3
+   to 6, and the same days cost 24,865 EUR, in a stronger pipe that would also do at 3 bar. Its thicker
+   wall draws less, so it runs on drier days. README.md names this gap, but unlike the last review's
+   third question, it needs no odd grade in the catalog. Should stronger grades be tried?
+2. **A bore isn't compared with its size.** In example/pipes.csv, type 554 for the 63 mm PN10's 55.4.
+   Nine of the 13 designs then use that pipe, and 67 full days cost 20,266 EUR and not 21,889. The
+   report never shows a bore, so the only sign is a friction of 0.0 m. Should a bore far from its size
+   be refused, or the sections show it?
+3. **A misnamed batteries.csv means no batteries.** Rename example-meals' to Batteries.csv, where
+   capitals matter. 35,000 EUR then buys 58 full days, and not 86. Every row says `none`, as it would
+   if no battery were worth its price. Should the report say how many batteries it read?
+4. **A battery's efficiency may be 0.9%.** Write 0.9 for each 90 in example-meals/batteries.csv.
+   35,000 EUR again buys 58 full days, and the report doesn't show the efficiency. Should 1% or less
+   be refused?
+5. **Two ditto marks join rows of a catalog.** In example/pipes.csv, type `"` as the grade of both the
+   63 mm and the 75 mm PN10. That's valid CSV for one 63 mm pipe with the 75's bore and price, so the
+   list offers 63 mm where 75 is needed. The garbled grade shows only in the details of a design that
+   uses it. Should a name with a line break be refused?

@@ -1097,3 +1097,50 @@ test "on a dry day the hut drinks less than it asks for, and never the reserve" 
       """
   })
 }
+
+test "batteries with semicolons are read, however many lines their note has" with scenarios {
+  note = each("one line", "\"two\nlines\"")
+  hut_with_taps("0.25").with_files(() => {
+    write_file(
+      "hut/batteries.csv",
+      "efficiency_percent;note, source;usable_kwh;name;eur;max_kw\n97,5;{note};13;B26;5486;2,4\n",
+    )
+    stdout = """
+      Open from 07-01 to 07-06, with flows for 1 season.
+
+      Designs by cost, with the days supplied in their worst season
+      No.        EUR  Intake  Pipe mm  Nozzles  Battery  Full  Partly  Idle  Full in all  Generator kWh
+        1  23,780.00  Spring  90       2 x N8   none        2       2     2            2             56
+        2  28,876.00  Spring  90       1 x N8   B26         4       1     1            4             37
+
+      Design 2: intake Spring, with a fall of 150.00 m over 500.00 m of pipe
+
+      Pipe sections, allowing 2 bar for surge
+      Pipe              From m    To m  Needs bar  Rated bar
+      90 mm PE100 PN25    0.00  500.00      16.72         25
+
+      Nozzles to open by the flow at the intake, leaving 1 L/s in the stream and 0.25 L/s for drinking
+      Open  Stream from L/s  Takes L/s  Friction m  Jet m/s  Watts
+      1               3.841      2.591         6.1     51.5   2064
+
+      Days supplied in each season
+      Opening     Full  Partly  Idle  Days
+      2025-07-01     4       1     1     6
+
+      Energy in each season, in kWh
+      Opening      Needed  Direct  Battery  Generator
+      2025-07-01  148.800  87.968   24.232     36.600
+
+      Bill of materials
+      Item                   Quantity   EUR each        EUR
+      Intake Spring                 1   3,000.00   3,000.00
+      Pipe 90 mm PE100 PN25     500 m      20.00  10,000.00
+      Turbine                       1  10,000.00  10,000.00
+      Nozzle N8                     1     390.00     390.00
+      Battery B26                   1   5,486.00   5,486.00
+      Total                                       28,876.00
+
+      """
+    expect run_command("hut") == CommandResult { stdout }
+  })
+}

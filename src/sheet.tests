@@ -1,0 +1,148 @@
+// These tests save each kind of sheet in many ways, and read it with the program's own reader.
+import ./catalog { Battery, Nozzle, Pipe }
+import ./profile { Route }
+import ./samples
+import ./seasons { History }
+
+type Kind = flows | profile | pipes | nozzles | batteries
+
+table Kind.sample(self) -> Str {
+  :flows     => "date,flow_l_s\n2024-07-01,7\n2024-07-02,6.5\n2024-07-03,0.125\n2024-07-04,3"
+  :profile   => """
+    point,slope_distance_m,elevation_m,intake_eur,flow_percent
+    Spring,0,2109.5,2600,97.5
+    ,100,2080,,
+    Dip,200.25,2020,,
+    Turbine,290,2042,,
+    """
+  :pipes     => """
+    size_mm,grade,bore_mm,rating_bar,roughness_mm,eur_per_m
+    63,PE100 PN10,55.4,10,0.03,8.40
+    75,Steel,70,40,0,21
+    """
+  :nozzles   => "name,jet_mm,velocity_coefficient,eur\nN6,6,1,380\nN8,8.5,0.97,390.50"
+  :batteries => "name,usable_kwh,max_kw,efficiency_percent,eur\nB5,5,3,90,4000\nB9,9,2.4,97.5,5486"
+}
+
+type Answer =
+  | flows(History)
+  | profile(List<Route>)
+  | pipes(List<Pipe>)
+  | nozzles(List<Nozzle>)
+  | batteries(List<Battery>)
+
+fn Kind.read(self, text: Str) -> Answer {
+  match self {
+    :flows => :flows(seasons.read_history(text, samples.summer_hut()))
+    :profile => :profile(profile.read_routes(text))
+    :pipes => :pipes(catalog.read_pipes(text))
+    :nozzles => :nozzles(catalog.read_nozzles(text))
+    :batteries => :batteries(catalog.read_batteries(text))
+  }
+}
+
+// How a spreadsheet saves a file. `turn` moves that many of the first columns to the end.
+data Layout {
+  has_semicolons: Bool,
+  has_crlf: Bool = false,
+  has_byte_order_mark: Bool = false,
+  turn: u8 = 0,
+}
+
+fn Layout.separator(self) -> Str {
+  if @has_semicolons { ";" } else { "," }
+}
+
+// The sample's rows, with each cell as it's written.
+fn Layout.grid(self, kind: Kind) -> List<List<Text>> {
+  kind.sample().lines().map(line => {
+    cells = line.split(',').map(cell => cell.replace(".", if @has_semicolons { "," } else { "." }))
+    first = Int(@turn) % cells.size
+    cells[first..] + cells[..first]
+  })
+}
+
+fn Layout.saved(self, grid: [List<Text>]) -> Text {
+  var text: Text = if @has_byte_order_mark { "\u{feff}" } else { "" }
+  for row in grid {
+    text.add(row.join(@separator()) + if @has_crlf { "\r\n" } else { "\n" })
+  }
+
+  text
+}
+
+table Piece | written: Str {
+  word      | "eur"
+  number    | "1,500"
+  comma     | ","
+  semicolon | ";"
+  bar       | "|"
+  tab       | "\t"
+  space     | " "
+  quote     | `"`
+  lf        | "\n"
+  crlf      | "\r\n"
+  cr        | "\r"
+}
+
+type Note = List<Piece> where it.size <= 4
+
+fn spelled(note: Note) -> Text { note.map(piece => piece.written).join("") }
+
+fn Layout.quoted_if_needed(self, cell: Str) -> Text {
+  is_needed = [@separator(), `"`, "\n", "\r"].any(special => cell.contains(special))
+  if is_needed { `"` + cell.replace(`"`, `""`) + `"` } else { cell }
+}
+
+// A column of notes, of which the first is its heading.
+data NoteColumn { position: u8, notes: [Note; 5] }
+
+// Each note is empty or begins with a word, so that none looks like ditto marks.
+fn Layout.with_notes(self, take grid: List<List<Text>>, columns: [NoteColumn]) -> List<List<Text>> {
+  for number, column in columns {
+    for i, edit row in grid {
+      note = column.notes[i]
+      cell = if note.is_empty() { "" } else { @quoted_if_needed("note{number}{spelled(note)}") }
+      row.insert(Int(column.position) % (row.size + 1), cell)
+    }
+  }
+
+  grid
+}
+
+test "a sheet gives the same answer with either separator, and with or without notes" (
+  layout: Layout,
+  columns: [NoteColumn; 2],
+) {
+  for kind in Kind.all {
+    for count in 0..=columns.size {
+      text = layout.saved(layout.with_notes(layout.grid(kind), columns[..count]))
+      expect kind.read(text) == kind.read(kind.sample())
+    }
+  }
+}
+
+test "a column of notes may have any heading but one that's read, and may repeat it" {
+  (kind, layout) = (each(Kind.all), Layout { has_semicolons: each(false, true) })
+  heading = each("note", "", " ", "eur\n", "a,date,name,point,grade", "a;date;name;point;grade")
+  var grid = layout.grid(kind)
+  for i, edit row in grid {
+    cell = if i == 0 { layout.quoted_if_needed(heading) } else { "1.000" }
+    row = [cell] + row + [cell]
+  }
+
+  expect kind.read(layout.saved(grid)) == kind.read(kind.sample())
+}
+
+test "a row with nothing but a note is an empty row" {
+  (kind, layout) = (each(Kind.all), Layout { has_semicolons: each(false, true) })
+  var grid = layout.grid(kind)
+  grid.insert(each(1..=3), List.filled(grid[0].size, ""))
+  for edit row in grid { row.push("note") }
+  expect kind.read(layout.saved(grid)) == kind.read(kind.sample())
+}
+
+test "tabs and bars can separate cells too" {
+  kind = each(Kind.all)
+  expect kind.read(kind.sample().replace(",", each("\t", "|"))) == kind.read(kind.sample())
+}

@@ -146,3 +146,36 @@ test "tabs and bars can separate cells too" {
   kind = each(Kind.all)
   expect kind.read(kind.sample().replace(",", each("\t", "|"))) == kind.read(kind.sample())
 }
+
+test "a sheet with semicolons and a note of two lines may begin with a quoted heading" {
+  text = """
+    "jet_mm";note, source;name;velocity_coefficient;eur
+    8,5;"two
+    lines";N8;0,97;390
+    """
+  expect catalog.read_nozzles(text)
+    == [Nozzle { name: "N8", jet: 8.5, velocity_coefficient: 0.97, price: 390 }]
+}
+
+fn Kind.problem(self, text: Str) -> Text {
+  _ = @read(text) catch e { return e.message }
+  "none"
+}
+
+test "notes neither hide a mistake nor move its line" {
+  text =
+    "name,jet_mm,velocity_coefficient,eur,note\nN6,6,1,380,\"two\nlines\"\n\nN8,8,1,390,brass\n"
+  (original, mistake, expected) = each(
+    ("N8,8", "N8,0", "jet_mm: must be from 1 to 10000, on line 5"),
+    ("390", "390,50", "a row has a different number of cells than the header, on line 5"),
+    ("N8,8", "N8", "a row has a different number of cells than the header, on line 5"),
+    ("390", "1.390", "eur: 1.390 has over 2 decimal places, or a mark for thousands"),
+    ("note", "eur", "two columns have the same name, on line 1"),
+    (
+      "eur",
+      "EUR",
+      "eur: there's no column with this name (no field matches 'EUR' or 'note'), on line 1",
+    ),
+  )
+  expect Kind.nozzles.problem(text.replace(original, mistake)) == expected
+}

@@ -1144,3 +1144,32 @@ test "batteries with semicolons are read, however many lines their note has" wit
     expect run_command("hut") == CommandResult { stdout }
   })
 }
+
+test "ditto marks that would join two rows are refused, with their file and line" with scenarios {
+  dip = """
+    point,slope_distance_m,elevation_m,intake_eur,flow_percent,note
+    Spring,0,2109,2600,100,scree
+    ,100,2080,,,"
+    Dip,200,2020,,,"
+    Turbine,290,2042,,,grass
+    """
+  grades = """
+    size_mm,grade,bore_mm,rating_bar,roughness_mm,eur_per_m
+    50,PE100 PN25,36.4,25,0.03,9.70
+    63,",45.8,25,0.03,13.10
+    75,",54.6,25,0.03,16.90
+    """
+  brass = """
+    name;jet_mm;note;velocity_coefficient;eur
+    N6;6;brass;0,96;380
+    N8;8;";0,97;390
+    N10;10;";0,97;410
+    """
+  (name, text) = each(("profile.csv", dip), ("pipes.csv", grades), ("nozzles.csv", brass))
+  hut_with_meals([]).with_files(() => {
+    write_file("hut/{name}", text)
+    expect run_command("hut") == refusal(
+      "{name}: a cell has a line break, and may be rows joined by ditto marks, on line 3"
+    )
+  })
+}

@@ -179,3 +179,78 @@ test "notes neither hide a mistake nor move its line" {
   )
   expect Kind.nozzles.problem(text.replace(original, mistake)) == expected
 }
+
+// The refusal of the first cell that's written like this.
+fn refusal_of(cell: Str, text: Str) -> Text {
+  (before, _) = text.cut_text(cell)
+  "a cell has a line break, and may be rows joined by ditto marks, on line {before.count("\n") + 1}"
+}
+
+// The marks may be in any column, and on any rows from the header on.
+test "no row is lost to ditto marks" (
+  layout: Layout,
+  notes: NoteColumn,
+  column: u8,
+  marked: [Bool; 5],
+) {
+  for kind in Kind.all {
+    var grid = layout.with_notes(layout.grid(kind), [notes])
+    first = marked[..grid.size - 1].find(true) else grid.size - 2
+    for i, edit row in grid {
+      if i == first or i == first + 1 or marked[i] { row[Int(column) % row.size] = "DITTO" }
+    }
+
+    text = layout.saved(grid)
+    for ditto in [`"`, `"  `, "\"\t"] {
+      expect kind.problem(text.replace("DITTO", ditto)) == refusal_of("DITTO", text)
+    }
+  }
+}
+
+test "a note of several lines is refused just if it begins as ditto marks would" (
+  kind: Kind,
+  layout: Layout,
+  note: Note,
+) {
+  breaks: List<Piece> = [:lf, :crlf, :cr]
+  separator: Piece = if layout.has_semicolons { :semicolon } else { :comma }
+  first = note.first_where(piece => piece is not :space | :tab) else Piece.word
+  is_refused = note.any(piece => breaks.has(piece)) and (first == separator or breaks.has(first))
+
+  cell = layout.quoted_if_needed(spelled(note))
+  var grid = layout.grid(kind)
+  for i, edit row in grid {
+    row.push(if i == 2 { cell } else { "note" })
+  }
+
+  text = layout.saved(grid)
+  if is_refused {
+    expect kind.problem(text) == refusal_of(cell, text)
+  } else {
+    expect kind.read(text) == kind.read(kind.sample())
+  }
+}
+
+test "a name, a point or a grade can't have a line break anywhere" {
+  (kind, label): (Kind, Str) = each(
+    (:profile, "Spring"),
+    (:profile, "Dip"),
+    (:pipes, "Steel"),
+    (:nozzles, "N8"),
+    (:batteries, "B9"),
+  )
+  cell = `"as above` + each("\n", "\r\n", "\r") + each(`"`, `again"`)
+  text = kind.sample().replace(label, cell)
+  expect kind.problem(text) == refusal_of(cell, text)
+}
+
+test "another sheet's heading for its names is only a heading of notes" {
+  (kind, heading): (Kind, Str) = each((:flows, "point"), (:profile, "grade"), (:pipes, "name"))
+  layout = Layout { has_semicolons: false }
+  var grid = layout.grid(kind)
+  for i, edit row in grid {
+    row.push(if i == 0 { heading } else { "\"two\nlines\"" })
+  }
+
+  expect kind.read(layout.saved(grid)) == kind.read(kind.sample())
+}

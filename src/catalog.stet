@@ -61,7 +61,7 @@ pub Battery is csv.Csv {
 pub fn read_pipes(text: Str) -> List<Pipe> {
   claim if succeeds { sheet.are_distinct(result.map(pipe => pipe.label())) }
 
-  pipes = sheet.rows<Pipe>(text, price_column: "eur_per_m")
+  pipes = sheet.rows<Pipe>(text, label_column: "grade", price_column: "eur_per_m")
   if pipes.is_empty() { fail Invalid { message: "there are no pipes" } }
   sheet.check_distinct(pipes.map(pipe => pipe.label()))
   pipes
@@ -70,7 +70,7 @@ pub fn read_pipes(text: Str) -> List<Pipe> {
 pub fn read_nozzles(text: Str) -> List<Nozzle> {
   claim if succeeds { sheet.are_distinct(result.map(nozzle => nozzle.name)) }
 
-  nozzles = sheet.rows<Nozzle>(text, price_column: "eur")
+  nozzles = sheet.rows<Nozzle>(text, label_column: "name", price_column: "eur")
   if nozzles.is_empty() { fail Invalid { message: "there are no nozzles" } }
   sheet.check_distinct(nozzles.map(nozzle => nozzle.name))
   nozzles
@@ -79,7 +79,7 @@ pub fn read_nozzles(text: Str) -> List<Nozzle> {
 pub fn read_batteries(text: Str) -> List<Battery> {
   claim if succeeds { sheet.are_distinct(result.map(battery => battery.name)) }
 
-  batteries = sheet.rows<Battery>(text, price_column: "eur")
+  batteries = sheet.rows<Battery>(text, label_column: "name", price_column: "eur")
   if batteries.is_empty() { fail Invalid { message: "there are no batteries" } }
   sheet.check_distinct(batteries.map(battery => battery.name))
   batteries

@@ -29,7 +29,7 @@ Row is csv.Csv
 pub fn read_routes(text: Str) -> List<Route> {
   claim if succeeds { sheet.are_distinct(result.map(route => route.intake.name)) }
 
-  rows = sheet.rows<Row>(text, price_column: "intake_eur")
+  rows = sheet.rows<Row>(text, label_column: "point", price_column: "intake_eur")
   for i in 1..rows.size { check_leg(rows[i - 1], rows[i]) }
   points = rows.map(row => Point { distance: row.slope_distance_m, elevation: row.elevation_m })
 

@@ -8,12 +8,19 @@ pub data Invalid { message: Text }
 data Row { line: Size, cells: List<Text> }
 
 const padding = ascii_set(" \t")
+const line_breaks = ascii_set("\r\n")
 
 // A file that has semicolons between its cells has commas in its numbers. Any column that T has no
-// field for holds notes.
-pub fn rows<T: csv.Csv + Owned>(text: Str, price_column: Str? = none) -> List<T> {
+// field for holds notes. `label_column` has the sheet's names, points or grades.
+pub fn rows<T: csv.Csv + Owned>(
+  text: Str,
+  label_column: Str? = none,
+  price_column: Str? = none,
+) -> List<T> {
   columns = csv.column_names<T>()
   separator = find_separator(text, columns)
+  check_line_breaks(text, separator, label_column)
+
   written = split(text, separator)
   options = csv.RecordOptions {
     trim_cells: true,
@@ -46,13 +53,67 @@ fn count_columns(header: [Text], columns: [Text]) -> Size {
 // shape of the rows only breaks a tie, since notes can mislead it.
 fn find_separator(text: Str, columns: [Text]) -> csv.Separator {
   separators: List<csv.Separator> = [csv.guess_separator(text), ',', ';', '\t', '|']
-  best = separators.max_by(separator => {
-    var reader = csv.reader(text, separator)
-    _ = reader.next() catch _ { return 0 }
-    count_columns(reader.row, columns)
-  })
+  separators.max_by(separator => count_columns(read_header(text, separator), columns))
+    else panic("there's a separator")
+}
 
-  best else panic("there's a separator")
+// A header that can't be split at this separator has no columns.
+fn read_header(text: Str, separator: csv.Separator) -> List<Text> {
+  var reader = csv.reader(text, separator)
+  _ = reader.next() catch _ { return [] }
+  reader.row
+}
+
+// To CSV, two ditto marks are the quotes around one cell, which swallows the rows between them.
+// This looks at the text itself, because a CSV reader blames a later line if the marks don't pair
+// up.
+fn check_line_breaks(text: Str, separator: csv.Separator, label_column: Str?) {
+  header = read_header(text, separator)
+  label_at = if label_column is some(column) { find_column(header, column) } else { none }
+
+  var rest = text.trim_prefix("\u{feff}"), line = 1, at = 0
+  loop {
+    written = first_cell(rest, separator)
+    if written.strip_prefix(`"`) is some(cell) and cell.find_in(line_breaks) is not none {
+      if at == label_at or begins_like_ditto(cell, separator) {
+        fail Invalid {
+          message: "a cell has a line break, and may be rows joined by ditto marks, on line {line}",
+        }
+      }
+
+      line += cell.count("\n")
+    }
+
+    ending = rest.get(written.size) else return
+    if not ends_cell(ending, separator) { return }  // `split` refuses text after a closing quote.
+    (line, at) = if ending == '\n' { (line + 1, 0) } else { (line, at + 1) }
+    rest = rest[written.size + 1..]
+  }
+}
+
+// The cell that the text begins with, and any quotes around it.
+fn first_cell(text: Str, separator: csv.Separator) -> Str {
+  if not text.starts_with(`"`) {
+    return text[..text.bytes.find_where(byte => ends_cell(byte, separator)) else text.size]
+  }
+
+  var is_open = false
+  for at, byte in text.bytes {
+    if byte == '"' { is_open = not is_open } else if not is_open { return text[..at] }
+  }
+
+  text
+}
+
+fn ends_cell(byte: u8, separator: csv.Separator) -> Bool {
+  byte == separator or line_breaks.has(byte)
+}
+
+// A ditto mark stands alone, so what follows it is the end of its cell or of its row.
+fn begins_like_ditto(cell: Str, separator: csv.Separator) -> Bool {
+  first =
+    cell.bytes.first_where(byte => byte == separator or not padding.has(byte)) else return false
+  ends_cell(first, separator)
 }
 
 fn split(text: Str, separator: csv.Separator) -> List<Row> {

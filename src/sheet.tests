@@ -201,8 +201,20 @@ test "no row is lost to ditto marks" (
     }
 
     text = layout.saved(grid)
+    (before, some(after)) = text.cut_text("DITTO") else panic("a row is marked")
+
+    // A quoted note on the first mark's own line closes it, so that its cell has no line break.
+    line = before.count("\n") + 1
+    expected = if after.cut('\n').0.contains(`"`) {
+      "{csv.ParseError { line, kind: :text_after_quote }}"
+    } else {
+      refusal_of("DITTO", text)
+    }
+
     for ditto in [`"`, `"  `, "\"\t"] {
-      expect kind.problem(text.replace("DITTO", ditto)) == refusal_of("DITTO", text)
+      // A mark in the header can leave no headings to tell the separator by.
+      problem = kind.problem(text.replace("DITTO", ditto))
+      if first == 0 { expect problem != "none" } else { expect problem == expected }
     }
   }
 }
@@ -253,4 +265,16 @@ test "another sheet's heading for its names is only a heading of notes" {
   }
 
   expect kind.read(layout.saved(grid)) == kind.read(kind.sample())
+}
+
+test "a ditto mark is blamed on its own line, whatever quote comes next" {
+  next = each(`"  `, `"brass, worn"`, "no quote")
+  text = "name,jet_mm,velocity_coefficient,eur,note\nN6,6,1,380,\"\nN8,8,1,390,{next}\n"
+  expect Kind.nozzles.problem(text)
+    == "a cell has a line break, and may be rows joined by ditto marks, on line 2"
+}
+
+test "a ditto mark as a heading doesn't swallow the first row" {
+  text = "name,jet_mm,velocity_coefficient,eur,\"\nN6,6,1,380,\"\nN8,8,1,390,brass\n"
+  expect Kind.nozzles.problem(text.replace(",", each(",", ";"))) == refusal_of(`"`, text)
 }

@@ -1173,3 +1173,49 @@ test "ditto marks that would join two rows are refused, with their file and line
     )
   })
 }
+
+test "a bore that's far from its pipe's size is refused" with scenarios {
+  bore = each("554", "126.0001", "15.7499")
+  hut = SmallHut { demand: steady(500), pipes: ["63,PE100 PN25,{bore},25,0.03,13.10"] }
+  hut.expect_result(
+    refusal("pipes.csv: bore_mm must be from a quarter of size_mm to twice it, on line 2")
+  )
+}
+
+test "a bore may be exactly twice its pipe's size, or a quarter of it" with scenarios {
+  pipes: List<Text> = ["25,Wide,50,25,0.03,14.00", "63,Thick,15.75,25,0.03,13.10"]
+  SmallHut { ..hut_with_taps("0"), demand: steady(500), pipes }.expect_report("""
+    Open from 07-01 to 07-06, with flows for 1 season.
+
+    Designs by cost, with the days supplied in their worst season
+    No.        EUR  Intake  Pipe mm  Nozzles  Battery  Full  Partly  Idle  Full in all  Generator kWh
+      1  20,390.00  Spring  25       1 x N8   none        5       0     1            5             12
+
+    Design 1: intake Spring, with a fall of 150.00 m over 500.00 m of pipe
+
+    Pipe sections, allowing 2 bar for surge
+    Pipe        From m    To m  Needs bar  Rated bar
+    25 mm Wide    0.00  500.00      16.72         25
+
+    Nozzles to open by the flow at the intake, leaving 1 L/s in the stream
+    Open  Stream from L/s  Takes L/s  Friction m  Jet m/s  Watts
+    1               3.456      2.456        20.8     48.8   1756
+
+    Days supplied in each season
+    Opening     Full  Partly  Idle  Days
+    2025-07-01     5       0     1     6
+
+    Energy in each season, in kWh
+    Opening     Needed  Direct  Battery  Generator
+    2025-07-01  72.000  60.000    0.000     12.000
+
+    Bill of materials
+    Item             Quantity   EUR each        EUR
+    Intake Spring           1   3,000.00   3,000.00
+    Pipe 25 mm Wide     500 m      14.00   7,000.00
+    Turbine                 1  10,000.00  10,000.00
+    Nozzle N8               1     390.00     390.00
+    Total                                 20,390.00
+
+    """)
+}

@@ -61,6 +61,11 @@ pub Battery is csv.Csv {
 pub fn read_pipes(text: Str) -> List<Pipe> {
   claim if succeeds { sheet.are_distinct(result.map(pipe => pipe.label())) }
 
+  // No bore is under a quarter of its pipe's size, or over twice it.
+  claim if succeeds {
+    every pipe in result { pipe.size * 2500 <= pipe.bore.units <= pipe.size * 20_000 }
+  }
+
   pipes = sheet.rows<Pipe>(text, label_column: "grade", price_column: "eur_per_m")
   if pipes.is_empty() { fail Invalid { message: "there are no pipes" } }
   sheet.check_distinct(pipes.map(pipe => pipe.label()))

@@ -15,7 +15,15 @@ pub data Pipe {
   rating: Pressure,
   roughness: Roughness,
   price_per_metre: Price,
-} where roughness * 20 <= bore, "roughness_mm can't be more than a twentieth of bore_mm"
+}
+  where is_plausible(bore, size), "bore_mm must be from a quarter of size_mm to twice it",
+    roughness * 20 <= bore, "roughness_mm can't be more than a twentieth of bore_mm"
+
+// A size may be any Int, so its units need more room.
+fn is_plausible(bore: Diameter, size: PipeSize) -> Bool {
+  size_units = i128(size) * 10_000
+  size_units <= bore.units * 4 and bore.units <= size_units * 2
+}
 
 type Roughness = Millimetres where 0 <= it <= 500, "must be from 0 to 500"
 
@@ -60,11 +68,6 @@ pub Battery is csv.Csv {
 
 pub fn read_pipes(text: Str) -> List<Pipe> {
   claim if succeeds { sheet.are_distinct(result.map(pipe => pipe.label())) }
-
-  // No bore is under a quarter of its pipe's size, or over twice it.
-  claim if succeeds {
-    every pipe in result { pipe.size * 2500 <= pipe.bore.units <= pipe.size * 20_000 }
-  }
 
   pipes = sheet.rows<Pipe>(text, label_column: "grade", price_column: "eur_per_m")
   if pipes.is_empty() { fail Invalid { message: "there are no pipes" } }

@@ -61,6 +61,11 @@ test "refuses a catalog that's empty, repeats itself or is impossible" {
   expect nozzle_problem("N8,0,1,1\n") == "jet_mm: must be from 1 to 10000, on line 2"
 }
 
+test "the largest size is refused for its bore, and doesn't overflow" {
+  expect pipe_problem("63,PN10,55,10,0,1\n{Int.max_value()},Huge,10000,10,0,1\n")
+    == "bore_mm must be from a quarter of size_mm to twice it, on line 3"
+}
+
 test "reads a battery" {
   text = each(
     battery_header + "Lead,12.5,0.75,81.25,3999.50\n",

@@ -12,9 +12,11 @@ fn single_pipe(
   bore: Diameter,
   roughness: Millimetres,
 ) -> Penstock {
-  pipe = Pipe { size: 1, grade: "any", bore, rating: 10_000, roughness, price_per_metre: 1 }
+  size = Millimetres(bore).to_int(:down)
+  pipe = Pipe { size, grade: "any", bore, rating: 10_000, roughness, price_per_metre: 1 }
   route = samples.route([(0, drop), (length, 0)])
-  penstock.lay(route, :uniform(1), :cheapest, [pipe], 0) else panic("the pipe holds any pressure")
+  penstock.lay(route, :uniform(size), :cheapest, [pipe], 0)
+    else panic("the pipe holds any pressure")
 }
 
 // These were worked out apart from this program, by bisection on Colebrook's equation, which

@@ -251,7 +251,7 @@ test "the largest numbers that the files allow don't overflow" with scenarios {
       "hut/pipes.csv",
       """
         size_mm,grade,bore_mm,rating_bar,roughness_mm,eur_per_m
-        9223372036854775807,Huge,10000,10000,500,1000000000
+        40000,Huge,10000,10000,500,1000000000
         """,
     )
     write_file("hut/nozzles.csv", "name,jet_mm,velocity_coefficient,eur\nHuge,9999,1,1000000000")

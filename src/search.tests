@@ -399,10 +399,10 @@ fn obstacles(project: Project) -> List<Obstacle> {
   study(project).rejections.map(rejection => rejection.obstacle)
 }
 
-// The cheapest grade is narrower than every jet.
+// The cheapest grade is narrower than two of the jets, and gives the third no power.
 test "an intake's reason for being ruled out counts the widest grading" {
-  wide = samples.pipes()[0]
-  thin = Pipe { ..wide, grade: "Thin", bore: 3, price_per_metre: 1 }
+  wide = Pipe { ..samples.pipes()[0], size: 21 }
+  thin = Pipe { ..wide, grade: "Thin", bore: 5.25, price_per_metre: 1 }
   dry = sample_project([1, 1, 0, 1])
   expect obstacles(Project { ..dry, pipes: [thin] }) == [:no_jet, :no_jet]
   expect obstacles(Project { ..dry, pipes: [wide] }) == [:water, :power_or_water(529)]

@@ -1219,3 +1219,56 @@ test "a bore may be exactly twice its pipe's size, or a quarter of it" with scen
 
     """)
 }
+
+test "the report counts each season's days that are short of drinking water" with scenarios {
+  flows: List<units.Flow> = [14, 2.5, 2.499, 2.002, 2.001, 1.5]
+  SmallHut { ..hut_with_taps("0.25"), demand: steady(500), flows }.with_files(() => {
+    change("profile.csv", "3000,100", "3000,50")
+    for i, flow in ["14", "12", "10", "8", "3", "2.5"] {
+      change("flows.csv", "2025-07-01", "2024-07-0{i + 1},{flow}\n2025-07-01")
+    }
+
+    stdout = """
+      Open from 07-01 to 07-06, with flows for 2 seasons.
+
+      Designs by cost, with the days supplied in their worst season
+      No.        EUR  Intake  Pipe mm  Nozzles  Battery  Full  Partly  Idle  Full in all  Generator kWh
+        1  23,390.00  Spring  90       1 x N8   none        1       0     5            5             60
+
+      Design 1: intake Spring, with a fall of 150.00 m over 500.00 m of pipe
+
+      Pipe sections, allowing 2 bar for surge
+      Pipe              From m    To m  Needs bar  Rated bar
+      90 mm PE100 PN25    0.00  500.00      16.72         25
+
+      Nozzles to open by the flow at the intake, leaving 1 L/s in the stream and 0.25 L/s for drinking
+      Open  Stream from L/s  Takes L/s  Friction m  Jet m/s  Watts
+      1               3.841      2.591         6.1     51.5   2064
+
+      Days supplied in each season
+      Opening     Full  Partly  Idle  Days
+      2024-07-01     4       0     2     6
+      2025-07-01     1       0     5     6
+
+      Days short of drinking water in each season
+      Opening     Short  With none
+      2024-07-01      0          0
+      2025-07-01      4          2
+
+      Energy in each season, in kWh
+      Opening     Needed  Direct  Battery  Generator
+      2024-07-01  72.000  48.000    0.000     24.000
+      2025-07-01  72.000  12.000    0.000     60.000
+
+      Bill of materials
+      Item                   Quantity   EUR each        EUR
+      Intake Spring                 1   3,000.00   3,000.00
+      Pipe 90 mm PE100 PN25     500 m      20.00  10,000.00
+      Turbine                       1  10,000.00  10,000.00
+      Nozzle N8                     1     390.00     390.00
+      Total                                       23,390.00
+
+      """
+    expect run_command("hut") == CommandResult { stdout }
+  })
+}

@@ -1272,3 +1272,45 @@ test "the report counts each season's days that are short of drinking water" wit
     expect run_command("hut") == CommandResult { stdout }
   })
 }
+
+// The rows of the table with this title, with one space between their cells.
+fn table_rows(printed: Str, title: Str) -> List<Text>? {
+  block = try printed.split_text("\n\n").first_where(each => each.starts_with(title))
+  block.lines()[2..].map(line => line.words().list().join(" "))
+}
+
+// The flows lie around the reserve of 1 L/s, at both intakes.
+type Tenths = Int where 0 <= it <= 15
+
+test "the days short of drinking water are just those on which --days says so" (
+  levels: [[Tenths; 4]; 2],
+  asked: Tenths,
+) with scenarios {
+  drinking = units.LitresPerSecond.units(asked * 50)
+  var flows = "date,flow_l_s\n"
+  for year, season in levels {
+    flows.add("202{year}-07-01,20\n202{year}-07-06,20\n")
+    for day, level in season {
+      flows.add("202{year}-07-0{day + 2},{units.LitresPerSecond.units(2400 - level * 100)}\n")
+    }
+  }
+
+  // The lower intake is cheaper and has twice the water, but too little power for the last day.
+  SmallHut { ..hut_with_taps("{drinking}"), demand: steady(500) }.with_files(() => {
+    write_file("hut/flows.csv", flows)
+    change("profile.csv", "3000,100\n,250,2080,,", "3000,50\nBridge,250,2080,1000,100")
+    change("hut.json", "500}", `500}, {"from": "07-06", "watts": 2000}`)
+    for number in 1..=2 {
+      days = csv.decode<DayRow>(run_command("hut --days --design {number}").stdout, ',')
+      expect days.size == 12
+      expected = List.filled_by(2, year => {
+        short = days[year * 6..][..6].filter(day => day.drinking_l_s < drinking)
+        "202{year}-07-01 {short.size} {short.count(day => day.drinking_l_s == 0)}"
+      })
+
+      printed = run_command("hut --design {number}").stdout
+      expect table_rows(printed, "Days short of drinking water in each season")
+        == if days.any(day => day.drinking_l_s < drinking) { expected } else { none }
+    }
+  })
+}

@@ -162,7 +162,7 @@ for opened, needed, taken, _, _, watts in table(report, "Nozzles to open"):
 assert len(steps) == int(count) + 1
 
 supply, energy, charges = Counter(), Counter(), Counter()
-thirsty_days = 0
+short, dry = Counter(), Counter()
 for day in csv.DictReader(run("--days").splitlines()):
     taken, drunk = Decimal(day["taken_l_s"]), Decimal(day["drinking_l_s"])
     flow = gauged[day["date"]] * shares[intake] / 100
@@ -171,7 +171,8 @@ for day in csv.DictReader(run("--days").splitlines()):
     assert taken == 0 or drunk == DRINKING, f"the turbine has the drinking water on {day['date']}"
     assert drunk == min(DRINKING, max(Decimal(day["stream_l_s"]) - RESERVE, 0))
     assert drunk + taken + Decimal(day["left_l_s"]) == Decimal(day["stream_l_s"])
-    thirsty_days += drunk < DRINKING
+    short[day["date"][:4]] += drunk < DRINKING
+    dry[day["date"][:4]] += 0 == drunk < DRINKING
 
     spare = flow - RESERVE - DRINKING
     opened = max(n for n, (draw, _) in enumerate(steps) if n == 0 or draw <= spare)
@@ -194,7 +195,7 @@ for day in csv.DictReader(run("--days").splitlines()):
     supply[year, day["supply"]] += 1
     for column, watt_hours in enumerate([sum(needs), direct, given, made]):
         energy[year, column] += watt_hours
-assert (thirsty_days > 0) == (DRINKING > 0), "some days are too dry for the drinking water"
+assert any(short.values()) == (DRINKING > 0), "some days are too dry for the drinking water"
 
 seasons = table(report, "Days supplied")
 assert len(seasons) == YEARS
@@ -202,6 +203,12 @@ for opening, *counts, days in seasons:
     counts = [int(count) for count in counts]
     assert counts == [supply[opening[:4], kind] for kind in ("full", "partial", "idle")]
     assert sum(counts) == int(days) == 137
+
+assert ("Days short of drinking water" in report) == (DRINKING > 0)
+if DRINKING:
+    assert table(report, "Days short of drinking water") == [
+        [opening, str(short[opening[:4]]), str(dry[opening[:4]])] for opening, *_ in seasons
+    ]
 
 energies = table(report, "Energy in each season")
 assert [row[0] for row in energies] == [row[0] for row in seasons]

@@ -111,6 +111,7 @@ pub fn design_details(number: Int, proposal: Proposal, project: Project) -> Text
     + sections(design.penstock)
     + nozzle_schedule(design)
     + season_tallies(proposal.tallies, project.history.seasons)
+    + season_shortages(proposal.tallies, project.history.seasons)
     + season_energies(proposal.tallies, project.history.seasons)
     + materials(design.bill)
 }
@@ -169,6 +170,17 @@ fn season_tallies(tallies: [Tally], seasons: [Season]) -> Text {
   }
 
   labeled_figures("Days supplied in each season", rows)
+}
+
+fn season_shortages(tallies: [Tally], seasons: [Season]) -> Text {
+  if tallies.all(tally => tally.short_of_water == 0) { return "" }
+
+  var rows: List<List<Text>> = [["Opening", "Short", "With none"]]
+  for i, season in seasons {
+    rows.push(["{season.opens}", "{tallies[i].short_of_water}", "{tallies[i].without_water}"])
+  }
+
+  labeled_figures("Days short of drinking water in each season", rows)
 }
 
 fn season_energies(tallies: [Tally], seasons: [Season]) -> Text {

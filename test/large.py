@@ -3,7 +3,7 @@
 
 The arguments, which are optional, are the number of surveyed points, and then `mixed` to have a
 wider and rougher steel on sale beside the PE, `batteries` for hourly demand and four batteries, or
-`drinking` for more drinking water than the driest days have.
+`drinking` for more drinking water than the driest days have. With `files`, it only writes the input.
 """
 import csv, datetime, json, math, os, random, re, subprocess, sys
 from collections import Counter
@@ -112,6 +112,9 @@ with open("hut.json", "w") as file:
         "turbine_eur": 14000, "reducer_eur": 90,
         **({"drinking_water_l_s": float(DRINKING)} if DRINKING else {}),
     }, file)
+
+if "files" in sys.argv[2:]:
+    sys.exit()
 
 report = run()
 intake = re.search(r"^Design \d+: intake (\w+),", report, re.M)[1]

@@ -1,0 +1,6 @@
+#!/usr/bin/env python3
+"""If no design supplies a day, there's never a score to beat."""
+import all_year
+
+all_year.write(".", times=30)
+all_year.check(1, "5aab4ef7aafecfe2")

@@ -1,12 +1,12 @@
 """Runs large.py's project of 100 points, 40 years and four batteries, for a hut that's open all year."""
-import hashlib, json, os, re, resource, signal, subprocess, sys
+import datetime, hashlib, json, os, re, resource, signal, subprocess, sys
 from pathlib import Path
 
 PROMISED_SECONDS = 180
 
 
-def write(folder, mixed=False, dry_year=False, times=1):
-    """`times` multiplies the demand."""
+def write(folder, mixed=False, dry_year=False, times=1, daily=False):
+    """`times` multiplies the demand, and with `daily` no two days of the year have the same."""
     large = Path(__file__).resolve().with_name("large.py")
     options = ["100", "batteries", "files"] + ["mixed"] * mixed
     subprocess.run([sys.executable, large, *options], cwd=folder, check=True)
@@ -15,6 +15,12 @@ def write(folder, mixed=False, dry_year=False, times=1):
     hut = json.loads(settings.read_text()) | {"opens": "01-01", "closes": "12-31"}
     loads = {period["from"]: period["hourly_watts"] for period in hut["demand"]}
     loads = {"01-01": loads["06-01"]} | loads
+    if daily:
+        days = [f"{datetime.date(2001, 1, 1) + datetime.timedelta(i):%m-%d}" for i in range(365)]
+        loads = {
+            day: [watts + i for watts in loads[max(begins for begins in loads if begins <= day)]]
+            for i, day in enumerate(days)
+        }
     hut["demand"] = [
         {"from": day, "hourly_watts": [watts * times for watts in hours]}
         for day, hours in loads.items()

@@ -58,6 +58,26 @@ pub fn Schedule.add_nozzle(edit self, penstock: Penstock, nozzle: Nozzle, hut: S
   true
 }
 
+// A made-up schedule, whose steps draw a little less than these and give a little more.
+pub fn Schedule.improved(self) -> Schedule {
+  claim result.outdoes(self)
+
+  Schedule {
+    steps: @steps.map(step => Step {
+      ..step,
+      draw: LitresPerSecond.units(step.draw.units - step.draw.units / 96),
+      watts: step.watts + step.watts / 32,
+    }),
+  }
+}
+
+// With any number of nozzles open, this draws no more than the other and gives no less.
+pub fn Schedule.outdoes(self, other: Schedule) -> Bool {
+  @steps.size == other.steps.size and every i, step in other.steps {
+    @steps[i].draw <= step.draw and @steps[i].watts >= step.watts
+  }
+}
+
 // The stream at one intake: its share of the gauged flow, what has to stay in it, and what the hut
 // asks of it for drinking.
 pub data Stream { share: Share, reserve: Flow, drinking: Flow }

@@ -66,9 +66,11 @@ spec fn is_right(known: Known, schedule: Schedule, store: Storage, demands: [Dem
   }
 }
 
-// Returns none as soon as the score can't exceed `to_beat`, even if every remaining day is full.
-pub fn Replay.score_above(self, schedule: Schedule, store: Storage, to_beat: Score) -> Score? {
-  claim scoring.is_score_above(result, to_beat, schedule, @stream, store, @seasons)
+// Returns the score if it exceeds `to_beat`. Otherwise it stops as soon as that's certain, and
+// counts every remaining day as full.
+pub fn Replay.at_most(self, schedule: Schedule, store: Storage, to_beat: Score) -> Score {
+  claim scoring.is_limit(result, schedule, @stream, store, @seasons)
+  claim if result.exceeds(to_beat) { scoring.is_score(result, schedule, @stream, store, @seasons) }
 
   var known: Known = List.filled(schedule.steps.size + 1, List.filled(@demands.size, none))
 
@@ -94,12 +96,12 @@ pub fn Replay.score_above(self, schedule: Schedule, store: Storage, to_beat: Sco
       <= @days[at..].sum(each => each.size)
     prove @seasons.sum(season => days_supplied(schedule, @stream, store, season.days))
       <= at_most.total
-    if not at_most.exceeds(to_beat) { return none }
+    if not at_most.exceeds(to_beat) { return at_most }
     full = @season_days(at, schedule, store, edit known)
     at_most = Score { worst: min(at_most.worst, full), total: at_most.total - (days.size - full) }
   }
 
-  if at_most.exceeds(to_beat) { at_most } else { none }
+  at_most
 }
 
 fn Replay.season_days(

@@ -1,6 +1,6 @@
 // Counts a candidate's fully supplied days, since running every hour for every candidate would take
 // too long. With no battery the order of the days doesn't matter, so a binary search does it.
-part proofs/scoring
+part ceilings, proofs/scoring
 
 import ./demand { Load }
 import ./operation { Schedule, Stream, can_supply, days_supplied }
@@ -28,8 +28,22 @@ pub spec fn is_score(
     }
 }
 
+// Neither the worst season nor all seasons together have more days than `limit` says.
+pub spec fn is_limit(
+  limit: Score,
+  schedule: Schedule,
+  stream: Stream,
+  store: Storage,
+  seasons: [Season],
+) -> Bool {
+  seasons.sum(season => days_supplied(schedule, stream, store, season.days)) <= limit.total
+    and any season in seasons {
+      days_supplied(schedule, stream, store, season.days) <= limit.worst
+    }
+}
+
 // The answer is the score if that's better than `to_beat`, and none if it isn't.
-pub spec fn is_score_above(
+spec fn is_score_above(
   answer: Score?,
   to_beat: Score,
   schedule: Schedule,
@@ -73,6 +87,7 @@ pub type Scorer {
   pub readonly seasons: ProofOnly<List<Season>>,
   groups: List<List<Group>>,
   replay: Replay,
+  ceilings: Map<Family, Ceiling?>,  // none if the family has had just one candidate
 }
   claim @replay.stream == @stream and @replay.seasons == @seasons
   claim @groups.size == @seasons.size
@@ -86,6 +101,7 @@ pub fn Scorer.new(stream: Stream, seasons: List<Season>) -> Scorer {
     seasons: proof_only(seasons),
     groups: seasons.map(season => groups(stream, season)),
     replay: Replay(stream, seasons),
+    ceilings: Map(),
   }
 }
 
@@ -126,10 +142,20 @@ fn group(stream: Stream, demand: Watts, days: [Day]) -> Group {
   Group { demand, flows: days.map(day => stream.flow(day.gauged)).sorted() }
 }
 
-pub fn Scorer.score_above(self, schedule: Schedule, store: Storage, to_beat: Score) -> Score? {
+pub fn Scorer.score_above(edit self, schedule: Schedule, store: Storage, to_beat: Score) -> Score? {
   claim is_score_above(result, to_beat, schedule, @stream, store, @seasons)
 
-  if store.capacity > 0 { return @replay.score_above(schedule, store, to_beat) }
+  if @dismisses(schedule, store, to_beat) { return none }
+  score = @at_most(schedule, store, to_beat)
+  if score.exceeds(to_beat) { score } else { none }
+}
+
+// Returns the score if it exceeds `to_beat`, and otherwise a limit on it that doesn't.
+fn Scorer.at_most(self, schedule: Schedule, store: Storage, to_beat: Score) -> Score {
+  claim is_limit(result, schedule, @stream, store, @seasons)
+  claim if result.exceeds(to_beat) { is_score(result, schedule, @stream, store, @seasons) }
+
+  if store.capacity > 0 { return @replay.at_most(schedule, store, to_beat) }
 
   counts = @groups.map(season => season_days(season, schedule, @stream))
   prove every i, season in @seasons {
@@ -138,8 +164,7 @@ pub fn Scorer.score_above(self, schedule: Schedule, store: Storage, to_beat: Sco
     with_no_capacity(schedule, @stream, store, season.days)
   }
 
-  score = Score { worst: counts.min() else panic("there's a season"), total: counts.sum() }
-  if score.exceeds(to_beat) { score } else { none }
+  Score { worst: counts.min() else panic("there's a season"), total: counts.sum() }
 }
 
 fn season_days(groups: [Group], schedule: Schedule, stream: Stream) -> Size {

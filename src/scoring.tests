@@ -1,19 +1,29 @@
 import ./samples
+import ./site
+import ./units
+
+const sample_stream = Stream { share: 100, reserve: 1, drinking: 0 }
+
+// The flows are for 1 to 4 July of 2023, and then of each later year.
+fn seasons_with(flows: [Str]) -> List<Season> {
+  var text = "date,flow_l_s\n"
+  for i, flow in flows { text.add("{2023 + i / 4}-07-0{i % 4 + 1},{flow}\n") }
+  history = seasons.read_history(text, samples.summer_hut()) catch e {
+    panic("the flows are valid")
+  }
+
+  history.seasons
+}
 
 fn score(
   flows: [Str],
   store: Storage = Storage.of(none),
   to_beat: Score = shortlist.no_days,
 ) -> Score? {
-  hut = samples.summer_hut()
-  var text = "date,flow_l_s\n"
-  for i, flow in flows { text.add("{2023 + i / 4}-07-0{i % 4 + 1},{flow}\n") }
-  history = seasons.read_history(text, hut) catch e { panic("the flows are valid") }
-
   var schedule = Schedule.new()
-  while schedule.add_nozzle(samples.steady_slope(), samples.nozzle(6), hut) {}
-  stream = Stream { share: 100, reserve: 1, drinking: 0 }
-  Scorer(stream, history.seasons).score_above(schedule, store, to_beat)
+  while schedule.add_nozzle(samples.steady_slope(), samples.nozzle(6), samples.summer_hut()) {}
+  var scorer = Scorer(sample_stream, seasons_with(flows))
+  scorer.score_above(schedule, store, to_beat)
 }
 
 // The first two days need one nozzle and 2.269 L/s, and the others need two and 3.288 L/s.
@@ -31,4 +41,45 @@ test "a score is given just if it exceeds the one to beat, wherever the worst se
   to_beat = Score { worst: each(0..=4), total: each(0..=12) }
   expected = Score { worst: 2, total: 10 }
   expect score(flows, store, to_beat) == if expected.exceeds(to_beat) { expected } else { none }
+}
+
+type Level = Int where 0 <= it <= 15
+
+// These differ by a few percent, so many share a family. With one nozzle open they give about the
+// last two days' 900 W.
+data Candidate { jet: Level, efficiency: Level, has_battery: Bool, worst: Level, total: Level }
+
+fn Candidate.schedule(self) -> Schedule {
+  hut = site.Site {
+    ..samples.summer_hut(),
+    efficiency: units.Percent.units(6600 + @efficiency * 30),
+  }
+
+  nozzle = samples.nozzle(units.Millimetres.units(59_600 + @jet * 60))
+  var schedule = Schedule.new()
+  while schedule.steps.size < 2 and schedule.add_nozzle(samples.steady_slope(), nozzle, hut) {}
+  schedule
+}
+
+// The flows lie around what one nozzle needs, and what two do.
+test "earlier candidates never change a later one's score" (
+  levels: [Level; 8],
+  candidates: [Candidate; 24],
+) {
+  flows = levels.map(level => LitresPerSecond.units(2245 + level / 8 * 1010 + level % 8 * 9).text())
+  history = seasons_with(flows.map(flow => flow[..]))
+  var scorer = Scorer(sample_stream, history)
+  for candidate in candidates {
+    schedule = candidate.schedule()
+    store = Storage { capacity: Int(candidate.has_battery) * 500, power: 100, efficiency: 90 }
+    days = history.map(season => schedule.tally(sample_stream, store, season).full)
+    counted = Score { worst: days.min() else panic("there's a season"), total: days.sum() }
+
+    drawn = Score { worst: candidate.worst % 5, total: candidate.total % 9 }
+    just_below = Score { ..counted, total: max(counted.total - 1, 0) }
+    for to_beat in [just_below, counted, drawn] {
+      expect scorer.score_above(schedule, store, to_beat)
+        == if counted.exceeds(to_beat) { counted } else { none }
+    }
+  }
 }

@@ -130,14 +130,14 @@ fn try_route(edit best: Shortlist<Design>, project: Project, route: Frozen<Route
 
   hut = project.hut
   stream = Stream { share: route.intake.share, reserve: hut.reserve, drinking: hut.drinking }
-  scorer = Scorer(stream, project.history.seasons)
+  var scorer = Scorer(stream, project.history.seasons)
   var found = Findings {}
   sizings = penstock.sizings(route, project.pipes)
 
   // Of two designs with the same cost and days the first stays, so the cheapest grading goes first.
-  try_grading(edit best, edit found, project, route, sizings, :cheapest, scorer)
+  try_grading(edit best, edit found, project, route, sizings, :cheapest, edit scorer)
   differing = penstock.graded_differently(route, sizings, project.pipes, hut.surge)
-  try_grading(edit best, edit found, project, route, differing, :widest, scorer)
+  try_grading(edit best, edit found, project, route, differing, :widest, edit scorer)
   prove every sizing in sizings { is_tried(route, sizing, :cheapest, best, project) }
   prove every sizing in sizings { is_tried(route, sizing, :widest, best, project) }
   prove every design: Design {
@@ -164,7 +164,7 @@ fn try_grading(
   route: Frozen<Route>,
   sizings: [Sizing],
   grading: Grading,
-  scorer: Scorer,
+  edit scorer: Scorer,
 ) {
   proved require project.routes.has(route), is_downhill(route), is_sound(best, project)
   proved require every sizing in sizings { penstock.is_candidate(sizing, route, project.pipes) }
@@ -182,7 +182,7 @@ fn try_grading(
   for sizing in sizings {
     laid = penstock.lay(route, sizing, grading, project.pipes, project.hut.surge) else continue
     found.is_laid = true
-    try_penstock(edit best, edit found, project, laid, scorer)
+    try_penstock(edit best, edit found, project, laid, edit scorer)
   }
 }
 
@@ -191,7 +191,7 @@ fn try_penstock(
   edit found: Findings,
   project: Project,
   laid: Penstock,
-  scorer: Scorer,
+  edit scorer: Scorer,
 ) {
   proved require is_laid_for(laid, project),
     scores_for(scorer, laid, project),
@@ -210,7 +210,7 @@ fn try_penstock(
       }
     }
 
-    try_nozzle(edit best, edit found, project, laid, scorer, works, nozzle)
+    try_nozzle(edit best, edit found, project, laid, edit scorer, works, nozzle)
   }
 }
 
@@ -219,7 +219,7 @@ fn try_nozzle(
   edit found: Findings,
   project: Project,
   laid: Penstock,
-  scorer: Scorer,
+  edit scorer: Scorer,
   works: Bill,
   nozzle: Nozzle,
 ) {
@@ -251,7 +251,7 @@ fn try_nozzle(
     found.most_watts = max(found.most_watts, schedule.steps[count - 1].watts)
 
     // Of two designs with the same cost and days the first stays, so no battery goes first.
-    try_design(edit best, edit found, project, laid, scorer, works, nozzle, schedule, none)
+    try_design(edit best, edit found, project, laid, edit scorer, works, nozzle, schedule, none)
     for done, battery in project.batteries {
       invariant is_sound(best, project) and keeps_cover(old best, best)
       invariant every design: Design {
@@ -269,7 +269,17 @@ fn try_nozzle(
         }
       }
 
-      try_design(edit best, edit found, project, laid, scorer, works, nozzle, schedule, battery)
+      try_design(
+        edit best,
+        edit found,
+        project,
+        laid,
+        edit scorer,
+        works,
+        nozzle,
+        schedule,
+        battery,
+      )
     }
   }
 }
@@ -279,7 +289,7 @@ fn try_design(
   edit found: Findings,
   project: Project,
   laid: Penstock,
-  scorer: Scorer,
+  edit scorer: Scorer,
   works: Bill,
   nozzle: Nozzle,
   schedule: Schedule,

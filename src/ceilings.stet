@@ -1,0 +1,47 @@
+// Dismisses many candidates by one count. Thousands of pipes give nearly the same schedule, and if
+// a slightly better schedule than theirs is beaten, then so are they all.
+part of scoring
+
+// Candidates that are much alike. Which ones share a family affects only the time that they take.
+data Family { store: Storage, nozzles: Size, first_draw: Int, most_watts: Int }
+
+fn Family.of(schedule: Schedule, store: Storage) -> Family {
+  steps = schedule.steps
+  Family {
+    store,
+    nozzles: steps.size,
+    first_draw: band(steps[0].draw.units),
+    most_watts: band(steps[steps.size - 1].watts),
+  }
+}
+
+// A float's exponent and its next five bits, so numbers in one band are within about 3% of each
+// other.
+fn band(number: Int) -> Int { Int(F64(number).bits() >> 47) }
+
+// A made-up schedule, and the most that it scores. If it was beaten, its count may have stopped
+// early.
+data Ceiling { schedule: Schedule, at_most: Score, is_exact: Bool }
+
+// Whether a ceiling shows that the schedule is beaten. If none does, it may still be.
+fn Scorer.dismisses(edit self, schedule: Schedule, store: Storage, to_beat: Score) -> Bool {
+  // A ceiling takes as long to count as a candidate, so a family of one gets none.
+  family = Family.of(schedule, store)
+  known = @ceilings.get(family) else {
+    @ceilings[family] = none
+    return false
+  }
+
+  if known is some(ceiling) {
+    if ceiling.at_most.exceeds(to_beat) {
+      if ceiling.is_exact { return false }
+    } else if ceiling.schedule.outdoes(schedule) {
+      return true
+    }
+  }
+
+  improved = schedule.improved()
+  at_most = @at_most(improved, store, to_beat)
+  @ceilings[family] = Ceiling { schedule: improved, at_most, is_exact: at_most.exceeds(to_beat) }
+  not at_most.exceeds(to_beat)
+}

@@ -25,6 +25,10 @@ data Ceiling { schedule: Schedule, at_most: Score, is_exact: Bool }
 
 // Whether a ceiling shows that the schedule is beaten. If none does, it may still be.
 fn Scorer.dismisses(edit self, schedule: Schedule, store: Storage, to_beat: Score) -> Bool {
+  claim if result {
+    is_score_above(none, to_beat, schedule, @stream, store, @seasons)
+  }
+
   // A ceiling takes as long to count as a candidate, so a family of one gets none.
   family = Family.of(schedule, store)
   known = @ceilings.get(family) else {
@@ -36,12 +40,14 @@ fn Scorer.dismisses(edit self, schedule: Schedule, store: Storage, to_beat: Scor
     if ceiling.at_most.exceeds(to_beat) {
       if ceiling.is_exact { return false }
     } else if ceiling.schedule.outdoes(schedule) {
+      proof limits_outdone(ceiling.at_most, ceiling.schedule, schedule, @stream, store, @seasons)
       return true
     }
   }
 
   improved = schedule.improved()
   at_most = @at_most(improved, store, to_beat)
+  proof limits_outdone(at_most, improved, schedule, @stream, store, @seasons)
   @ceilings[family] = Ceiling { schedule: improved, at_most, is_exact: at_most.exceeds(to_beat) }
   not at_most.exceeds(to_beat)
 }

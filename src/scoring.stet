@@ -92,6 +92,11 @@ pub type Scorer {
   claim @replay.stream == @stream and @replay.seasons == @seasons
   claim @groups.size == @seasons.size
   claim every i, season in @seasons { stands_for(@groups[i], @stream, season) }
+  claim every family, known in @ceilings {
+    if known is some(ceiling) {
+      is_limit(ceiling.at_most, ceiling.schedule, @stream, family.store, @seasons)
+    }
+  }
 
 pub fn Scorer.new(stream: Stream, seasons: List<Season>) -> Scorer {
   claim result.stream == stream and result.seasons == seasons

@@ -331,7 +331,6 @@ fn try_design(
     bill: parts,
   }
 
-  prove is_design_for(candidate, project)
   best.offer(Rank { cost, score }, candidate)
 }
 

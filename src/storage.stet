@@ -176,6 +176,7 @@ pub fn Storage.effect(self, watts: Size, needs: Demand) -> Effect {
 
   var shift = 0, least: Charge = 0, most = @capacity, needed = 0
   for done, load in needs.hours {
+    // The four numbers are the effect of the hours so far.
     invariant is_effect(Effect { shift, least, most, needed }, self, watts, needs.hours[..done])
 
     shortfall = load - watts

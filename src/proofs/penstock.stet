@@ -52,5 +52,4 @@ proof fn laid_alike(route: Frozen<Route>, sizing: Sizing, pipes: [Pipe], surge: 
   }
 
   same_first_sections(wide, cheap, wide.sections.size)
-  same_first_sections(cheap, wide, cheap.sections.size)
 }

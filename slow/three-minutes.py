@@ -13,7 +13,7 @@ import all_year
 
 # The demand is met by most designs, by some, by few or by none.
 CHOICES = {
-    "times": [1, 4, 12, 30],
+    "times": [1, 4, 8, 30],
     "dry_year": [False, True],
     "mixed": [False, True],
     "daily": [False, True],

@@ -1,10 +1,7 @@
 # Notes
 
 ## Open questions
-- May the hut drink from the reserve when the stream is too low for both? The ticket doesn't say, and
-  SPEC.md says that the reserve is never taken. So the hut draws only what's above the reserve, which
-  may be less than it asks for, or nothing. Only `--days` shows such a day. The list is the same
-  either way, since the turbine is shut.
+None.
 
 ## Rules that must always hold
 1. Neither the turbine nor the drinking water ever takes the flow that's reserved for the stream.
@@ -23,6 +20,9 @@
 9. The turbine never runs on water that the hut needs for drinking.
 10. On every day, the drinking water, the turbine's water and what's left add up exactly to the
     stream's flow at the intake.
+11. A sheet gives the same answer with either separator, and with or without notes, unless the rule
+    for ditto marks refuses it.
+12. The report's days short of drinking water agree exactly with what `--days` says the hut drew.
 
 ## Other rules
 - The surge allowance is a pressure in bar, the same for every section.
@@ -34,8 +34,9 @@
 - A day is fully supplied if the generator makes nothing, and idle if it makes everything.
 - README.md must say that a battery neither ages nor leaks, and that peaks shorter than an hour
   aren't seen. It must give an example with hourly demand and batteries that runs as shown.
-- With hourly demand and four batteries, 100 surveyed points and 40 years take under three minutes.
-  README.md must give the time.
+- With hourly demand and four batteries, 100 surveyed points and 40 years take under three minutes,
+  whatever the season's length. README.md must give the time, and those of the first review's two
+  projects that are open all year.
 - batteries.csv may be missing, but one that lists no battery is refused, as the other catalogs are.
 - The list's `Generator kWh` may come from another season than its days do. Energy is printed with
   no mark for thousands.
@@ -56,6 +57,9 @@
 - A gap in a season's flows, or two flows for one date, is an error. A season that the flows begin
   in, end in or skip entirely is left out, and the report names it. A blank flow counts as no flow,
   and a season that has only blanks is left out and named too.
+- README.md must give the rule for ditto marks with its limit, and the limits on a bore. Tabs count as
+  spaces in that rule, and it covers headings too.
+- Columns of notes may share a heading or have none, and a row with nothing but a note is skipped.
 - A season or a demand period can't begin or end on 29 February.
 - No two intakes, nozzles or batteries may have one name, and no two pipes one size and grade.
   No battery may be named `none`, in any mix of capitals.

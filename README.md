@@ -45,13 +45,14 @@ day's highest hour, and `stored_wh` is the charge at its end. `drinking_l_s` is 
 
 ## The input
 Copy either example and change its files. The CSV files are UTF-8, with either commas and decimal
-points, or semicolons and decimal commas. Write numbers with no mark for thousands.
+points, or semicolons and decimal commas. Write numbers with no mark for thousands. You may add
+columns of your own for notes, which aren't read.
 
 | File | What it holds |
 |-|-|
 | flows.csv | The gauged flow in L/s for each `date`, written as 2024-06-15 or 15.06.2024. It may cover many years, and needs every day of at least one season. |
 | profile.csv | The pipe's line, from the top down to the turbine, which is the last row. `slope_distance_m` is measured **along the ground**. A point that could have an intake has its price, and in `flow_percent` the share of the gauged flow that the stream has there. Its elevation is the water level. |
-| pipes.csv | A row for each size and grade, with its bore, pressure rating, wall roughness and price per metre. |
+| pipes.csv | A row for each size and grade, with its bore, pressure rating, wall roughness and price per metre. `bore_mm` must be from a quarter of `size_mm` to twice it, and may be exactly either. |
 | nozzles.csv | Each nozzle's price, velocity coefficient and the diameter of its **jet**, which for a plain orifice is less than the hole's. |
 | batteries.csv | May be left out. Each battery's `name`, which can't be `none` in any mix of capitals, its `usable_kwh`, the `max_kw` that it can take or give, the `efficiency_percent` of what it takes that it keeps, and its price in `eur`. |
 | hut.json | The settings below, all of which are needed except `drinking_water_l_s`. |
@@ -67,6 +68,17 @@ points, or semicolons and decimal commas. Write numbers with no mark for thousan
 | `efficiency_percent` | The share of the jets' power that reaches the hut. |
 | `max_nozzles` | The most nozzles that the turbine can carry. |
 | `turbine_eur`, `reducer_eur` | The turbine with all other fixed costs, and a joint between two pipe sizes. |
+
+**Don't use ditto marks.** To CSV, a `"` on each of two rows makes one cell of all that's between
+them, so a row would vanish. In every sheet, a cell with a line break in it is therefore refused if
+it's a name, a point or a grade. In any other column, it's refused if it begins, spaces aside, with
+the sheet's separator or a line break. The message gives the file and the line where the cell begins.
+Other notes of several lines are read.
+
+The rule has a limit, since ditto marks can't always be told from a quoted note. If the first mark has
+text after it, as in `" as above`, and a later row's mark closes it, they're read as one note, and
+**the rows that it swallows are lost with no warning.** And a real note that begins with the separator
+or a line break is refused if it has several lines, so begin it with a word.
 
 ## How it decides
 - A candidate is an intake, a pipe that keeps one size or narrows once, a grading, some nozzles of
@@ -85,8 +97,10 @@ points, or semicolons and decimal commas. Write numbers with no mark for thousan
   of its own that adds no friction and nothing to the bill. With 0.2 L/s for the taps, the first
   example's 27,640 EUR design has 86 full days, and not 89.
 - **The reserve comes before the drinking water.** On a day that's too dry for both, the hut gets only
-  what's above the reserve, which may be nothing. Only `--days` shows that, and it doesn't count
-  against a design.
+  what's above the reserve, which may be nothing. That doesn't count against a design. If the design
+  that's shown has such a day, the report adds the table `Days short of drinking water in each season`.
+  `Short` counts the days on which the hut gets less than it asks for, and `With none` those of them on
+  which it gets nothing.
 - A nozzle is open or shut. Each day, as many are open as the flow that remains after the reserve and
   the drinking water can feed, and they give the same watts all day. In the table of nozzles,
   `Stream from L/s` includes both, and `Takes L/s` is the turbine's alone.
@@ -102,14 +116,21 @@ points, or semicolons and decimal commas. Write numbers with no mark for thousan
   together. A design is listed if it's more dependable than every cheaper one.
 
 The examples take a moment. With 10 intakes, 10 pipe sizes, 15 kinds of nozzle, up to 6 of them and
-40 years of flows, it takes about 8 s for 100 surveyed points, 35 s for 400 and 4 min for 2,000.
+40 years of flows, it takes about 7 s for 100 surveyed points, 25 s for 400 and 4 min for 2,000.
 A catalog whose widest grades aren't its cheapest takes about twice as long, or a little more if
 they're so much wider that they feed more nozzles.
 
-With hourly demand and four batteries, the project of 100 points and 40 years takes about 12 s, on a
-machine where it takes 5 s without them, and 400 points take 45 s. It's slower when few candidates
-can be dismissed early. At 100 points, that's about 50 s if one season is wholly dry, 65 s with a
-different demand on every day, and 90 s if no design supplies any day.
+With hourly demand and four batteries, the project of 100 points and 40 years takes about 10 s, on a
+machine where it takes 6 s without them, and 400 points take 35 s. It's slower when few candidates
+can be dismissed early. At 100 points, that's up to 20 s if one season is wholly dry, every day has a
+different demand or no design supplies any day. A hut that's open all year takes longer:
+
+| Open all year, with 100 points, 40 years and four batteries | Time |
+|-|-|
+| With the same demand and catalog | 12 s |
+| With a dry year and two materials, as in test/dry-year.py | 42 s |
+| With 30 times the demand, which no design supplies, as in test/high-demand.py | 42 s |
+| With a dry year, two materials and a different demand on every day | 100 s |
 
 ## For the builder
 **Build the intake so that it passes the reserve first,** and then feeds any drinking line, before
@@ -132,6 +153,9 @@ Proved, for every input:
   intake, rounded down to 0.001 L/s, and none is negative. If any water is drawn, the whole reserve is
   left. The hut never gets more than it asks for. It gets less only if nothing above the reserve is
   left, and then no nozzle is open.
+- A season's days short of drinking water are just those on which the hut draws less than it asks for,
+  and its days with none are those of them on which it draws nothing. That the report and `--days`
+  print these alike is only tested.
 - A listed design's pipe sections reach from the intake to the turbine with no gap. Each is rated for
   the standing pressure plus the surge allowance at every surveyed point on it.
 - Of the grades of its size that are rated for it, either every stretch has the cheapest, or every
@@ -161,7 +185,8 @@ Proved, for every input:
   its size and grade.
 
 Also checked on every run: a listed design was ranked by the cost on its bill, and by the days that
-a day-by-day count gives. The program stops if the jet speed doesn't converge.
+a day-by-day count gives. Every pipe's bore is within its limits. The program stops if the jet speed
+doesn't converge.
 
 Only tested:
 - The solver: the draw, the power, their rounding, and which nozzles it refuses, as when the pipe
@@ -170,7 +195,10 @@ Only tested:
   compared with a plain model's, which shares the solver. **Sucking air is checked only at surveyed
   points,** so a listed design may still do it between them, above all just below its intake.
 - Which of two equally good designs stays, and which intakes are reported as ruled out, and why.
-- Reading the files, which seasons are left out, and printing, with its rounding to kWh.
+- Reading the files, with their separators, notes and ditto marks. Which seasons are left out, and
+  printing, with its rounding to kWh.
   test/large.py checks a large report and its days against its input files. test/mixed.sh does so for
   two materials, test/batteries.sh for hourly demand and four batteries, and test/drinking.sh for
   drinking water.
+- The time. test/dry-year.py and test/high-demand.py each have to finish in three minutes, and so do
+  32 such projects in slow/three-minutes.py, which is run by hand.

@@ -1,5 +1,6 @@
 // Counts a candidate's fully supplied days, since running every hour for every candidate would take
-// too long. With no battery the order of the days doesn't matter, so a binary search does it.
+// too long. With no battery the order of the days doesn't matter, so a binary search does it. Most
+// candidates aren't counted at all, as ceilings.stet shows that they're beaten.
 part ceilings, proofs/scoring
 
 import ./demand { Load }

@@ -1,4 +1,4 @@
-"""Runs large.py's project of 100 points, 40 years and four batteries, for a hut that's open all year."""
+"""Runs large.py's project of 100 points, 40 years and four batteries, but open all year."""
 import datetime, hashlib, json, os, re, resource, signal, subprocess, sys
 from pathlib import Path
 

@@ -1314,3 +1314,338 @@ test "the days short of drinking water are just those on which --days says so" (
     }
   })
 }
+
+// A hut whose pipe crosses a dip, where no grade is strong enough for the upper of its two intakes.
+fn with_dip(scene: fn()) {
+  settings = """
+    \{
+      "opens": "07-01", "closes": "07-06",
+      "demand": [\{"from": "07-01", "watts": 900}, \{"from": "07-04", "watts": 1500}],
+      "reserved_flow_l_s": 1, "surge_allowance_bar": 2, "fittings_percent": 10,
+      "efficiency_percent": 60, "max_nozzles": 2, "turbine_eur": 10000, "reducer_eur": 90
+    }
+    """
+  flows = """
+    date,flow_l_s
+    2025-07-01,6
+    2025-07-02,3.4
+    2025-07-03,2.9
+    2025-07-04,8
+    2025-07-05,5
+    2025-07-06,4.2
+    """
+  hillside = """
+    point,slope_distance_m,elevation_m,intake_eur,flow_percent
+    Spring,0,2150,3000,90
+    ,150.4,2110,2000,100
+    Dip,320.6,2010,,
+    Knoll,400,2045,,
+    Terrace,450.3,2035,,
+    Turbine,500,2005,,
+    """
+  pipes = """
+    size_mm,grade,bore_mm,rating_bar,roughness_mm,eur_per_m
+    50,PN10,44.0,10,0.03,6.70
+    50,PN16,40.8,16,0.03,8.10
+    63,PN10,55.4,10,0.03,8.40
+    63,PN16,51.4,16,0.03,10.60
+    """
+  nozzles = """
+    name,jet_mm,velocity_coefficient,eur
+    N6,6,0.96,380
+    N8,8,0.97,390
+    N10,10,0.97,410
+    """
+  files: List<(Str, [u8])> = [
+    ("hut.json", settings.bytes),
+    ("flows.csv", flows.bytes),
+    ("profile.csv", hillside.bytes),
+    ("pipes.csv", pipes.bytes),
+    ("nozzles.csv", nozzles.bytes),
+  ]
+  with_folder(files, scene)
+}
+
+test "a budget that a design just fits ends the list with it" with scenarios {
+  stdout = """
+    Open from 07-01 to 07-06, with flows for 1 season.
+    Intake Spring is ruled out: no pipe in the catalog is rated for 16.23 bar.
+
+    Designs by cost, with the days supplied in their worst season
+    No.        EUR  Intake       Pipe mm  Nozzles  Battery  Full  Partly  Idle  Full in all  Generator kWh
+      1  15,181.70  at 150.40 m  50       1 x N10  none        1       3     2            1             87
+      2  15,687.30  at 150.40 m  63/50    1 x N8   none        2       3     1            2             59
+
+    Design 2: intake at 150.40 m, with a fall of 105.00 m over 349.60 m of pipe
+
+    Pipe sections, allowing 2 bar for surge
+    Pipe        From m    To m  Needs bar  Rated bar
+    63 mm PN16  150.40  320.60      11.81         16
+    50 mm PN16  320.60  400.00      11.81         16
+    50 mm PN10  400.00  450.30       9.36         10
+    50 mm PN16  450.30  500.00      12.31         16
+
+    Nozzles to open by the flow at the intake, leaving 1 L/s in the stream
+    Open  Stream from L/s  Takes L/s  Friction m  Jet m/s  Watts
+    1               3.023      2.023        17.3     40.2    982
+
+    Days supplied in each season
+    Opening     Full  Partly  Idle  Days
+    2025-07-01     2       3     1     6
+
+    Energy in each season, in kWh
+    Opening      Needed   Direct  Battery  Generator
+    2025-07-01  172.800  113.904    0.000     58.896
+
+    Bill of materials
+    Item                Quantity   EUR each        EUR
+    Intake at 150.40 m         1   2,000.00   2,000.00
+    Pipe 63 mm PN16        171 m      10.60   1,812.60
+    Pipe 50 mm PN16        130 m       8.10   1,053.00
+    Pipe 50 mm PN10         51 m       6.70     341.70
+    Reducer                    1      90.00      90.00
+    Turbine                    1  10,000.00  10,000.00
+    Nozzle N8                  1     390.00     390.00
+    Total                                    15,687.30
+
+    """
+  with_dip(() => {
+    expect run_command("hut --budget 15687.30") == CommandResult { stdout }
+  })
+}
+
+test "the whole list is printed above a design that's chosen from it" with scenarios {
+  stdout = """
+    Open from 07-01 to 07-06, with flows for 1 season.
+    Intake Spring is ruled out: no pipe in the catalog is rated for 16.23 bar.
+
+    Designs by cost, with the days supplied in their worst season
+    No.        EUR  Intake       Pipe mm  Nozzles  Battery  Full  Partly  Idle  Full in all  Generator kWh
+      1  15,181.70  at 150.40 m  50       1 x N10  none        1       3     2            1             87
+      2  15,687.30  at 150.40 m  63/50    1 x N8   none        2       3     1            2             59
+      3  16,388.40  at 150.40 m  63       2 x N8   none        4       1     1            4             31
+
+    Design 1: intake at 150.40 m, with a fall of 105.00 m over 349.60 m of pipe
+
+    Pipe sections, allowing 2 bar for surge
+    Pipe        From m    To m  Needs bar  Rated bar
+    50 mm PN16  150.40  400.00      11.81         16
+    50 mm PN10  400.00  450.30       9.36         10
+    50 mm PN16  450.30  500.00      12.31         16
+
+    Nozzles to open by the flow at the intake, leaving 1 L/s in the stream
+    Open  Stream from L/s  Takes L/s  Friction m  Jet m/s  Watts
+    1               3.648      2.648        43.5     33.7    902
+
+    Days supplied in each season
+    Opening     Full  Partly  Idle  Days
+    2025-07-01     1       3     2     6
+
+    Energy in each season, in kWh
+    Opening      Needed  Direct  Battery  Generator
+    2025-07-01  172.800  86.544    0.000     86.256
+
+    Bill of materials
+    Item                Quantity   EUR each        EUR
+    Intake at 150.40 m         1   2,000.00   2,000.00
+    Pipe 50 mm PN16        300 m       8.10   2,430.00
+    Pipe 50 mm PN10         51 m       6.70     341.70
+    Turbine                    1  10,000.00  10,000.00
+    Nozzle N10                 1     410.00     410.00
+    Total                                    15,181.70
+
+    """
+  with_dip(() => {
+    expect run_command("hut --design 1") == CommandResult { stdout }
+  })
+}
+
+test "the summary is printed even if the budget leaves no design to show" with scenarios {
+  stdout = """
+    Open from 07-01 to 07-06, with flows for 1 season.
+    Intake Spring is ruled out: no pipe in the catalog is rated for 16.23 bar.
+
+    """
+  with_dip(() => {
+    expect run_command("hut --budget 15181.69") == CommandResult {
+      exit_code: 1,
+      stdout,
+      stderr: "hut-turbine: the cheapest design costs 15,181.70 EUR, which is over the budget\n",
+    }
+
+    expect run_command("hut --budget 15687.30 --design 3")
+      == CommandResult { ..refusal("--design: the list ends at 2"), stdout }
+  })
+}
+
+test "each intake that's ruled out has its own reason, above the others' list" with scenarios {
+  hillside = """
+    point,slope_distance_m,elevation_m,intake_eur,flow_percent
+    Tarn,0,2200,5000,70
+    Ledge,100,2140,4000,80
+    ,200,2139.99,,
+    Hollow,280,2100,2500,100
+    Bridge,330,2100,2000,100
+    Turbine,520,2005,,
+    """
+  stdout = """
+    Open from 07-01 to 07-06, with flows for 1 season.
+    Intake Tarn is ruled out: no pipe in the catalog is rated for 21.13 bar.
+    Intake Ledge is ruled out: every pipe would suck air, be narrower than the jet or give no power.
+    Intake Hollow is ruled out: the ground at 330.00 m isn't below it.
+
+    Designs by cost, with the days supplied in their worst season
+    No.        EUR  Intake  Pipe mm  Nozzles  Battery  Full  Partly  Idle  Full in all  Generator kWh
+      1  13,949.00  Bridge  50       1 x N10  none        1       3     2            1             76
+      2  14,299.00  Bridge  50       2 x N6   none        2       4     0            2             52
+      3  14,794.00  Bridge  63       2 x N8   none        4       1     1            4             34
+
+    Design 3: intake Bridge, with a fall of 95.00 m over 190.00 m of pipe
+
+    Pipe sections, allowing 2 bar for surge
+    Pipe        From m    To m  Needs bar  Rated bar
+    63 mm PN16  330.00  520.00      11.32         16
+
+    Nozzles to open by the flow at the intake, leaving 1 L/s in the stream
+    Open  Stream from L/s  Takes L/s  Friction m  Jet m/s  Watts
+    1               3.050      2.050         5.0     40.8   1021
+    2               4.846      3.846        15.7     38.3   1687
+
+    Days supplied in each season
+    Opening     Full  Partly  Idle  Days
+    2025-07-01     4       1     1     6
+
+    Energy in each season, in kWh
+    Opening      Needed   Direct  Battery  Generator
+    2025-07-01  172.800  139.704    0.000     33.096
+
+    Bill of materials
+    Item             Quantity   EUR each        EUR
+    Intake Bridge           1   2,000.00   2,000.00
+    Pipe 63 mm PN16     190 m      10.60   2,014.00
+    Turbine                 1  10,000.00  10,000.00
+    Nozzle N8               2     390.00     780.00
+    Total                                 14,794.00
+
+    """
+  with_dip(() => {
+    write_file("hut/profile.csv", hillside)
+    expect run_command("hut") == CommandResult { stdout }
+  })
+}
+
+// Three winters from 30 December to 1 March, as an Austrian spreadsheet saves them. Five flows take
+// turns, and the last day's is blank.
+fn winter_flows() -> Text {
+  dates = [2022, 2023, 2024].flat_map(year => {
+    samples.date("{year}-12-30").through(samples.date("{year + 1}-03-01"))
+  })
+
+  var text = "date;flow_l_s\n"
+  for i, date in dates {
+    flow = if i == dates.size - 1 { "" } else { ["6", "4,5", "3,4", "2,5", "1,2"][i % 5] }
+    text.add("{date.day.zero_pad(2)}.{date.month.zero_pad(2)}.{date.year};{flow}\n")
+  }
+
+  text
+}
+
+test "a leap day counts, and a blank on the last day leaves its winter out" with scenarios {
+  stdout = """
+    Open from 12-30 to 03-01, with flows for 2 seasons.
+    The season from 2024-12-30 to 2025-03-01 is left out, as the flows don't cover it.
+    Intake Spring is ruled out: no pipe in the catalog is rated for 16.23 bar.
+
+    Designs by cost, with the days supplied in their worst season
+    No.        EUR  Intake       Pipe mm  Nozzles  Battery  Full  Partly  Idle  Full in all  Generator kWh
+      1  15,181.70  at 150.40 m  50       1 x N10  none       22       2    39           44            958
+      2  15,687.30  at 150.40 m  63/50    1 x N8   none       32       6    24           65            669
+      3  16,388.40  at 150.40 m  63       2 x N8   none       34       3    26           68            647
+
+    Design 3: intake at 150.40 m, with a fall of 105.00 m over 349.60 m of pipe
+
+    Pipe sections, allowing 2 bar for surge
+    Pipe        From m    To m  Needs bar  Rated bar
+    63 mm PN16  150.40  400.00      11.81         16
+    63 mm PN10  400.00  450.30       9.36         10
+    63 mm PN16  450.30  500.00      12.31         16
+
+    Nozzles to open by the flow at the intake, leaving 1 L/s in the stream
+    Open  Stream from L/s  Takes L/s  Friction m  Jet m/s  Watts
+    1               3.114      2.114         9.2     42.0   1120
+    2               4.810      3.810        27.2     37.9   1641
+
+    Days supplied in each season
+    Opening     Full  Partly  Idle  Days
+    2022-12-30    34       4    24    62
+    2023-12-30    34       3    26    63
+
+    Energy in each season, in kWh
+    Opening       Needed   Direct  Battery  Generator
+    2022-12-30  1454.400  870.720    0.000    583.680
+    2023-12-30  1476.000  829.440    0.000    646.560
+
+    Bill of materials
+    Item                Quantity   EUR each        EUR
+    Intake at 150.40 m         1   2,000.00   2,000.00
+    Pipe 63 mm PN16        300 m      10.60   3,180.00
+    Pipe 63 mm PN10         51 m       8.40     428.40
+    Turbine                    1  10,000.00  10,000.00
+    Nozzle N8                  2     390.00     780.00
+    Total                                    16,388.40
+
+    """
+  with_dip(() => {
+    change("hut.json", "07-01", "12-30")
+    change("hut.json", "07-06", "03-01")
+    change(
+      "hut.json",
+      `900}, {"from": "07-04", "watts": 1500`,
+      `1500}, {"from": "01-07", "watts": 900`,
+    )
+    write_file("hut/flows.csv", winter_flows())
+    expect run_command("hut") == CommandResult { stdout }
+  })
+}
+
+test "a blank on the last day of an earlier season is a mistake" with scenarios {
+  earlier = "2024-07-01,6\n2024-07-02,5\n2024-07-03,4\n2024-07-04,3\n2024-07-05,3\n2024-07-06,\n"
+  with_dip(() => {
+    change("flows.csv", "2025-07-01", earlier + "2025-07-01")
+    expect run_command("hut")
+      == refusal("flows.csv: the hut is open on 2024-07-06, which has no flow")
+  })
+}
+
+test "one project's sheets may have bars, tabs and notes" with scenarios {
+  nozzles = """
+    note,name,jet_mm,velocity_coefficient,eur,note
+    brass,N6,6,0.96,380,1.000
+    prices from May,,,,,
+    ,N8,8,0.97,390,
+    ,N10,10,0.97,410,steel
+    """
+  stdout = """
+    date,stream_l_s,nozzles,taken_l_s,left_l_s,watts,demand_watts,supply,direct_wh,battery_wh,generator_wh,stored_wh,drinking_l_s
+    2025-07-01,6.000,2,3.810,2.190,1641,900,full,21600,0,0,0,0.000
+    2025-07-02,3.400,1,2.114,1.286,1120,900,full,21600,0,0,0,0.000
+    2025-07-03,2.900,0,0.000,2.900,0,900,idle,0,0,21600,0,0.000
+    2025-07-04,8.000,2,3.810,4.190,1641,1500,full,36000,0,0,0,0.000
+    2025-07-05,5.000,2,3.810,1.190,1641,1500,full,36000,0,0,0,0.000
+    2025-07-06,4.200,1,2.114,2.086,1120,1500,partial,26880,0,9120,0,0.000
+
+    """
+  stderr = """
+    Open from 07-01 to 07-06, with flows for 1 season.
+    The season from 2024-07-01 to 2024-07-06 is left out, as the flows don't cover it.
+    Intake Spring is ruled out: no pipe in the catalog is rated for 16.23 bar.
+
+    """
+  with_dip(() => {
+    change("flows.csv", "2025-07-01", "2024-07-06,5\n2025-07-01")
+    change("profile.csv", ",", "|")
+    change("pipes.csv", ",", "\t")
+    write_file("hut/nozzles.csv", nozzles)
+    expect run_command("hut --days") == CommandResult { stdout, stderr }
+  })
+}

@@ -1,6 +1,7 @@
 // The pipes, nozzles and batteries that can be bought.
 import csv
-import ./sheet { Invalid }
+import ./input { Invalid }
+import ./sheet
 import ./units { BatterySize, Diameter, Millimetres, Pressure, Price, Share }
 
 pub type Name = Text where not it.is_blank(), "can't be blank"

@@ -4,11 +4,11 @@ import io
 import system
 import ./catalog { Battery }
 import ./diary
+import ./input { Invalid }
 import ./profile
 import ./report
 import ./search { Project, Proposal, Study }
 import ./seasons
-import ./sheet { Invalid }
 import ./site
 import ./units { Euros, Price }
 
@@ -31,7 +31,7 @@ Budget is FromText {
   misfit = "must be from 0 to 1000000000, with at most 2 decimal places and no mark for thousands"
 
   fn read(text: Str) -> Budget? {
-    if sheet.has_third_place(text) { return none }
+    if input.has_third_place(text) { return none }
     Budget { limit: try Price.of(try Euros.read(text)) }
   }
 }

@@ -1,6 +1,7 @@
 // The hillside: a surveyed line from the highest possible intake down to the turbine.
 import csv
-import ./sheet { Invalid }
+import ./input { Invalid }
+import ./sheet
 import ./units { Bar, Distance, Elevation, Metres, Price, Share }
 
 // Distances are measured along the ground, and the ground is straight between points.

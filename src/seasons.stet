@@ -2,7 +2,8 @@
 import csv
 import time { Date }
 import ./demand { Demand }
-import ./sheet { Invalid }
+import ./input { Invalid }
+import ./sheet
 import ./site { Site }
 import ./units { Flow }
 

@@ -1,8 +1,6 @@
 // Reads the CSV files, as either an English or an Austrian spreadsheet saves them.
 import csv
-
-// A mistake in an input file, in words for the person who can mend it.
-pub data Invalid { message: Text }
+import ./input { Invalid }
 
 // A row's cells as they're written, and the line on which it begins.
 data Row { line: Size, cells: List<Text> }
@@ -147,23 +145,11 @@ fn without_notes(written: [Row], columns: [Text], separator: csv.Separator) -> T
   text
 }
 
-// A decimal's reader lets extra zeros through, so it would take 14.000 or 14,000 for 14 euros.
-pub fn has_third_place(written: Str) -> Bool {
-  (_, some(places)) = written.replace(",", ".").cut('.') else return false
-  places.size >= 3 and places.bytes.all(byte => byte.is_digit())
-}
-
-pub fn check_price(name: Str, written: Str) {
-  if has_third_place(written) {
-    fail Invalid { message: "{name}: {written} has over 2 decimal places, or a mark for thousands" }
-  }
-}
-
 // Checks how a column is written, in a sheet whose records have been read.
 fn check_prices(written: [Row], column: Str) {
   at = find_column(written[0].cells, column) else panic("the sheet has the column")
   for row in written[1..] {
-    if row.cells.get(at) is some(cell) { check_price(column, cell.trim()) }
+    if row.cells.get(at) is some(cell) { input.check_price(column, cell.trim()) }
   }
 }
 

@@ -2,7 +2,7 @@
 import json { Json }
 import time { Date }
 import ./demand { Demand, Hours }
-import ./sheet { Invalid }
+import ./input { Invalid }
 import ./units { Extra, Flow, Pressure, Price, Share, Watts }
 
 // A day that every year has, so not 29 February.
@@ -73,7 +73,7 @@ pub fn read(text: Str) -> Site {
   }
 
   for name in ["turbine_eur", "reducer_eur"] {
-    sheet.check_price(name, settings.at(name).json().trim_chars(`"`))
+    input.check_price(name, settings.at(name).json().trim_chars(`"`))
   }
 
   hut

@@ -67,31 +67,38 @@ pub Battery is csv.Csv {
   price as "eur"
 }
 
+// What differs between the catalogs' sheets. `plural` is what a message calls the items.
+data Layout { plural: Str, label_column: Str, price_column: Str }
+
+// A catalog has at least one item, and no two with the same label.
+fn read_items<T: csv.Csv + Owned>(text: Str, layout: Layout, label: fn(T) -> Text) -> List<T> {
+  claim if succeeds { sheet.are_distinct(result.map(item => label(item))) }
+
+  items = sheet.rows<T>(text, layout.label_column, layout.price_column)
+  if items.is_empty() { fail Invalid { message: "there are no {layout.plural}" } }
+  sheet.check_distinct(items.map(item => label(item)))
+  items
+}
+
 pub fn read_pipes(text: Str) -> List<Pipe> {
   claim if succeeds { sheet.are_distinct(result.map(pipe => pipe.label())) }
 
-  pipes = sheet.rows<Pipe>(text, label_column: "grade", price_column: "eur_per_m")
-  if pipes.is_empty() { fail Invalid { message: "there are no pipes" } }
-  sheet.check_distinct(pipes.map(pipe => pipe.label()))
-  pipes
+  layout = Layout { plural: "pipes", label_column: "grade", price_column: "eur_per_m" }
+  read_items<Pipe>(text, layout, pipe => pipe.label())
 }
 
 pub fn read_nozzles(text: Str) -> List<Nozzle> {
   claim if succeeds { sheet.are_distinct(result.map(nozzle => nozzle.name)) }
 
-  nozzles = sheet.rows<Nozzle>(text, label_column: "name", price_column: "eur")
-  if nozzles.is_empty() { fail Invalid { message: "there are no nozzles" } }
-  sheet.check_distinct(nozzles.map(nozzle => nozzle.name))
-  nozzles
+  layout = Layout { plural: "nozzles", label_column: "name", price_column: "eur" }
+  read_items<Nozzle>(text, layout, nozzle => nozzle.name)
 }
 
 pub fn read_batteries(text: Str) -> List<Battery> {
   claim if succeeds { sheet.are_distinct(result.map(battery => battery.name)) }
 
-  batteries = sheet.rows<Battery>(text, label_column: "name", price_column: "eur")
-  if batteries.is_empty() { fail Invalid { message: "there are no batteries" } }
-  sheet.check_distinct(batteries.map(battery => battery.name))
-  batteries
+  layout = Layout { plural: "batteries", label_column: "name", price_column: "eur" }
+  read_items<Battery>(text, layout, battery => battery.name)
 }
 
 pub fn Pipe.label(self) -> Text { "{@size} mm {@grade}" }

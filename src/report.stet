@@ -2,10 +2,11 @@
 import printf
 import unicode
 import ./bill { Bill }
+import ./obstacles { Obstacle, Rejection }
 import ./operation { Tally }
 import ./penstock { Penstock }
+import ./search { Design, Project, Proposal }
 import ./seasons { Season }
-import ./search { Design, Obstacle, Project, Proposal, Rejection }
 import ./units { Bar, Euros, Flow }
 
 type Hundredths = Decimal(2)

@@ -4,15 +4,15 @@ part promises, proofs/search
 
 import ./bill { Bill }
 import ./catalog { Battery, Nozzle, Pipe }
+import ./obstacles { Findings, Rejection }
 import ./operation { Schedule, Stream, Tally }
 import ./penstock { Grading, Penstock, Sizing }
-import ./profile { Intake, Point, Route }
+import ./profile { Route }
 import ./scoring { Scorer }
 import ./seasons { History }
 import ./shortlist { Entry, Rank, Score, Shortlist }
 import ./site { Site }
 import ./storage { Storage }
-import ./units { Bar }
 
 pub data Project {
   hut: Site,
@@ -55,17 +55,6 @@ pub fn Proposal.most_generated(self) -> i128 {
   @tallies.map(tally => tally.energy.generator).max() else panic("there's a season")
 }
 
-// Why no design at an intake fully supplies the hut on any day.
-pub type Obstacle =
-  | barrier(Point)
-  | pressure(Bar)
-  | no_jet
-  | power(most_watts: Int)
-  | water
-  | power_or_water(most_watts: Int)  // Some days lack the one, and the rest lack the other.
-
-pub data Rejection { intake: Intake, obstacle: Obstacle }
-
 pub type Study { pub readonly proposals: List<Proposal>, pub readonly rejections: List<Rejection> }
   // The proposals go from the cheapest to the most dependable.
   claim every j in 0..@proposals.size {
@@ -107,7 +96,8 @@ pub fn study(project: Project) -> Study {
       if project.routes[..done].has(design.penstock.route) { is_covered(design, best, project) }
     }
 
-    if try_route(edit best, project, Frozen.of(route)) is some(obstacle) {
+    found = try_route(edit best, project, Frozen.of(route))
+    if found.obstacle(route, project.hut) is some(obstacle) {
       rejections.push(Rejection { intake: route.intake, obstacle })
     }
   }
@@ -115,10 +105,7 @@ pub fn study(project: Project) -> Study {
   Study { proposals: best.entries.map(entry => proposal(entry, project.history)), rejections }
 }
 
-// What an intake's candidates came to, which says why it's ruled out if none was useful.
-data Findings { is_laid: Bool = false, is_useful: Bool = false, most_watts: Int = 0 }
-
-fn try_route(edit best: Shortlist<Design>, project: Project, route: Frozen<Route>) -> Obstacle? {
+fn try_route(edit best: Shortlist<Design>, project: Project, route: Frozen<Route>) -> Findings {
   proved require project.routes.has(route), is_sound(best, project)
   claim is_sound(best, project)
   claim keeps_cover(old best, best)
@@ -126,7 +113,7 @@ fn try_route(edit best: Shortlist<Design>, project: Project, route: Frozen<Route
     if design.penstock.route == route { is_covered(design, best, project) }
   }
 
-  if route.first_barrier() is some(point) { return :barrier(point) }
+  if route.first_barrier() is not none { return Findings {} }
 
   hut = project.hut
   stream = Stream { share: route.intake.share, reserve: hut.reserve, drinking: hut.drinking }
@@ -144,17 +131,7 @@ fn try_route(edit best: Shortlist<Design>, project: Project, route: Frozen<Route
     if design.penstock.route == route { is_covered(design, best, project) }
   }
 
-  if found.is_useful { return none }
-  if not found.is_laid {
-    return :pressure(penstock.needed_rating(route, 0, route.end(), hut.surge))
-  }
-
-  most_watts = found.most_watts
-  if most_watts == 0 { return :no_jet }
-  peaks = hut.demand.map(period => period.demand().peak())
-  if peaks.all(peak => peak > most_watts) { return :power(most_watts) }
-  if peaks.all(peak => peak <= most_watts) { return :water }
-  :power_or_water(most_watts)
+  found
 }
 
 fn try_grading(

@@ -1,7 +1,9 @@
 import ./demand
 import ./hydraulics
+import ./obstacles { Obstacle }
+import ./profile { Intake, Point }
 import ./samples
-import ./units { Elevation, Euros, Flow, Pressure, Price, Watts }
+import ./units { Bar, Elevation, Euros, Flow, Pressure, Price, Watts }
 
 const profile_text = """
   point,slope_distance_m,elevation_m,intake_eur,flow_percent
@@ -395,7 +397,7 @@ test "among equal designs, the earlier intake comes before the cheapest grading"
   expect first_of_equals(routes.reversed(), [(50, 20, 10), (50, 48, 16)]) == "High: 50 mm PN16"
 }
 
-fn obstacles(project: Project) -> List<Obstacle> {
+fn obstacles_in(project: Project) -> List<Obstacle> {
   study(project).rejections.map(rejection => rejection.obstacle)
 }
 
@@ -404,20 +406,20 @@ test "an intake's reason for being ruled out counts the widest grading" {
   wide = Pipe { ..samples.pipes()[0], size: 21 }
   thin = Pipe { ..wide, grade: "Thin", bore: 5.25, price_per_metre: 1 }
   dry = sample_project([1, 1, 0, 1])
-  expect obstacles(Project { ..dry, pipes: [thin] }) == [:no_jet, :no_jet]
-  expect obstacles(Project { ..dry, pipes: [wide] }) == [:water, :power_or_water(529)]
-  expect obstacles(Project { ..dry, pipes: [thin, wide] }) == [:water, :power_or_water(529)]
+  expect obstacles_in(Project { ..dry, pipes: [thin] }) == [:no_jet, :no_jet]
+  expect obstacles_in(Project { ..dry, pipes: [wide] }) == [:water, :power_or_water(529)]
+  expect obstacles_in(Project { ..dry, pipes: [thin, wide] }) == [:water, :power_or_water(529)]
 }
 
 test "says why an intake is of no use" {
   hut = samples.summer_hut()
   plenty: List<Flow> = [9, 9, 9, 9]
-  expect obstacles(sample_project(plenty)) == []
-  expect obstacles(sample_project([1, 1, 0, 1])) == [:water, :water]
-  expect obstacles(sample_project(plenty, Site { ..hut, surge: 5 })) == [:pressure(16.772)]
-  expect obstacles(sample_project(plenty, hut, profile_text.replace("2025", "2061")))
+  expect obstacles_in(sample_project(plenty)) == []
+  expect obstacles_in(sample_project([1, 1, 0, 1])) == [:water, :water]
+  expect obstacles_in(sample_project(plenty, Site { ..hut, surge: 5 })) == [:pressure(16.772)]
+  expect obstacles_in(sample_project(plenty, hut, profile_text.replace("2025", "2061")))
     == [:barrier(Point { distance: 300, elevation: 2061 })]
-  expect obstacles(sample_project(plenty, Site { ..hut, efficiency: 1 }))
+  expect obstacles_in(sample_project(plenty, Site { ..hut, efficiency: 1 }))
     == [:power(24), :power(32)]
 }
 
@@ -429,7 +431,7 @@ test "an intake that could just meet some demand lacks water on those days" {
     demand: [site.Period { ..hut.demand[0], watts: 32 }, hut.demand[1]],
   }
 
-  expect obstacles(sample_project([1, 1, 1, 1], weak)) == [:power(24), :power_or_water(32)]
+  expect obstacles_in(sample_project([1, 1, 1, 1], weak)) == [:power(24), :power_or_water(32)]
 }
 
 // The mean of these hours is under 2 W.
@@ -438,8 +440,8 @@ test "an intake's reason for being ruled out goes by each period's highest hour"
   hourly_watts = List.filled_by(24, hour => demand.Load(if hour == 18 { 32 } else { 0 }))
   dinner = site.Period { ..hut.demand[0], watts: none, hourly_watts }
   weak = Site { ..hut, efficiency: 1, demand: [dinner] }
-  expect obstacles(sample_project([1, 1, 1, 1], weak)) == [:power(24), :water]
-  expect obstacles(sample_project([999, 999, 999, 999], weak)) == [:power(24)]
+  expect obstacles_in(sample_project([1, 1, 1, 1], weak)) == [:power(24), :water]
+  expect obstacles_in(sample_project([999, 999, 999, 999], weak)) == [:power(24)]
 }
 
 // Whatever a flood doesn't cure isn't the stream's fault.
@@ -465,7 +467,7 @@ test "an intake is ruled out for just what it lacks" (levels: [Level; 4], low: L
 
 test "a pipe that would suck air is told apart from too little power" {
   flat_start = profile_text.replace("2095", "2119.99")
-  expect obstacles(sample_project([9, 9, 9, 9], samples.summer_hut(), flat_start)) == [:no_jet]
+  expect obstacles_in(sample_project([9, 9, 9, 9], samples.summer_hut(), flat_start)) == [:no_jet]
 }
 
 test "of seasons with equally few full days, the one with more idle days is the worst" {

@@ -20,8 +20,8 @@ spec fn is_downhill(route: Route) -> Bool {
 }
 
 // The stream has this intake's share of the flow, and the hut's own reserve and drinking water.
-spec fn is_stream_for(stream: Stream, laid: Penstock, project: Project) -> Bool {
-  stream.share == laid.route.intake.share
+spec fn is_stream_for(stream: Stream, route: Route, project: Project) -> Bool {
+  stream.share == route.intake.share
     and stream.reserve == project.hut.reserve
     and stream.drinking == project.hut.drinking
 }
@@ -35,7 +35,7 @@ spec fn is_design_for(design: Design, project: Project) -> Bool {
   opaque
   count = design.schedule.steps.size
   is_laid_for(design.penstock, project)
-    and is_stream_for(design.stream, design.penstock, project)
+    and is_stream_for(design.stream, design.penstock.route, project)
     and project.nozzles.has(design.nozzle)
     and is_among(design.battery, project.batteries)
     and 1 <= count <= project.hut.max_nozzles

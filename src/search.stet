@@ -1,5 +1,14 @@
-// Tries every intake, grading, pipe sizing, nozzle, number of nozzles and battery. None is plainly
-// worse: a narrow pipe loses power, but it also draws less, and so may run on a drier day.
+// Tries every candidate. None is plainly worse than another: a narrow pipe loses power, but it also
+// draws less, and so may run on a drier day.
+//
+// Of two designs with the same cost and days, the first that's found stays. So the order of these
+// loops, from the outermost, settles ties:
+// 1. study: the intakes, from the top of the profile down.
+// 2. try_route: the cheapest grading, and then the widest.
+// 3. try_grading: pipe of one size, and then pipe that narrows, each from the narrowest.
+// 4. try_penstock: the kinds of nozzle, as the catalog lists them.
+// 5. try_nozzle: one nozzle, then two, and so on.
+// 6. try_turbine: no battery, and then each as the catalog lists them.
 part promises, proofs/search
 
 import ./bill { Bill }
@@ -105,6 +114,24 @@ pub fn study(project: Project) -> Study {
   Study { proposals: best.entries.map(entry => proposal(entry, project.history)), rejections }
 }
 
+// The search at one intake. `best` has the designs of the earlier intakes too.
+type Search {
+  project: read Project,
+  route: Frozen<Route>,
+  scorer: Scorer,
+  best: Shortlist<Design>,
+  found: Findings = Findings {},
+}
+  claim @project.routes.has(@route) and is_downhill(@route)
+  claim scores_for(@scorer, @route, @project)
+  claim is_sound(@best, @project)
+  claim every method {
+    identical(@project, old @project) and @route == old @route and keeps_cover(old @best, @best)
+  }
+
+// A design but for its battery. `works` is the bill for all of it except the nozzles.
+data Turbine { laid: read Penstock, works: read Bill, nozzle: read Nozzle, schedule: read Schedule }
+
 fn try_route(edit best: Shortlist<Design>, project: Project, route: Frozen<Route>) -> Findings {
   proved require project.routes.has(route), is_sound(best, project)
   claim is_sound(best, project)
@@ -117,198 +144,117 @@ fn try_route(edit best: Shortlist<Design>, project: Project, route: Frozen<Route
 
   hut = project.hut
   stream = Stream { share: route.intake.share, reserve: hut.reserve, drinking: hut.drinking }
-  var scorer = Scorer(stream, project.history.seasons)
-  var found = Findings {}
+  var search = Search { project, route, scorer: Scorer(stream, project.history.seasons), best }
+
   sizings = penstock.sizings(route, project.pipes)
+  search.try_grading(sizings, :cheapest)
+  search.try_grading(penstock.graded_differently(route, sizings, project.pipes, hut.surge), :widest)
+  proof covers_route(route, sizings, search.best, project)
 
-  // Of two designs with the same cost and days the first stays, so the cheapest grading goes first.
-  try_grading(edit best, edit found, project, route, sizings, :cheapest, edit scorer)
-  differing = penstock.graded_differently(route, sizings, project.pipes, hut.surge)
-  try_grading(edit best, edit found, project, route, differing, :widest, edit scorer)
-  prove every sizing in sizings { is_tried(route, sizing, :cheapest, best, project) }
-  prove every sizing in sizings { is_tried(route, sizing, :widest, best, project) }
-  prove every design: Design {
-    if design.penstock.route == route { is_covered(design, best, project) }
-  }
-
-  found
+  best = search.best
+  search.found
 }
 
-fn try_grading(
-  edit best: Shortlist<Design>,
-  edit found: Findings,
-  project: Project,
-  route: Frozen<Route>,
-  sizings: [Sizing],
-  grading: Grading,
-  edit scorer: Scorer,
-) {
-  proved require project.routes.has(route), is_downhill(route), is_sound(best, project)
-  proved require every sizing in sizings { penstock.is_candidate(sizing, route, project.pipes) }
-  proved require scorer.stream == Stream {
-    share: route.intake.share,
-    reserve: project.hut.reserve,
-    drinking: project.hut.drinking,
-  }
-
-  proved require scorer.seasons == project.history.seasons
-  claim is_sound(best, project)
-  claim keeps_cover(old best, best)
-  claim every sizing in sizings { is_tried(route, sizing, grading, best, project) }
+fn Search.try_grading(edit self, sizings: [Sizing], grading: Grading) {
+  proved require every sizing in sizings { penstock.is_candidate(sizing, @route, @project.pipes) }
+  claim every sizing in sizings { is_tried(@route, sizing, grading, @best, @project) }
 
   for sizing in sizings {
-    laid = penstock.lay(route, sizing, grading, project.pipes, project.hut.surge) else continue
-    found.is_laid = true
-    try_penstock(edit best, edit found, project, laid, edit scorer)
+    laid = penstock.lay(@route, sizing, grading, @project.pipes, @project.hut.surge) else continue
+    @found.is_laid = true
+    @try_penstock(laid)
   }
 }
 
-fn try_penstock(
-  edit best: Shortlist<Design>,
-  edit found: Findings,
-  project: Project,
-  laid: Penstock,
-  edit scorer: Scorer,
-) {
-  proved require is_laid_for(laid, project),
-    scores_for(scorer, laid, project),
-    is_sound(best, project)
-  claim is_sound(best, project)
-  claim keeps_cover(old best, best)
+fn Search.try_penstock(edit self, laid: Penstock) {
+  proved require laid.route == @route, is_laid_for(laid, @project)
   claim every design: Design {
-    if design.penstock == laid { is_covered(design, best, project) }
+    if design.penstock == laid { is_covered(design, @best, @project) }
   }
 
-  works = bill.without_nozzles(laid, project.hut)
-  for done, nozzle in project.nozzles {
+  works = bill.without_nozzles(laid, @project.hut)
+  for done, nozzle in @project.nozzles {
     invariant every design: Design {
-      if design.penstock == laid and project.nozzles[..done].has(design.nozzle) {
-        is_covered(design, best, project)
+      if design.penstock == laid and @project.nozzles[..done].has(design.nozzle) {
+        is_covered(design, @best, @project)
       }
     }
 
-    try_nozzle(edit best, edit found, project, laid, edit scorer, works, nozzle)
+    @try_nozzle(laid, works, nozzle)
   }
 }
 
-fn try_nozzle(
-  edit best: Shortlist<Design>,
-  edit found: Findings,
-  project: Project,
-  laid: Penstock,
-  edit scorer: Scorer,
-  works: Bill,
-  nozzle: Nozzle,
-) {
-  proved require is_laid_for(laid, project),
-    scores_for(scorer, laid, project),
-    is_sound(best, project)
-  proved require project.nozzles.has(nozzle),
-    bill.has_parts(works, laid, nozzle, 0, none, project.hut)
-  claim is_sound(best, project)
-  claim keeps_cover(old best, best)
+fn Search.try_nozzle(edit self, laid: Penstock, works: Bill, nozzle: Nozzle) {
+  proved require are_parts_for(laid, works, nozzle, @route, @project)
   claim every design: Design {
-    if design.penstock == laid and design.nozzle == nozzle { is_covered(design, best, project) }
+    if design.penstock == laid and design.nozzle == nozzle { is_covered(design, @best, @project) }
   }
 
-  hut = project.hut
+  hut = @project.hut
   var schedule = Schedule.new()
   while schedule.steps.size < hut.max_nozzles and schedule.add_nozzle(laid, nozzle, hut) {
-    invariant is_sound(best, project) and keeps_cover(old best, best)
     invariant operation.is_solved(schedule, laid, nozzle, hut)
     invariant every design: Design {
       if design.penstock == laid
           and design.nozzle == nozzle
           and design.schedule.steps.size <= schedule.steps.size {
-        is_covered(design, best, project)
+        is_covered(design, @best, @project)
       }
     }
 
-    count = schedule.steps.size
-    found.most_watts = max(found.most_watts, schedule.steps[count - 1].watts)
-
-    // Of two designs with the same cost and days the first stays, so no battery goes first.
-    try_design(edit best, edit found, project, laid, edit scorer, works, nozzle, schedule, none)
-    for done, battery in project.batteries {
-      invariant is_sound(best, project) and keeps_cover(old best, best)
-      invariant every design: Design {
-        if design.penstock == laid
-            and design.nozzle == nozzle
-            and design.schedule.steps.size < count {
-          is_covered(design, best, project)
-        }
-      }
-
-      invariant every design: Design {
-        if has_turbine(design, laid, nozzle, count)
-            and is_among(design.battery, project.batteries[..done]) {
-          is_covered(design, best, project)
-        }
-      }
-
-      try_design(
-        edit best,
-        edit found,
-        project,
-        laid,
-        edit scorer,
-        works,
-        nozzle,
-        schedule,
-        battery,
-      )
-    }
+    @found.most_watts = max(@found.most_watts, schedule.watts_with(schedule.steps.size))
+    @try_turbine(Turbine { laid, works, nozzle, schedule })
   }
 }
 
-fn try_design(
-  edit best: Shortlist<Design>,
-  edit found: Findings,
-  project: Project,
-  laid: Penstock,
-  edit scorer: Scorer,
-  works: Bill,
-  nozzle: Nozzle,
-  schedule: Schedule,
-  battery: Battery?,
-) {
-  proved require is_laid_for(laid, project),
-    scores_for(scorer, laid, project),
-    is_sound(best, project)
-  proved require project.nozzles.has(nozzle),
-    bill.has_parts(works, laid, nozzle, 0, none, project.hut)
-  proved require operation.is_solved(schedule, laid, nozzle, project.hut),
-    1 <= schedule.steps.size <= project.hut.max_nozzles,
-    is_among(battery, project.batteries)
-  claim is_sound(best, project)
-  claim keeps_cover(old best, best)
+fn Search.try_turbine(edit self, turbine: Turbine) {
+  proved require is_turbine_for(turbine, @route, @project)
   claim every design: Design {
-    if has_turbine(design, laid, nozzle, schedule.steps.size) and design.battery == battery {
-      is_covered(design, best, project)
+    if has_turbine(design, turbine) { is_covered(design, @best, @project) }
+  }
+
+  @try_design(turbine, none)
+  for done, battery in @project.batteries {
+    invariant every design: Design {
+      if has_turbine(design, turbine) and is_among(design.battery, @project.batteries[..done]) {
+        is_covered(design, @best, @project)
+      }
+    }
+
+    @try_design(turbine, battery)
+  }
+}
+
+fn Search.try_design(edit self, turbine: Turbine, battery: Battery?) {
+  proved require is_turbine_for(turbine, @route, @project), is_among(battery, @project.batteries)
+  claim every design: Design {
+    if has_turbine(design, turbine) and design.battery == battery {
+      is_covered(design, @best, @project)
     }
   }
 
+  Turbine { laid, works, nozzle, schedule } = turbine
   count = schedule.steps.size
   cost = works.total + nozzle.price * count + (battery?.price else 0)
-  proof priced_alike(project, laid, works, nozzle, schedule, battery, scorer.stream)
+  proof priced_alike(@project, turbine, battery, @scorer.stream)
 
   // Nearly every candidate is beaten, which mostly shows in its first seasons. But until one of
   // this intake's is useful, even a beaten one has to be scored, or the intake might be ruled out.
-  to_beat = if found.is_useful { best.best_for(cost) } else { shortlist.no_days }
-  score = scorer.score_above(schedule, Storage.of(battery), to_beat) else return
-  found.is_useful = true
+  to_beat = if @found.is_useful { @best.best_for(cost) } else { shortlist.no_days }
+  score = @scorer.score_above(schedule, Storage.of(battery), to_beat) else return
+  @found.is_useful = true
 
   parts = works.with_nozzles(nozzle, count).with_battery(battery)
   candidate = Design {
     penstock: laid,
     nozzle,
-    stream: scorer.stream,
+    stream: @scorer.stream,
     schedule,
     battery,
     bill: parts,
   }
 
-  best.offer(Rank { cost, score }, candidate)
+  @best.offer(Rank { cost, score }, candidate)
 }
 
 // What's reported is counted again day by day, by the code that's proved to leave enough water.

@@ -1,8 +1,29 @@
 // What the search's loops keep true.
 part of search
 
-spec fn scores_for(scorer: Scorer, laid: Penstock, project: Project) -> Bool {
-  is_stream_for(scorer.stream, laid, project) and scorer.seasons == project.history.seasons
+spec fn scores_for(scorer: Scorer, route: Route, project: Project) -> Bool {
+  is_stream_for(scorer.stream, route, project) and scorer.seasons == project.history.seasons
+}
+
+// The pipe is laid along this route, `works` is its bill, and the nozzle is on sale.
+spec fn are_parts_for(
+  laid: Penstock,
+  works: Bill,
+  nozzle: Nozzle,
+  route: Route,
+  project: Project,
+) -> Bool {
+  laid.route == route
+    and is_laid_for(laid, project)
+    and bill.has_parts(works, laid, nozzle, 0, none, project.hut)
+    and project.nozzles.has(nozzle)
+}
+
+// It has such parts, and a schedule that was solved for no more nozzles than the hut allows.
+spec fn is_turbine_for(turbine: Turbine, route: Route, project: Project) -> Bool {
+  are_parts_for(turbine.laid, turbine.works, turbine.nozzle, route, project)
+    and operation.is_solved(turbine.schedule, turbine.laid, turbine.nozzle, project.hut)
+    and 1 <= turbine.schedule.steps.size <= project.hut.max_nozzles
 }
 
 // Each entry is one of the project's designs, ranked by its own cost and days.
@@ -37,8 +58,10 @@ spec fn is_tried(
   }
 }
 
-spec fn has_turbine(design: Design, laid: Penstock, nozzle: Nozzle, count: Int) -> Bool {
-  design.penstock == laid and design.nozzle == nozzle and design.schedule.steps.size == count
+spec fn has_turbine(design: Design, turbine: Turbine) -> Bool {
+  design.penstock == turbine.laid
+    and design.nozzle == turbine.nozzle
+    and design.schedule.steps.size == turbine.schedule.steps.size
 }
 
 spec fn keeps_cover(before: Shortlist<Design>, after: Shortlist<Design>) -> Bool {
@@ -47,32 +70,45 @@ spec fn keeps_cover(before: Shortlist<Design>, after: Shortlist<Design>) -> Bool
   }
 }
 
-// A design's pipe, nozzles and battery settle its cost, and all that its score depends on.
-proof fn priced_alike(
+// Each of a route's designs has one of its sizings, and one of the two gradings.
+proof fn covers_route(
+  route: Frozen<Route>,
+  sizings: [Sizing],
+  best: Shortlist<Design>,
   project: Project,
-  laid: Penstock,
-  works: Bill,
-  nozzle: Nozzle,
-  schedule: Schedule,
-  battery: Battery?,
-  stream: Stream,
 ) {
-  require bill.has_parts(works, laid, nozzle, 0, none, project.hut)
-  require operation.is_solved(schedule, laid, nozzle, project.hut),
-    is_stream_for(stream, laid, project)
+  require every sizing: Sizing {
+    if penstock.is_candidate(sizing, route, project.pipes) { sizings.has(sizing) }
+  }
 
-  spec count = schedule.steps.size
+  require every sizing in sizings { is_tried(route, sizing, :cheapest, best, project) }
+  require every sizing in sizings { is_tried(route, sizing, :widest, best, project) }
+  claim every design: Design {
+    if design.penstock.route == route { is_covered(design, best, project) }
+  }
+}
+
+// A design's pipe, nozzles and battery settle its cost, and all that its score depends on.
+proof fn priced_alike(project: Project, turbine: Turbine, battery: Battery?, stream: Stream) {
+  require is_turbine_for(turbine, turbine.laid.route, project)
+  require is_stream_for(stream, turbine.laid.route, project)
+
+  spec works = turbine.works
+  spec nozzle = turbine.nozzle
+  spec count = turbine.schedule.steps.size
   claim every design: Design {
     if is_design_for(design, project)
-        and has_turbine(design, laid, nozzle, count)
+        and has_turbine(design, turbine)
         and design.battery == battery {
-      identical(design.schedule, schedule)
+      identical(design.schedule, turbine.schedule)
         and design.stream == stream
         and design.bill.total.units
           == works.total.units + nozzle.price.units * count + (battery?.price.units else 0)
     }
   } by {
-    bill.parts_add_their_price(works, design.bill, laid, nozzle, count, battery, project.hut)
-    prove identical(design.schedule.steps, schedule.steps)
+    bill.parts_add_their_price(
+      works, design.bill, turbine.laid, nozzle, count, battery, project.hut,
+    )
+    prove identical(design.schedule.steps, turbine.schedule.steps)
   }
 }

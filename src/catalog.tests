@@ -1,6 +1,4 @@
-const pipe_header = "size_mm,grade,bore_mm,rating_bar,roughness_mm,eur_per_m\n"
-const nozzle_header = "name,jet_mm,velocity_coefficient,eur\n"
-const battery_header = "name,usable_kwh,max_kw,efficiency_percent,eur\n"
+import ./samples { battery_header, nozzle_header, pipe_header }
 
 fn pipe_problem(rows: Str) -> Text {
   _ = read_pipes(pipe_header + rows) catch e { return e.message }

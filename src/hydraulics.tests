@@ -1,5 +1,5 @@
 import ./catalog { VelocityCoefficient }
-import ./samples
+import ./samples { Level }
 import ./units { Diameter, Distance, Elevation, Metres, Pressure }
 
 fn is_near(actual: F64, expected: F64, tolerance: F64) -> Bool {
@@ -185,18 +185,15 @@ test "each section's own roughness counts against the pressure at a ledge" {
   expect stays_full(line, 0.002, 0) == (depth == enough)
 }
 
-// From smooth to 1.5 mm, in tenths of a millimetre.
-type Tenths = Int where 0 <= it <= 15
-
-// The sample's catalog, with a roughness of its own for each pipe.
-fn mixed_pipes(roughnesses: [Tenths; 4]) -> List<Pipe> {
+// The sample's catalog, with a roughness of its own for each pipe, in tenths of a millimetre.
+fn mixed_pipes(roughnesses: [Level; 4]) -> List<Pipe> {
   pipes = samples.pipes()
   List.filled_by(4, i => Pipe { ..pipes[i], roughness: Millimetres.units(roughnesses[i] * 1000) })
 }
 
 // The pipe passes through all four grades, or fewer if it narrows early or late.
 test "the jets and each stretch's own friction use up the head" (
-  roughnesses: [Tenths; 4],
+  roughnesses: [Level; 4],
   narrows_at: u8,
 ) {
   points: List<(Distance, Elevation)> = [(0, 150), (90, 100), (200, 70), (330, 55), (480, 0)]
@@ -222,7 +219,7 @@ test "a pipe stays full just when no point has used more head than it has droppe
   falls: [Fall; 6],
   narrows_at: u8,
   level: FlowLevel,
-  roughnesses: [Tenths; 4],
+  roughnesses: [Level; 4],
 ) {
   var points: List<(Distance, Elevation)> = [(0, 2000)]
   for i, fall in falls {
@@ -277,7 +274,7 @@ test "jets are refused just when some point would be below air pressure" (
   falls: [Decimetres; 3],
   narrows_at: u8,
   count: NozzlesOpen,
-  roughnesses: [Tenths; 4],
+  roughnesses: [Level; 4],
 ) {
   var points: List<(Distance, Elevation)> = [(0, 90)]
   for i, fall in falls {

@@ -3,12 +3,11 @@ import csv
 import json
 import server/scenarios { CommandResult, run_command, start_command, write_file }
 import ./demand
-import ./samples
+import ./samples { Level, battery_header }
 
 const example_files: [(Str, [u8])] = embed "../example/"
 const meals_files: [(Str, [u8])] = embed "../example-meals/"
 const expected_report: [u8] = embed "../test/example.out"
-const battery_header = "name,usable_kwh,max_kw,efficiency_percent,eur\n"
 
 fn with_folder(files: [(Str, [u8])], scene: fn()) {
   scenarios.run(main, autostart: false, () => {
@@ -1280,11 +1279,9 @@ fn table_rows(printed: Str, title: Str) -> List<Text>? {
 }
 
 // The flows lie around the reserve of 1 L/s, at both intakes.
-type Tenths = Int where 0 <= it <= 15
-
 test "the days short of drinking water are just those on which --days says so" (
-  levels: [[Tenths; 4]; 2],
-  asked: Tenths,
+  levels: [[Level; 4]; 2],
+  asked: Level,
 ) with scenarios {
   drinking = units.LitresPerSecond.units(asked * 50)
   var flows = "date,flow_l_s\n"

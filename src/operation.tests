@@ -4,11 +4,7 @@ import ./units { Diameter }
 
 const whole_stream = Stream { share: 100, reserve: 1, drinking: 0 }
 
-fn schedule_of(jet: Diameter) -> Schedule {
-  var schedule = Schedule.new()
-  while schedule.add_nozzle(samples.steady_slope(), samples.nozzle(jet), samples.summer_hut()) {}
-  schedule
-}
+fn schedule_of(jet: Diameter) -> Schedule { samples.schedule(samples.nozzle(jet)) }
 
 fn run(gauged: Flow, share: Share = 100, drinking: Flow = 0) -> Outcome {
   day = Day { date: samples.date("2024-07-01"), gauged, demand: Demand.steady(1) }
@@ -83,10 +79,7 @@ test "a day that's one watt short is partly supplied" {
 }
 
 // The turbine gives 766 W, nothing, 766 W and 1141 W. The hut needs 500 W, and then 900 W.
-fn patchy_season() -> Season {
-  flows = "date,flow_l_s\n2024-07-01,2.5\n2024-07-02,2\n2024-07-03,2.5\n2024-07-04,9\n"
-  seasons.read_history(flows, samples.summer_hut()).seasons[0]
-}
+fn patchy_season() -> Season { samples.history([2.5, 2, 2.5, 9]).seasons[0] }
 
 test "counts a season's days and energy" {
   energy = Energy { direct: 24 * (500 + 766 + 900), battery: 0, generator: 24 * (500 + 134) }
@@ -110,8 +103,6 @@ test "a nozzle that gives less than a watt isn't fitted" {
 
 // At this efficiency, two nozzles and three both round down to 18 W.
 test "a nozzle that adds no whole watt isn't fitted" {
-  var schedule = Schedule.new()
   hut = Site { ..samples.summer_hut(), efficiency: 0.98 }
-  while schedule.add_nozzle(samples.steady_slope(), samples.nozzle(6), hut) {}
-  expect schedule.steps.map(step => step.watts) == [12, 18]
+  expect samples.schedule(samples.nozzle(6), hut).steps.map(step => step.watts) == [12, 18]
 }

@@ -1,13 +1,14 @@
-const header = "point,slope_distance_m,elevation_m,intake_eur,flow_percent\n"
+import ./samples { profile_header }
 
 fn problem(rows: Str) -> Text {
-  _ = read_routes(header + rows) catch e { return e.message }
+  _ = read_routes(profile_header + rows) catch e { return e.message }
   "none"
 }
 
 test "each intake has a route down to the turbine" {
-  routes =
-    read_routes(header + "Tarn,0,2100,900,60\n,80,2080,,\n,200,2050,500,100\nHut,400,2000,,\n")
+  routes = read_routes(
+    profile_header + "Tarn,0,2100,900,60\n,80,2080,,\n,200,2050,500,100\nHut,400,2000,,\n"
+  )
   expect routes.map(route => route.intake) == [
     Intake { name: "Tarn", price: 900, share: 60 },
     Intake { name: "at 200.00 m", price: 500, share: 100 },
@@ -19,7 +20,8 @@ test "each intake has a route down to the turbine" {
 }
 
 test "ground that's as high as the intake is a barrier" {
-  routes = read_routes(header + "Tarn,0,2100,900,60\n,80,2080,,\n,200,2100,,\nHut,400,2000,,\n")
+  routes =
+    read_routes(profile_header + "Tarn,0,2100,900,60\n,80,2080,,\n,200,2100,,\nHut,400,2000,,\n")
   expect routes[0].first_barrier() == Point { distance: 200, elevation: 2100 }
 }
 

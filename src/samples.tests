@@ -1,11 +1,22 @@
-// Small hillsides and catalogs that several modules' tests share.
+// Small hillsides, catalogs, flows and schedules that several modules' tests share.
 import time { Date }
 import ./catalog { Nozzle, Pipe }
 import ./demand { Demand }
+import ./operation { Schedule }
 import ./penstock { Penstock }
 import ./profile { Intake, Point, Route }
+import ./seasons { History }
 import ./site { Site }
-import ./units { Diameter, Distance, Elevation, Millimetres }
+import ./units { Diameter, Distance, Elevation, Flow, Millimetres }
+
+// A small number for a test to generate, and to scale to where its answers differ.
+pub type Level = Int where 0 <= it <= 15
+
+pub const flow_header = "date,flow_l_s\n"
+pub const profile_header = "point,slope_distance_m,elevation_m,intake_eur,flow_percent\n"
+pub const pipe_header = "size_mm,grade,bore_mm,rating_bar,roughness_mm,eur_per_m\n"
+pub const nozzle_header = "name,jet_mm,velocity_coefficient,eur\n"
+pub const battery_header = "name,usable_kwh,max_kw,efficiency_percent,eur\n"
 
 // Each point is a slope distance and an elevation.
 pub fn route(points: [(Distance, Elevation)]) -> Frozen<Route> {
@@ -54,6 +65,20 @@ pub fn summer_hut() -> Site {
 pub fn winter_hut() -> Site {
   text = site_text.replace("07-01", "12-30").replace("07-03", "01-02").replace("07-04", "03-01")
   site.read(text) catch e { panic("the sample is valid") }
+}
+
+// The flows are for 1 to 4 July of 2023, and then of each later year.
+pub fn history(flows: [Flow], hut: Site = summer_hut()) -> History {
+  var text: Text = flow_header
+  for i, flow in flows { text.add("{2023 + i / 4}-07-0{i % 4 + 1},{flow}\n") }
+  seasons.read_history(text, hut) catch e { panic("the flows are valid") }
+}
+
+// As many of these nozzles as add power on the steady slope, or no more than `most`.
+pub fn schedule(fitted: Nozzle, hut: Site = summer_hut(), most: Int = Int.max_value()) -> Schedule {
+  var solved = Schedule.new()
+  while solved.steps.size < most and solved.add_nozzle(steady_slope(), fitted, hut) {}
+  solved
 }
 
 pub fn date(text: Str) -> Date { Date.read(text) else panic("the test's date is valid") }

@@ -1,49 +1,33 @@
-import ./samples
+import ./samples { Level }
 import ./site
-import ./units
+import ./units { Flow }
 
 const sample_stream = Stream { share: 100, reserve: 1, drinking: 0 }
 
-// The flows are for 1 to 4 July of 2023, and then of each later year.
-fn seasons_with(flows: [Str]) -> List<Season> {
-  var text = "date,flow_l_s\n"
-  for i, flow in flows { text.add("{2023 + i / 4}-07-0{i % 4 + 1},{flow}\n") }
-  history = seasons.read_history(text, samples.summer_hut()) catch e {
-    panic("the flows are valid")
-  }
-
-  history.seasons
-}
-
 fn score(
-  flows: [Str],
+  flows: [Flow],
   store: Storage = Storage.of(none),
   to_beat: Score = shortlist.no_days,
 ) -> Score? {
-  var schedule = Schedule.new()
-  while schedule.add_nozzle(samples.steady_slope(), samples.nozzle(6), samples.summer_hut()) {}
-  var scorer = Scorer(sample_stream, seasons_with(flows))
-  scorer.score_above(schedule, store, to_beat)
+  var scorer = Scorer(sample_stream, samples.history(flows).seasons)
+  scorer.score_above(samples.schedule(samples.nozzle(6)), store, to_beat)
 }
 
 // The first two days need one nozzle and 2.269 L/s, and the others need two and 3.288 L/s.
 test "a day with just enough water counts, and one with a millilitre less doesn't" {
-  expect score(["2.269", "2.269", "3.288", "3.288", "9", "2.268", "3.287", "9"])
-    == Score { worst: 2, total: 6 }
+  expect score([2.269, 2.269, 3.288, 3.288, 9, 2.268, 3.287, 9]) == Score { worst: 2, total: 6 }
 }
 
 // The battery carries a dry second day, but has nothing for a dry first one.
 test "a score is given just if it exceeds the one to beat, wherever the worst season is" {
   store = Storage { capacity: 20_000, power: 1000, efficiency: 90 }
-  seasons = [["9", "0", "9", "9"], ["9", "9", "9", "9"], ["0", "0", "9", "9"]]
+  seasons: [[Flow; 4]; 3] = [[9, 0, 9, 9], [9, 9, 9, 9], [0, 0, 9, 9]]
   first = each(0..3)
   flows = List.filled_by(12, i => seasons[(first + i / 4) % 3][i % 4])
   to_beat = Score { worst: each(0..=4), total: each(0..=12) }
   expected = Score { worst: 2, total: 10 }
   expect score(flows, store, to_beat) == if expected.exceeds(to_beat) { expected } else { none }
 }
-
-type Level = Int where 0 <= it <= 15
 
 // These differ by a few percent, so many share a family. With one nozzle open they give about the
 // last two days' 900 W.
@@ -55,10 +39,7 @@ fn Candidate.schedule(self) -> Schedule {
     efficiency: units.Percent.units(6600 + @efficiency * 30),
   }
 
-  nozzle = samples.nozzle(units.Millimetres.units(59_600 + @jet * 60))
-  var schedule = Schedule.new()
-  while schedule.steps.size < 2 and schedule.add_nozzle(samples.steady_slope(), nozzle, hut) {}
-  schedule
+  samples.schedule(samples.nozzle(units.Millimetres.units(59_600 + @jet * 60)), hut, most: 2)
 }
 
 // The flows lie around what one nozzle needs, and what two do.
@@ -66,8 +47,9 @@ test "earlier candidates never change a later one's score" (
   levels: [Level; 8],
   candidates: [Candidate; 24],
 ) {
-  flows = levels.map(level => LitresPerSecond.units(2245 + level / 8 * 1010 + level % 8 * 9).text())
-  history = seasons_with(flows.map(flow => flow[..]))
+  flows: List<Flow> =
+    levels.map(level => LitresPerSecond.units(2245 + level / 8 * 1010 + level % 8 * 9))
+  history = samples.history(flows).seasons
   var scorer = Scorer(sample_stream, history)
   for candidate in candidates {
     schedule = candidate.schedule()

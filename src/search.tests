@@ -2,7 +2,7 @@ import ./demand
 import ./hydraulics
 import ./obstacles { Obstacle }
 import ./profile { Intake, Point }
-import ./samples
+import ./samples { Level }
 import ./units { Bar, Elevation, Euros, Flow, Pressure, Price, Watts }
 
 const profile_text = """
@@ -14,17 +14,14 @@ const profile_text = """
   Hut,400,2000,,
   """
 
-// The flows are for 1 to 4 July of 2023, and then of each later year.
 fn sample_project(
   flows: [Flow],
   hut: Site = samples.summer_hut(),
   hillside: Str = profile_text,
 ) -> Project {
-  var text = "date,flow_l_s\n"
-  for i, flow in flows { text.add("{2023 + i / 4}-07-0{i % 4 + 1},{flow}\n") }
   Project {
     hut,
-    history: seasons.read_history(text, hut),
+    history: samples.history(flows, hut),
     routes: profile.read_routes(hillside),
     pipes: samples.pipes(),
     nozzles: [
@@ -172,9 +169,6 @@ fn with_middle_size(project: Project, price_per_metre: Price) -> Project {
 
   Project { ..project, pipes: project.pipes + [middle] }
 }
-
-// Small numbers, so that the flows and demands lie where the designs differ.
-type Level = Int where 0 <= it <= 15
 
 test "lists the same costs and days as a plain model" (
   levels: [Level; 8],

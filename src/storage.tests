@@ -1,4 +1,4 @@
-import ./samples
+import ./samples { Level }
 
 const small = Storage { capacity: 5000, power: 3000, efficiency: 90 }
 
@@ -50,9 +50,7 @@ test "the largest demand and battery don't overflow" {
   expect huge.effect(0, Demand.steady(Int.max_value())).needed > most
 }
 
-// Small numbers, so that the battery often fills, empties or just lasts.
-type Level = Int where 0 <= it <= 15
-
+// The numbers are small, so that the battery often fills, empties or just lasts.
 test "a day's effect is what running its hours gives, from any charge" (
   loads: [Level; 24],
   watts: Level,

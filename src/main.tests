@@ -3,7 +3,7 @@ import csv
 import json
 import server/scenarios { CommandResult, run_command, start_command, write_file }
 import ./demand
-import ./samples { Level, battery_header }
+import ./samples { Level }
 
 const example_files: [(Str, [u8])] = embed "../example/"
 const meals_files: [(Str, [u8])] = embed "../example-meals/"
@@ -159,7 +159,7 @@ test "no price with a mark for thousands is read as a smaller one" with scenario
   written = each("1.000", "6.500", "120.250")
   has_semicolons = name != "hut.json" and each(false, true)
   with_example(() => {
-    write_file("hut/batteries.csv", battery_header + "B5,5,3,90,4000\n")
+    write_file("hut/batteries.csv", samples.battery_header + "B5,5,3,90,4000\n")
     change(name, before + price, before + written)
     if has_semicolons {
       change(name, ",", ";")
@@ -305,58 +305,53 @@ test "a reader that goes away ends the tool with 141" with scenarios {
   })
 }
 
-// A hut below a spring, with a fall of 150 m over 500 m. It's open for a day for each flow, from
-// 1 July on. `demand` is what its first period says, and the lists of texts are the catalogs' rows.
+// A hut that's open for a day for each flow, from 1 July 2025 on. Unless a test says otherwise, it
+// lies below a spring, with a fall of 150 m over 500 m. The lists of texts are its sheets' rows.
 data SmallHut {
-  demand: Text,
-  pipes: List<Text>,
-  flows: List<units.Flow> = [6, 5, 4.2, 3.4, 2.6, 1.5],
-  nozzles: List<Text> = ["N6,6,0.97,380", "N8,8,0.97,390"],
+  demand: Text = steady(500),
+  later_demand: (Text, Text)? = none,  // the day that a second period begins, and what it says
+  drinking: Text? = none,              // as it's written in hut.json
   max_nozzles: Int = 2,
+  flows: List<units.Flow> = [6, 5, 4.2, 3.4, 2.6, 1.5],
+  points: List<Text> = ["Spring,0,2150,3000,100", ",250,2080,,", "Turbine,500,2000,,"],
+  pipes: List<Text> = ["90,PE100 PN25,65.6,25,0.03,20.00"],
+  nozzles: List<Text> = ["N6,6,0.97,380", "N8,8,0.97,390"],
   batteries: List<Text> = [],
-  drinking: Text? = none,  // as it's written in hut.json
 }
 
 fn steady(watts: Int) -> Text { "\"watts\": {watts}" }
 fn hourly(hours: [demand.Load]) -> Text { "\"hourly_watts\": {json.encode(hours)}" }
 
-fn SmallHut.with_files(self, scene: fn()) {
-  settings = """
+fn SmallHut.settings(self) -> Text {
+  var periods = "\{\"from\": \"07-01\", {@demand}}", taps = ""
+  if @later_demand is some((day, needs)) { periods.add(", \{\"from\": \"{day}\", {needs}}") }
+  if @drinking is some(written) { taps = "\"drinking_water_l_s\": {written}, " }
+
+  """
     \{
       "opens": "07-01", "closes": "07-0{@flows.size}",
-      "demand": [\{"from": "07-01", {@demand}}],
+      "demand": [{periods}],
       "reserved_flow_l_s": 1, "surge_allowance_bar": 2, "fittings_percent": 10,
-      "efficiency_percent": 60, "max_nozzles": {@max_nozzles},
+      "efficiency_percent": 60, {taps}"max_nozzles": {@max_nozzles},
       "turbine_eur": 10000, "reducer_eur": 90
     }
     """
-  hillside = """
-    point,slope_distance_m,elevation_m,intake_eur,flow_percent
-    Spring,0,2150,3000,100
-    ,250,2080,,
-    Turbine,500,2000,,
-    """
-  var flows = "date,flow_l_s\n"
-  for i, flow in @flows { flows.add("2025-07-0{i + 1},{flow}\n") }
-  pipes = "size_mm,grade,bore_mm,rating_bar,roughness_mm,eur_per_m\n" + @pipes.join("\n")
-  nozzles = "name,jet_mm,velocity_coefficient,eur\n" + @nozzles.join("\n")
+}
 
-  scenarios.run(main, autostart: false, () => {
-    write_file("hut/hut.json", settings)
-    write_file("hut/profile.csv", hillside)
-    write_file("hut/flows.csv", flows)
-    write_file("hut/pipes.csv", pipes)
-    write_file("hut/nozzles.csv", nozzles)
-    if not @batteries.is_empty() {
-      write_file("hut/batteries.csv", battery_header + @batteries.join("\n"))
-    }
+fn SmallHut.with_files(self, scene: fn()) {
+  days = List.filled_by(@flows.size, i => "2025-07-0{i + 1},{@flows[i]}\n")
+  var files: List<(Str, Text)> = [
+    ("hut.json", @settings()),
+    ("flows.csv", samples.flow_header + days.join("")),
+    ("profile.csv", samples.profile_header + @points.join("\n")),
+    ("pipes.csv", samples.pipe_header + @pipes.join("\n")),
+    ("nozzles.csv", samples.nozzle_header + @nozzles.join("\n")),
+  ]
+  if not @batteries.is_empty() {
+    files.push(("batteries.csv", samples.battery_header + @batteries.join("\n")))
+  }
 
-    if @drinking is some(written) {
-      change("hut.json", `"max_nozzles"`, "\"drinking_water_l_s\": {written}, \"max_nozzles\"")
-    }
-
-    scene()
-  })
+  with_folder(files.map(file => (file.0, file.1.bytes)), scene)
 }
 
 fn SmallHut.expect_result(self, expected: CommandResult) {
@@ -692,7 +687,6 @@ test "rough steel below smooth PE slows the jets by its own roughness" with scen
 fn hut_with_meals(batteries: List<Text>) -> SmallHut {
   SmallHut {
     demand: hourly(samples.meals().hours),
-    pipes: ["90,PE100 PN25,65.6,25,0.03,20.00"],
     flows: [7, 4, 1.5, 1.5, 1.5, 4],
     nozzles: ["N8,8,0.97,390"],
     batteries,
@@ -797,9 +791,15 @@ test "a battery starts each season empty, under steady and hourly demand" with s
     0, 0, 0, 0, 0, 0, 1000, 1000, 1000, 1000, 1000, 1000,
     1000, 1000, 1000, 1000, 1000, 1000, 2500, 2500, 2500, 0, 0, 0,
   ]
-  hut = SmallHut { ..hut_with_meals([]), demand: steady(500), flows: [4, 1, 4, 4], max_nozzles: 1 }
+  hut = SmallHut {
+    demand: steady(500),
+    later_demand: ("07-03", hourly(hours)),
+    max_nozzles: 1,
+    flows: [4, 1, 4, 4],
+    nozzles: ["N8,8,0.97,390"],
+  }
+
   hut.with_files(() => {
-    change("hut.json", "500}", "500}, \{\"from\": \"07-03\", {hourly(hours)}}")
     change("flows.csv", "2025", "2024")
     change("flows.csv", "l_s\n", "l_s\n2025-07-01,1\n2025-07-02,4\n2025-07-03,1\n2025-07-04,4\n")
     write_file(
@@ -879,19 +879,21 @@ test "an intake that needs a battery isn't ruled out, and the budget counts it" 
 }
 
 test "a mistake in the hourly demand names the setting" with scenarios {
-  SmallHut { ..hut_with_meals([]), demand: hourly(samples.meals().hours[..23]) }.expect_result(
+  SmallHut { demand: hourly(samples.meals().hours[..23]) }.expect_result(
     refusal(`hut.json: "demand[0].hourly_watts": must have 24 numbers, one for each hour`)
   )
 }
 
 test "a mistake in the batteries names the file" with scenarios {
-  hut_with_meals(["B5,5,3,90,4000", "B5,10,3,90,7000"])
-    .expect_result(refusal("batteries.csv: B5 is listed twice"))
+  SmallHut { batteries: ["B5,5,3,90,4000", "B5,10,3,90,7000"] }.expect_result(
+    refusal("batteries.csv: B5 is listed twice")
+  )
 }
 
 test "a battery named none is refused with the file's name" with scenarios {
-  hut_with_meals(["None,5,3,90,4000", "B30,30,5,87.5,15000"])
-    .expect_result(refusal("batteries.csv: name: can't be none, which means no battery, on line 2"))
+  SmallHut { batteries: ["None,5,3,90,4000", "B30,30,5,87.5,15000"] }.expect_result(
+    refusal("batteries.csv: name: can't be none, which means no battery, on line 2")
+  )
 }
 
 test "batteries that can't be read aren't taken for none" with scenarios {
@@ -1022,8 +1024,9 @@ test "an intake is ruled out if the drinking water leaves too little" with scena
 }
 
 test "a mistake in the drinking water names the setting" with scenarios {
-  hut_with_taps("-0.1")
-    .expect_result(refusal(`hut.json: "drinking_water_l_s": must be from 0 to 1000000000`))
+  SmallHut { drinking: "-0.1" }.expect_result(
+    refusal(`hut.json: "drinking_water_l_s": must be from 0 to 1000000000`)
+  )
 }
 
 test "0.2 L/s for the taps cuts the example's 89 days to 86" with scenarios {
@@ -1165,7 +1168,7 @@ test "ditto marks that would join two rows are refused, with their file and line
     N10;10;";0,97;410
     """
   (name, text) = each(("profile.csv", dip), ("pipes.csv", grades), ("nozzles.csv", brass))
-  hut_with_meals([]).with_files(() => {
+  SmallHut {}.with_files(() => {
     write_file("hut/{name}", text)
     expect run_command("hut") == refusal(
       "{name}: a cell has a line break, and may be rows joined by ditto marks, on line 3"
@@ -1175,15 +1178,21 @@ test "ditto marks that would join two rows are refused, with their file and line
 
 test "a bore that's far from its pipe's size is refused" with scenarios {
   bore = each("554", "126.0001", "15.7499")
-  hut = SmallHut { demand: steady(500), pipes: ["63,PE100 PN25,{bore},25,0.03,13.10"] }
+  hut = SmallHut { pipes: ["63,PE100 PN25,{bore},25,0.03,13.10"] }
   hut.expect_result(
     refusal("pipes.csv: bore_mm must be from a quarter of size_mm to twice it, on line 2")
   )
 }
 
 test "a bore may be exactly twice its pipe's size, or a quarter of it" with scenarios {
-  pipes: List<Text> = ["25,Wide,50,25,0.03,14.00", "63,Thick,15.75,25,0.03,13.10"]
-  SmallHut { ..hut_with_taps("0"), demand: steady(500), pipes }.expect_report("""
+  hut = SmallHut {
+    demand: steady(500),
+    flows: [7, 6.181, 6.18, 3.841, 3.84, 1.5],
+    pipes: ["25,Wide,50,25,0.03,14.00", "63,Thick,15.75,25,0.03,13.10"],
+    nozzles: ["N8,8,0.97,390"],
+  }
+
+  hut.expect_report("""
     Open from 07-01 to 07-06, with flows for 1 season.
 
     Designs by cost, with the days supplied in their worst season
@@ -1293,10 +1302,15 @@ test "the days short of drinking water are just those on which --days says so" (
   }
 
   // The lower intake is cheaper and has twice the water, but too little power for the last day.
-  SmallHut { ..hut_with_taps("{drinking}"), demand: steady(500) }.with_files(() => {
+  hut = SmallHut {
+    ..hut_with_taps("{drinking}"),
+    demand: steady(500),
+    later_demand: ("07-06", steady(2000)),
+    points: ["Spring,0,2150,3000,50", "Bridge,250,2080,1000,100", "Turbine,500,2000,,"],
+  }
+
+  hut.with_files(() => {
     write_file("hut/flows.csv", flows)
-    change("profile.csv", "3000,100\n,250,2080,,", "3000,50\nBridge,250,2080,1000,100")
-    change("hut.json", "500}", `500}, {"from": "07-06", "watts": 2000}`)
     for number in 1..=2 {
       days = csv.decode<DayRow>(run_command("hut --days --design {number}").stdout, ',')
       expect days.size == 12
@@ -1313,54 +1327,27 @@ test "the days short of drinking water are just those on which --days says so" (
 }
 
 // A hut whose pipe crosses a dip, where no grade is strong enough for the upper of its two intakes.
-fn with_dip(scene: fn()) {
-  settings = """
-    \{
-      "opens": "07-01", "closes": "07-06",
-      "demand": [\{"from": "07-01", "watts": 900}, \{"from": "07-04", "watts": 1500}],
-      "reserved_flow_l_s": 1, "surge_allowance_bar": 2, "fittings_percent": 10,
-      "efficiency_percent": 60, "max_nozzles": 2, "turbine_eur": 10000, "reducer_eur": 90
-    }
-    """
-  flows = """
-    date,flow_l_s
-    2025-07-01,6
-    2025-07-02,3.4
-    2025-07-03,2.9
-    2025-07-04,8
-    2025-07-05,5
-    2025-07-06,4.2
-    """
-  hillside = """
-    point,slope_distance_m,elevation_m,intake_eur,flow_percent
-    Spring,0,2150,3000,90
-    ,150.4,2110,2000,100
-    Dip,320.6,2010,,
-    Knoll,400,2045,,
-    Terrace,450.3,2035,,
-    Turbine,500,2005,,
-    """
-  pipes = """
-    size_mm,grade,bore_mm,rating_bar,roughness_mm,eur_per_m
-    50,PN10,44.0,10,0.03,6.70
-    50,PN16,40.8,16,0.03,8.10
-    63,PN10,55.4,10,0.03,8.40
-    63,PN16,51.4,16,0.03,10.60
-    """
-  nozzles = """
-    name,jet_mm,velocity_coefficient,eur
-    N6,6,0.96,380
-    N8,8,0.97,390
-    N10,10,0.97,410
-    """
-  files: List<(Str, [u8])> = [
-    ("hut.json", settings.bytes),
-    ("flows.csv", flows.bytes),
-    ("profile.csv", hillside.bytes),
-    ("pipes.csv", pipes.bytes),
-    ("nozzles.csv", nozzles.bytes),
-  ]
-  with_folder(files, scene)
+fn hut_with_dip() -> SmallHut {
+  SmallHut {
+    demand: steady(900),
+    later_demand: ("07-04", steady(1500)),
+    flows: [6, 3.4, 2.9, 8, 5, 4.2],
+    points: [
+      "Spring,0,2150,3000,90",
+      ",150.4,2110,2000,100",
+      "Dip,320.6,2010,,",
+      "Knoll,400,2045,,",
+      "Terrace,450.3,2035,,",
+      "Turbine,500,2005,,",
+    ],
+    pipes: [
+      "50,PN10,44.0,10,0.03,6.70",
+      "50,PN16,40.8,16,0.03,8.10",
+      "63,PN10,55.4,10,0.03,8.40",
+      "63,PN16,51.4,16,0.03,10.60",
+    ],
+    nozzles: ["N6,6,0.96,380", "N8,8,0.97,390", "N10,10,0.97,410"],
+  }
 }
 
 test "a budget that a design just fits ends the list with it" with scenarios {
@@ -1406,7 +1393,7 @@ test "a budget that a design just fits ends the list with it" with scenarios {
     Total                                    15,687.30
 
     """
-  with_dip(() => {
+  hut_with_dip().with_files(() => {
     expect run_command("hut --budget 15687.30") == CommandResult { stdout }
   })
 }
@@ -1452,7 +1439,7 @@ test "the whole list is printed above a design that's chosen from it" with scena
     Total                                    15,181.70
 
     """
-  with_dip(() => {
+  hut_with_dip().with_files(() => {
     expect run_command("hut --design 1") == CommandResult { stdout }
   })
 }
@@ -1463,7 +1450,7 @@ test "the summary is printed even if the budget leaves no design to show" with s
     Intake Spring is ruled out: no pipe in the catalog is rated for 16.23 bar.
 
     """
-  with_dip(() => {
+  hut_with_dip().with_files(() => {
     expect run_command("hut --budget 15181.69") == CommandResult {
       exit_code: 1,
       stdout,
@@ -1476,15 +1463,14 @@ test "the summary is printed even if the budget leaves no design to show" with s
 }
 
 test "each intake that's ruled out has its own reason, above the others' list" with scenarios {
-  hillside = """
-    point,slope_distance_m,elevation_m,intake_eur,flow_percent
-    Tarn,0,2200,5000,70
-    Ledge,100,2140,4000,80
-    ,200,2139.99,,
-    Hollow,280,2100,2500,100
-    Bridge,330,2100,2000,100
-    Turbine,520,2005,,
-    """
+  points: List<Text> = [
+    "Tarn,0,2200,5000,70",
+    "Ledge,100,2140,4000,80",
+    ",200,2139.99,,",
+    "Hollow,280,2100,2500,100",
+    "Bridge,330,2100,2000,100",
+    "Turbine,520,2005,,",
+  ]
   stdout = """
     Open from 07-01 to 07-06, with flows for 1 season.
     Intake Tarn is ruled out: no pipe in the catalog is rated for 21.13 bar.
@@ -1525,10 +1511,7 @@ test "each intake that's ruled out has its own reason, above the others' list" w
     Total                                 14,794.00
 
     """
-  with_dip(() => {
-    write_file("hut/profile.csv", hillside)
-    expect run_command("hut") == CommandResult { stdout }
-  })
+  SmallHut { ..hut_with_dip(), points }.expect_report(stdout)
 }
 
 // Three winters from 30 December to 1 March, as an Austrian spreadsheet saves them. Five flows take
@@ -1592,14 +1575,10 @@ test "a leap day counts, and a blank on the last day leaves its winter out" with
     Total                                    16,388.40
 
     """
-  with_dip(() => {
+  hut = SmallHut { ..hut_with_dip(), demand: steady(1500), later_demand: ("01-07", steady(900)) }
+  hut.with_files(() => {
     change("hut.json", "07-01", "12-30")
     change("hut.json", "07-06", "03-01")
-    change(
-      "hut.json",
-      `900}, {"from": "07-04", "watts": 1500`,
-      `1500}, {"from": "01-07", "watts": 900`,
-    )
     write_file("hut/flows.csv", winter_flows())
     expect run_command("hut") == CommandResult { stdout }
   })
@@ -1607,7 +1586,7 @@ test "a leap day counts, and a blank on the last day leaves its winter out" with
 
 test "a blank on the last day of an earlier season is a mistake" with scenarios {
   earlier = "2024-07-01,6\n2024-07-02,5\n2024-07-03,4\n2024-07-04,3\n2024-07-05,3\n2024-07-06,\n"
-  with_dip(() => {
+  hut_with_dip().with_files(() => {
     change("flows.csv", "2025-07-01", earlier + "2025-07-01")
     expect run_command("hut")
       == refusal("flows.csv: the hut is open on 2024-07-06, which has no flow")
@@ -1638,7 +1617,7 @@ test "one project's sheets may have bars, tabs and notes" with scenarios {
     Intake Spring is ruled out: no pipe in the catalog is rated for 16.23 bar.
 
     """
-  with_dip(() => {
+  hut_with_dip().with_files(() => {
     change("flows.csv", "2025-07-01", "2024-07-06,5\n2025-07-01")
     change("profile.csv", ",", "|")
     change("pipes.csv", ",", "\t")

@@ -1,66 +1,30 @@
 // These tests run the real main on a simulated machine.
 import csv
-import json
 import server/scenarios { CommandResult, run_command, start_command, write_file }
 import ./demand
+import ./end_to_end/huts {
+  SmallHut, example_files, hourly, hut_with_dip, hut_with_meals, meals_files, steady, with_example,
+}
 import ./samples { Level }
 
-const example_files: [(Str, [u8])] = embed "../example/"
-const meals_files: [(Str, [u8])] = embed "../example-meals/"
-const expected_report: [u8] = embed "../test/example.out"
-
-fn with_folder(files: [(Str, [u8])], scene: fn()) {
+pub fn with_folder(files: [(Str, [u8])], scene: fn()) {
   scenarios.run(main, autostart: false, () => {
     for (name, contents) in files { write_file("hut/{name}", contents) }
     scene()
   })
 }
 
-fn with_example(scene: fn()) { with_folder(example_files, scene) }
-
-fn change(name: Str, original: Str, replacement: Str) {
+pub fn change(name: Str, original: Str, replacement: Str) {
   text = scenarios.read_file("hut/{name}") else panic("the example has the file")
   expect text.contains(original)
   write_file("hut/{name}", text.replace(original, replacement))
 }
 
-fn refusal(message: Str) -> CommandResult {
+pub fn refusal(message: Str) -> CommandResult {
   CommandResult { exit_code: 2, stderr: "hut-turbine: {message}\n" }
 }
 
-test "prints the example's report" with scenarios {
-  with_example(() => {
-    expect run_command("hut") == CommandResult { stdout: expected_report.utf8_lossy() }
-  })
-}
-
-test "a budget ends the list, and its last design is shown" with scenarios {
-  with_example(() => {
-    exact = run_command("hut --budget 25846").stdout
-    expect exact.contains("\nDesign 8: intake Gorge") and not exact.contains("27,640.00")
-    expect run_command("hut --budget 25845.99").stdout.contains("\nDesign 7: ")
-    expect run_command("hut --budget 20078").stdout.contains("\nDesign 1: ")
-
-    too_low = run_command("hut --budget 20077.99")
-    expect too_low.exit_code == 1
-    expect too_low.stderr
-      == "hut-turbine: the cheapest design costs 20,078.00 EUR, which is over the budget\n"
-  })
-}
-
-test "any listed design can be shown" with scenarios {
-  with_example(() => {
-    expect run_command("hut --design 10") == run_command("hut")
-    first = run_command("hut --design 1").stdout
-    expect first.contains("\nDesign 1: intake Footbridge") and first.ends_with(" 20,078.00\n")
-
-    beyond = run_command("hut --design 9 --budget 25846")
-    expect beyond.exit_code == 2 and beyond.stderr == "hut-turbine: --design: the list ends at 8\n"
-    expect run_command("hut --design 0").exit_code == 2
-  })
-}
-
-data DayRow {
+pub data DayRow {
   stream_l_s: units.Flow,
   taken_l_s: units.Flow,
   left_l_s: units.Flow,
@@ -74,35 +38,7 @@ data DayRow {
   drinking_l_s: units.Flow,
 }
 
-DayRow is csv.Csv
-
-test "every listed design's days leave the reserve, and agree with the list" with scenarios {
-  number = each(1..=10)
-  with_example(() => {
-    printed = run_command("hut --days --design {number}")
-    expect printed.stderr == "Open from 06-10 to 09-30, with flows for 3 seasons.\n"
-    days = csv.decode<DayRow>(printed.stdout, ',')
-    expect days.size == 3 * 113
-    for day in days {
-      expect day.left_l_s >= 1.2 and day.left_l_s + day.taken_l_s == day.stream_l_s
-      expect day.drinking_l_s == 0
-      expect (day.supply == "full") == (day.watts >= day.demand_watts)
-      expect (day.supply == "idle") == (day.taken_l_s == 0)
-      expect day.direct_wh == 24 * min(day.watts, day.demand_watts)
-      expect day.direct_wh + day.generator_wh == 24 * day.demand_watts
-      expect day.battery_wh == 0 and day.stored_wh == 0
-    }
-
-    list_row = expected_report.utf8_lossy()
-        .lines()
-        .first_where(line => line.words().first() == "{number}")
-      else panic("the design is listed")
-    most_wh = days.chunks(113).map(season => season.sum(day => day.generator_wh)).max()
-      else panic("there's a season")
-    expect list_row.words().list().last_items(2).join(" ")
-      == "{days.count(day => day.supply == "full")} {most_wh.ceil_div(1000)}"
-  })
-}
+pub DayRow is csv.Csv
 
 // The example's hourly demand has the other example's steady watts as its mean.
 test "with meals, every day's energy adds up and the battery makes none" with scenarios {
@@ -169,12 +105,6 @@ test "no price with a mark for thousands is read as a smaller one" with scenario
     printed = run_command("hut")
     expect printed.exit_code == 2 and printed.stderr.starts_with("hut-turbine: {name}: ")
     expect printed.stderr.contains("decimal places")
-  })
-}
-
-test "a budget with a mark for thousands is refused" with scenarios {
-  with_example(() => {
-    expect run_command("hut --budget {each("26.000", "26,000")}").exit_code == 2
   })
 }
 
@@ -295,74 +225,6 @@ test "a damaged file is refused or studied, and never causes a panic" (
     write_file("hut/{name}", damaged)
     expect run_command("hut").exit_code is 0 | 1 | 2
   })
-}
-
-test "a reader that goes away ends the tool with 141" with scenarios {
-  with_example(() => {
-    process = start_command("hut")
-    process.close_output()
-    expect process.wait_for_exit(1m) == 141
-  })
-}
-
-// A hut that's open for a day for each flow, from 1 July 2025 on. Unless a test says otherwise, it
-// lies below a spring, with a fall of 150 m over 500 m. The lists of texts are its sheets' rows.
-data SmallHut {
-  demand: Text = steady(500),
-  later_demand: (Text, Text)? = none,  // the day that a second period begins, and what it says
-  drinking: Text? = none,              // as it's written in hut.json
-  max_nozzles: Int = 2,
-  flows: List<units.Flow> = [6, 5, 4.2, 3.4, 2.6, 1.5],
-  points: List<Text> = ["Spring,0,2150,3000,100", ",250,2080,,", "Turbine,500,2000,,"],
-  pipes: List<Text> = ["90,PE100 PN25,65.6,25,0.03,20.00"],
-  nozzles: List<Text> = ["N6,6,0.97,380", "N8,8,0.97,390"],
-  batteries: List<Text> = [],
-}
-
-fn steady(watts: Int) -> Text { "\"watts\": {watts}" }
-fn hourly(hours: [demand.Load]) -> Text { "\"hourly_watts\": {json.encode(hours)}" }
-
-fn SmallHut.settings(self) -> Text {
-  var periods = "\{\"from\": \"07-01\", {@demand}}", taps = ""
-  if @later_demand is some((day, needs)) { periods.add(", \{\"from\": \"{day}\", {needs}}") }
-  if @drinking is some(written) { taps = "\"drinking_water_l_s\": {written}, " }
-
-  """
-    \{
-      "opens": "07-01", "closes": "07-0{@flows.size}",
-      "demand": [{periods}],
-      "reserved_flow_l_s": 1, "surge_allowance_bar": 2, "fittings_percent": 10,
-      "efficiency_percent": 60, {taps}"max_nozzles": {@max_nozzles},
-      "turbine_eur": 10000, "reducer_eur": 90
-    }
-    """
-}
-
-fn SmallHut.with_files(self, scene: fn()) {
-  days = List.filled_by(@flows.size, i => "2025-07-0{i + 1},{@flows[i]}\n")
-  var files: List<(Str, Text)> = [
-    ("hut.json", @settings()),
-    ("flows.csv", samples.flow_header + days.join("")),
-    ("profile.csv", samples.profile_header + @points.join("\n")),
-    ("pipes.csv", samples.pipe_header + @pipes.join("\n")),
-    ("nozzles.csv", samples.nozzle_header + @nozzles.join("\n")),
-  ]
-  if not @batteries.is_empty() {
-    files.push(("batteries.csv", samples.battery_header + @batteries.join("\n")))
-  }
-
-  with_folder(files.map(file => (file.0, file.1.bytes)), scene)
-}
-
-fn SmallHut.expect_result(self, expected: CommandResult) {
-  @with_files(() => { expect run_command("hut") == expected })
-}
-
-fn SmallHut.expect_report(self, stdout: Str) { @expect_result(CommandResult { stdout }) }
-
-fn SmallHut.expect_no_design(self, stdout: Str) {
-  stderr = "hut-turbine: no design fully supplies the hut on any day\n"
-  @expect_result(CommandResult { exit_code: 1, stdout, stderr })
 }
 
 test "a cheaper, narrower grade doesn't hide the design that steel gives" with scenarios {
@@ -682,15 +544,6 @@ test "rough steel below smooth PE slows the jets by its own roughness" with scen
     Intake Spring is ruled out: it gives at most 1139 W, which is less than the demand.
 
     """)
-}
-
-fn hut_with_meals(batteries: List<Text>) -> SmallHut {
-  SmallHut {
-    demand: hourly(samples.meals().hours),
-    flows: [7, 4, 1.5, 1.5, 1.5, 4],
-    nozzles: ["N8,8,0.97,390"],
-    batteries,
-  }
 }
 
 test "with no battery, a day is full only if the turbine meets its highest hour" with scenarios {
@@ -1323,142 +1176,6 @@ test "the days short of drinking water are just those on which --days says so" (
       expect table_rows(printed, "Days short of drinking water in each season")
         == if days.any(day => day.drinking_l_s < drinking) { expected } else { none }
     }
-  })
-}
-
-// A hut whose pipe crosses a dip, where no grade is strong enough for the upper of its two intakes.
-fn hut_with_dip() -> SmallHut {
-  SmallHut {
-    demand: steady(900),
-    later_demand: ("07-04", steady(1500)),
-    flows: [6, 3.4, 2.9, 8, 5, 4.2],
-    points: [
-      "Spring,0,2150,3000,90",
-      ",150.4,2110,2000,100",
-      "Dip,320.6,2010,,",
-      "Knoll,400,2045,,",
-      "Terrace,450.3,2035,,",
-      "Turbine,500,2005,,",
-    ],
-    pipes: [
-      "50,PN10,44.0,10,0.03,6.70",
-      "50,PN16,40.8,16,0.03,8.10",
-      "63,PN10,55.4,10,0.03,8.40",
-      "63,PN16,51.4,16,0.03,10.60",
-    ],
-    nozzles: ["N6,6,0.96,380", "N8,8,0.97,390", "N10,10,0.97,410"],
-  }
-}
-
-test "a budget that a design just fits ends the list with it" with scenarios {
-  stdout = """
-    Open from 07-01 to 07-06, with flows for 1 season.
-    Intake Spring is ruled out: no pipe in the catalog is rated for 16.23 bar.
-
-    Designs by cost, with the days supplied in their worst season
-    No.        EUR  Intake       Pipe mm  Nozzles  Battery  Full  Partly  Idle  Full in all  Generator kWh
-      1  15,181.70  at 150.40 m  50       1 x N10  none        1       3     2            1             87
-      2  15,687.30  at 150.40 m  63/50    1 x N8   none        2       3     1            2             59
-
-    Design 2: intake at 150.40 m, with a fall of 105.00 m over 349.60 m of pipe
-
-    Pipe sections, allowing 2 bar for surge
-    Pipe        From m    To m  Needs bar  Rated bar
-    63 mm PN16  150.40  320.60      11.81         16
-    50 mm PN16  320.60  400.00      11.81         16
-    50 mm PN10  400.00  450.30       9.36         10
-    50 mm PN16  450.30  500.00      12.31         16
-
-    Nozzles to open by the flow at the intake, leaving 1 L/s in the stream
-    Open  Stream from L/s  Takes L/s  Friction m  Jet m/s  Watts
-    1               3.023      2.023        17.3     40.2    982
-
-    Days supplied in each season
-    Opening     Full  Partly  Idle  Days
-    2025-07-01     2       3     1     6
-
-    Energy in each season, in kWh
-    Opening      Needed   Direct  Battery  Generator
-    2025-07-01  172.800  113.904    0.000     58.896
-
-    Bill of materials
-    Item                Quantity   EUR each        EUR
-    Intake at 150.40 m         1   2,000.00   2,000.00
-    Pipe 63 mm PN16        171 m      10.60   1,812.60
-    Pipe 50 mm PN16        130 m       8.10   1,053.00
-    Pipe 50 mm PN10         51 m       6.70     341.70
-    Reducer                    1      90.00      90.00
-    Turbine                    1  10,000.00  10,000.00
-    Nozzle N8                  1     390.00     390.00
-    Total                                    15,687.30
-
-    """
-  hut_with_dip().with_files(() => {
-    expect run_command("hut --budget 15687.30") == CommandResult { stdout }
-  })
-}
-
-test "the whole list is printed above a design that's chosen from it" with scenarios {
-  stdout = """
-    Open from 07-01 to 07-06, with flows for 1 season.
-    Intake Spring is ruled out: no pipe in the catalog is rated for 16.23 bar.
-
-    Designs by cost, with the days supplied in their worst season
-    No.        EUR  Intake       Pipe mm  Nozzles  Battery  Full  Partly  Idle  Full in all  Generator kWh
-      1  15,181.70  at 150.40 m  50       1 x N10  none        1       3     2            1             87
-      2  15,687.30  at 150.40 m  63/50    1 x N8   none        2       3     1            2             59
-      3  16,388.40  at 150.40 m  63       2 x N8   none        4       1     1            4             31
-
-    Design 1: intake at 150.40 m, with a fall of 105.00 m over 349.60 m of pipe
-
-    Pipe sections, allowing 2 bar for surge
-    Pipe        From m    To m  Needs bar  Rated bar
-    50 mm PN16  150.40  400.00      11.81         16
-    50 mm PN10  400.00  450.30       9.36         10
-    50 mm PN16  450.30  500.00      12.31         16
-
-    Nozzles to open by the flow at the intake, leaving 1 L/s in the stream
-    Open  Stream from L/s  Takes L/s  Friction m  Jet m/s  Watts
-    1               3.648      2.648        43.5     33.7    902
-
-    Days supplied in each season
-    Opening     Full  Partly  Idle  Days
-    2025-07-01     1       3     2     6
-
-    Energy in each season, in kWh
-    Opening      Needed  Direct  Battery  Generator
-    2025-07-01  172.800  86.544    0.000     86.256
-
-    Bill of materials
-    Item                Quantity   EUR each        EUR
-    Intake at 150.40 m         1   2,000.00   2,000.00
-    Pipe 50 mm PN16        300 m       8.10   2,430.00
-    Pipe 50 mm PN10         51 m       6.70     341.70
-    Turbine                    1  10,000.00  10,000.00
-    Nozzle N10                 1     410.00     410.00
-    Total                                    15,181.70
-
-    """
-  hut_with_dip().with_files(() => {
-    expect run_command("hut --design 1") == CommandResult { stdout }
-  })
-}
-
-test "the summary is printed even if the budget leaves no design to show" with scenarios {
-  stdout = """
-    Open from 07-01 to 07-06, with flows for 1 season.
-    Intake Spring is ruled out: no pipe in the catalog is rated for 16.23 bar.
-
-    """
-  hut_with_dip().with_files(() => {
-    expect run_command("hut --budget 15181.69") == CommandResult {
-      exit_code: 1,
-      stdout,
-      stderr: "hut-turbine: the cheapest design costs 15,181.70 EUR, which is over the budget\n",
-    }
-
-    expect run_command("hut --budget 15687.30 --design 3")
-      == CommandResult { ..refusal("--design: the list ends at 2"), stdout }
   })
 }
 

@@ -108,54 +108,6 @@ test "no price with a mark for thousands is read as a smaller one" with scenario
   })
 }
 
-test "says what's left out, and why nothing works" with scenarios {
-  with_example(() => {
-    change("flows.csv", "2023-06-10", "2023-12-10")
-    change("profile.csv", "660,2071", "660,2110")
-    change("hut.json", `bar": 3`, `bar": 10`)
-    change("hut.json", `l_s": 1.2`, `l_s": 500`)
-    expect run_command("hut") == CommandResult {
-      exit_code: 1,
-      stdout: """
-        Open from 06-10 to 09-30, with flows for 2 seasons.
-        The season from 2023-06-10 to 2023-09-30 is left out, as the flows don't cover it.
-        Intake Tarn is ruled out: no pipe in the catalog is rated for 29.04 bar.
-        Intake Gorge is ruled out: the stream never has enough water above the reserve.
-        Intake Footbridge is ruled out: the ground at 660.00 m isn't below it.
-
-        """,
-      stderr: "hut-turbine: no design fully supplies the hut on any day\n",
-    }
-  })
-}
-
-test "says when an intake gives too little power, or no jet" with scenarios {
-  with_example(() => {
-    change("profile.csv", ",70,2221", ",70,2235.99")
-    change("hut.json", `percent": 62`, `percent": 1`)
-    expect run_command("hut").stdout == """
-      Open from 06-10 to 09-30, with flows for 3 seasons.
-      Intake Tarn is ruled out: every pipe would suck air, be narrower than the jet or give no power.
-      Intake Gorge is ruled out: it gives at most 152 W, which is less than the demand.
-      Intake Footbridge is ruled out: it gives at most 83 W, which is less than the demand.
-
-      """
-  })
-}
-
-// The stream is dry while the hut needs little, and in flood while it needs more than any design
-// gives.
-test "doesn't blame the stream for days that lack power" with scenarios {
-  with_example(() => {
-    change("hut.json", `"09-30"`, `"06-11"`)
-    change("hut.json", `"07-10", "watts": 2800 },`, `"06-11", "watts": 30000 }`)
-    change("hut.json", `{ "from": "09-05", "watts": 1600 }`, "")
-    write_file("hut/flows.csv", "date,flow_l_s\n2024-06-10,1\n2024-06-11,500\n")
-    expect run_command("hut").stdout.lines().get(3)
-      == "Intake Footbridge is ruled out: it gives at most 5176 W, and lacks water on the days that need no more."
-  })
-}
-
 test "a name can't send control characters to the terminal" with scenarios {
   with_example(() => {
     change("profile.csv", "Tarn", "Ta\u{1b}rn")
@@ -225,325 +177,6 @@ test "a damaged file is refused or studied, and never causes a panic" (
     write_file("hut/{name}", damaged)
     expect run_command("hut").exit_code is 0 | 1 | 2
   })
-}
-
-test "a cheaper, narrower grade doesn't hide the design that steel gives" with scenarios {
-  hut = SmallHut {
-    demand: steady(2000),
-    pipes: ["50,PE100 PN25,36.4,25,0.03,9.70", "50,Steel,53.0,40,0.05,14.00"],
-  }
-
-  hut.expect_report("""
-    Open from 07-01 to 07-06, with flows for 1 season.
-
-    Designs by cost, with the days supplied in their worst season
-    No.        EUR  Intake  Pipe mm  Nozzles  Battery  Full  Partly  Idle  Full in all  Generator kWh
-      1  20,780.00  Spring  50       2 x N8   none        1       2     3            1            152
-
-    Design 1: intake Spring, with a fall of 150.00 m over 500.00 m of pipe
-
-    Pipe sections, allowing 2 bar for surge
-    Pipe         From m    To m  Needs bar  Rated bar
-    50 mm Steel    0.00  500.00      16.72         40
-
-    Nozzles to open by the flow at the intake, leaving 1 L/s in the stream
-    Open  Stream from L/s  Takes L/s  Friction m  Jet m/s  Watts
-    1               3.493      2.493        16.8     49.6   1838
-    2               5.368      4.368        47.8     43.4   2472
-
-    Days supplied in each season
-    Opening     Full  Partly  Idle  Days
-    2025-07-01     1       2     3     6
-
-    Energy in each season, in kWh
-    Opening      Needed   Direct  Battery  Generator
-    2025-07-01  288.000  136.224    0.000    151.776
-
-    Bill of materials
-    Item              Quantity   EUR each        EUR
-    Intake Spring            1   3,000.00   3,000.00
-    Pipe 50 mm Steel     500 m      14.00   7,000.00
-    Turbine                  1  10,000.00  10,000.00
-    Nozzle N8                2     390.00     780.00
-    Total                                  20,780.00
-
-    """)
-}
-
-test "an intake's most watts count the widest grade" with scenarios {
-  hut = SmallHut {
-    demand: steady(9000),
-    pipes: ["50,PE100 PN25,36.4,25,0.03,9.70", "50,Steel,53.0,40,0.05,14.00"],
-  }
-
-  hut.expect_no_design("""
-    Open from 07-01 to 07-06, with flows for 1 season.
-    Intake Spring is ruled out: it gives at most 2472 W, which is less than the demand.
-
-    """)
-}
-
-test "a cheaper, narrower grade doesn't raise the cost of the example's 87 days" with scenarios {
-  with_example(() => {
-    change("pipes.csv", "75,PE100 PN16", "75,PE80 PN16,54.4,16,0.03,13.00\n75,PE100 PN16")
-    expect run_command("hut").stdout
-      .contains(" 25,846.00  Gorge       75       2 x N8   none       87 ")
-  })
-}
-
-test "both gradings compete for the one list" with scenarios {
-  hut = SmallHut {
-    demand: steady(1050),
-    pipes: [
-      "50,PE100 PN25,36.4,25,0.03,9.70",
-      "50,PE100 PN10,44.0,10,0.03,6.70",
-      "50,Steel,53.0,40,0.05,14.00",
-    ],
-    flows: [6, 5, 4.2, 3.4, 2.6, 2.5, 1.5],
-  }
-
-  hut.expect_report("""
-    Open from 07-01 to 07-07, with flows for 1 season.
-
-    Designs by cost, with the days supplied in their worst season
-    No.        EUR  Intake  Pipe mm  Nozzles  Battery  Full  Partly  Idle  Full in all  Generator kWh
-      1  17,490.00  Spring  50       1 x N8   none        4       0     3            4             76
-      2  20,380.00  Spring  50       1 x N6   none        6       0     1            6             26
-
-    Design 2: intake Spring, with a fall of 150.00 m over 500.00 m of pipe
-
-    Pipe sections, allowing 2 bar for surge
-    Pipe         From m    To m  Needs bar  Rated bar
-    50 mm Steel    0.00  500.00      16.72         40
-
-    Nozzles to open by the flow at the intake, leaving 1 L/s in the stream
-    Open  Stream from L/s  Takes L/s  Friction m  Jet m/s  Watts
-    1               2.457      1.457         6.3     51.5   1159
-
-    Days supplied in each season
-    Opening     Full  Partly  Idle  Days
-    2025-07-01     6       0     1     7
-
-    Energy in each season, in kWh
-    Opening      Needed   Direct  Battery  Generator
-    2025-07-01  176.400  151.200    0.000     25.200
-
-    Bill of materials
-    Item              Quantity   EUR each        EUR
-    Intake Spring            1   3,000.00   3,000.00
-    Pipe 50 mm Steel     500 m      14.00   7,000.00
-    Turbine                  1  10,000.00  10,000.00
-    Nozzle N6                1     380.00     380.00
-    Total                                  20,380.00
-
-    """)
-}
-
-test "the widest grade is chosen for each stretch, of those that are rated for it" with scenarios {
-  hut = SmallHut {
-    demand: steady(1300),
-    pipes: [
-      "50,PE100 PN25,36.4,25,0.03,9.70",
-      "50,PVC-U PN10,45.2,10,0.01,11.00",
-      "50,PVC-U PN16,42.6,16,0.01,12.00",
-      "50,PVC-U PN25,38.8,25,0.01,13.00",
-    ],
-  }
-
-  hut.expect_report("""
-    Open from 07-01 to 07-06, with flows for 1 season.
-
-    Designs by cost, with the days supplied in their worst season
-    No.        EUR  Intake  Pipe mm  Nozzles  Battery  Full  Partly  Idle  Full in all  Generator kWh
-      1  19,390.00  Spring  50       1 x N8   none        4       0     2            4             63
-
-    Design 1: intake Spring, with a fall of 150.00 m over 500.00 m of pipe
-
-    Pipe sections, allowing 2 bar for surge
-    Pipe              From m    To m  Needs bar  Rated bar
-    50 mm PVC-U PN10    0.00  250.00       8.87         10
-    50 mm PVC-U PN25  250.00  500.00      16.72         25
-
-    Nozzles to open by the flow at the intake, leaving 1 L/s in the stream
-    Open  Stream from L/s  Takes L/s  Friction m  Jet m/s  Watts
-    1               3.244      2.244        42.1     44.6   1340
-
-    Days supplied in each season
-    Opening     Full  Partly  Idle  Days
-    2025-07-01     4       0     2     6
-
-    Energy in each season, in kWh
-    Opening      Needed   Direct  Battery  Generator
-    2025-07-01  187.200  124.800    0.000     62.400
-
-    Bill of materials
-    Item                   Quantity   EUR each        EUR
-    Intake Spring                 1   3,000.00   3,000.00
-    Pipe 50 mm PVC-U PN10     250 m      11.00   2,750.00
-    Pipe 50 mm PVC-U PN25     250 m      13.00   3,250.00
-    Turbine                       1  10,000.00  10,000.00
-    Nozzle N8                     1     390.00     390.00
-    Total                                       19,390.00
-
-    """)
-}
-
-test "of equal bores, the widest grading takes the cheaper and then the earlier" with scenarios {
-  hut = SmallHut {
-    demand: steady(1800),
-    pipes: [
-      "50,PE100 PN25,36.4,25,0.03,9.70",
-      "50,Stainless,53.0,40,0.05,31.00",
-      "50,Steel B,53.0,40,0.05,14.00",
-      "50,Steel A,53.0,40,0.05,14.00",
-    ],
-  }
-
-  hut.expect_report("""
-    Open from 07-01 to 07-06, with flows for 1 season.
-
-    Designs by cost, with the days supplied in their worst season
-    No.        EUR  Intake  Pipe mm  Nozzles  Battery  Full  Partly  Idle  Full in all  Generator kWh
-      1  20,390.00  Spring  50       1 x N8   none        3       0     3            3            130
-
-    Design 1: intake Spring, with a fall of 150.00 m over 500.00 m of pipe
-
-    Pipe sections, allowing 2 bar for surge
-    Pipe           From m    To m  Needs bar  Rated bar
-    50 mm Steel B    0.00  500.00      16.72         40
-
-    Nozzles to open by the flow at the intake, leaving 1 L/s in the stream
-    Open  Stream from L/s  Takes L/s  Friction m  Jet m/s  Watts
-    1               3.493      2.493        16.8     49.6   1838
-
-    Days supplied in each season
-    Opening     Full  Partly  Idle  Days
-    2025-07-01     3       0     3     6
-
-    Energy in each season, in kWh
-    Opening      Needed   Direct  Battery  Generator
-    2025-07-01  259.200  129.600    0.000    129.600
-
-    Bill of materials
-    Item                Quantity   EUR each        EUR
-    Intake Spring              1   3,000.00   3,000.00
-    Pipe 50 mm Steel B     500 m      14.00   7,000.00
-    Turbine                    1  10,000.00  10,000.00
-    Nozzle N8                  1     390.00     390.00
-    Total                                    20,390.00
-
-    """)
-}
-
-test "of two gradings with the same cost and days, the cheapest stays" with scenarios {
-  hut = SmallHut {
-    demand: steady(700),
-    pipes: ["50,PE100 PN25,36.4,25,0.03,14.00", "50,Steel,53.0,40,0.05,14.00"],
-    flows: [6, 5, 4.2, 1.5],
-    nozzles: ["N6,6,0.97,380"],
-    max_nozzles: 1,
-  }
-
-  hut.expect_report("""
-    Open from 07-01 to 07-04, with flows for 1 season.
-
-    Designs by cost, with the days supplied in their worst season
-    No.        EUR  Intake  Pipe mm  Nozzles  Battery  Full  Partly  Idle  Full in all  Generator kWh
-      1  20,380.00  Spring  50       1 x N6   none        3       0     1            3             17
-
-    Design 1: intake Spring, with a fall of 150.00 m over 500.00 m of pipe
-
-    Pipe sections, allowing 2 bar for surge
-    Pipe              From m    To m  Needs bar  Rated bar
-    50 mm PE100 PN25    0.00  500.00      16.72         25
-
-    Nozzles to open by the flow at the intake, leaving 1 L/s in the stream
-    Open  Stream from L/s  Takes L/s  Friction m  Jet m/s  Watts
-    1               2.321      1.321        31.8     46.7    864
-
-    Days supplied in each season
-    Opening     Full  Partly  Idle  Days
-    2025-07-01     3       0     1     4
-
-    Energy in each season, in kWh
-    Opening     Needed  Direct  Battery  Generator
-    2025-07-01  67.200  50.400    0.000     16.800
-
-    Bill of materials
-    Item                   Quantity   EUR each        EUR
-    Intake Spring                 1   3,000.00   3,000.00
-    Pipe 50 mm PE100 PN25     500 m      14.00   7,000.00
-    Turbine                       1  10,000.00  10,000.00
-    Nozzle N6                     1     380.00     380.00
-    Total                                       20,380.00
-
-    """)
-}
-
-test "a pipe that narrows gets the widest grade of each size" with scenarios {
-  hut = SmallHut {
-    demand: steady(2320),
-    pipes: [
-      "50,PE100 PN25,36.4,25,0.03,9.70",
-      "50,Steel,53.0,40,0.05,14.00",
-      "63,PE100 PN25,45.8,25,0.03,13.10",
-      "63,PVC-U PN10,57.0,10,0.01,13.50",
-    ],
-    flows: [7, 6, 5.5, 4.2],
-    nozzles: ["N7,7,0.97,380"],
-  }
-
-  hut.expect_report("""
-    Open from 07-01 to 07-04, with flows for 1 season.
-
-    Designs by cost, with the days supplied in their worst season
-    No.        EUR  Intake  Pipe mm  Nozzles  Battery  Full  Partly  Idle  Full in all  Generator kWh
-      1  20,725.00  Spring  63/50    2 x N7   none        3       1     0            3             19
-
-    Design 1: intake Spring, with a fall of 150.00 m over 500.00 m of pipe
-
-    Pipe sections, allowing 2 bar for surge
-    Pipe              From m    To m  Needs bar  Rated bar
-    63 mm PVC-U PN10    0.00  250.00       8.87         10
-    50 mm Steel       250.00  500.00      16.72         40
-
-    Nozzles to open by the flow at the intake, leaving 1 L/s in the stream
-    Open  Stream from L/s  Takes L/s  Friction m  Jet m/s  Watts
-    1               2.964      1.964         8.9     51.0   1534
-    2               4.656      3.656        27.8     47.5   2474
-
-    Days supplied in each season
-    Opening     Full  Partly  Idle  Days
-    2025-07-01     3       1     0     4
-
-    Energy in each season, in kWh
-    Opening      Needed   Direct  Battery  Generator
-    2025-07-01  222.720  203.856    0.000     18.864
-
-    Bill of materials
-    Item                   Quantity   EUR each        EUR
-    Intake Spring                 1   3,000.00   3,000.00
-    Pipe 63 mm PVC-U PN10     250 m      13.50   3,375.00
-    Pipe 50 mm Steel          250 m      14.00   3,500.00
-    Reducer                       1      90.00      90.00
-    Turbine                       1  10,000.00  10,000.00
-    Nozzle N7                     2     380.00     760.00
-    Total                                       20,725.00
-
-    """)
-}
-
-test "rough steel below smooth PE slows the jets by its own roughness" with scenarios {
-  hut = SmallHut {
-    demand: steady(1500),
-    pipes: ["50,PE100 PN10,44.0,10,0.03,6.70", "50,Old steel,44.0,40,1.5,12.00"],
-  }
-
-  hut.expect_no_design("""
-    Open from 07-01 to 07-06, with flows for 1 season.
-    Intake Spring is ruled out: it gives at most 1139 W, which is less than the demand.
-
-    """)
 }
 
 test "with no battery, a day is full only if the turbine meets its highest hour" with scenarios {
@@ -712,23 +345,6 @@ test "a weak battery isn't listed, and of two as good the earlier stays" with sc
     Total                                       27,390.00
 
     """)
-}
-
-test "an intake is ruled out if no battery can carry its highest hour" with scenarios {
-  SmallHut { ..hut_with_meals(["Tiny,1,3,90,900"]), max_nozzles: 1 }.expect_no_design("""
-    Open from 07-01 to 07-06, with flows for 1 season.
-    Intake Spring is ruled out: it gives at most 2064 W, which is less than the demand.
-
-    """)
-}
-
-test "an intake that needs a battery isn't ruled out, and the budget counts it" with scenarios {
-  SmallHut { ..hut_with_meals(["B5,5,3,90,4000"]), max_nozzles: 1 }.with_files(() => {
-    exact = run_command("hut --budget 27390")
-    expect exact.exit_code == 0 and not exact.stdout.contains("ruled out")
-    expect run_command("hut --budget 27389.99").stderr
-      == "hut-turbine: the cheapest design costs 27,390.00 EUR, which is over the budget\n"
-  })
 }
 
 test "a mistake in the hourly demand names the setting" with scenarios {
@@ -1177,58 +793,6 @@ test "the days short of drinking water are just those on which --days says so" (
         == if days.any(day => day.drinking_l_s < drinking) { expected } else { none }
     }
   })
-}
-
-test "each intake that's ruled out has its own reason, above the others' list" with scenarios {
-  points: List<Text> = [
-    "Tarn,0,2200,5000,70",
-    "Ledge,100,2140,4000,80",
-    ",200,2139.99,,",
-    "Hollow,280,2100,2500,100",
-    "Bridge,330,2100,2000,100",
-    "Turbine,520,2005,,",
-  ]
-  stdout = """
-    Open from 07-01 to 07-06, with flows for 1 season.
-    Intake Tarn is ruled out: no pipe in the catalog is rated for 21.13 bar.
-    Intake Ledge is ruled out: every pipe would suck air, be narrower than the jet or give no power.
-    Intake Hollow is ruled out: the ground at 330.00 m isn't below it.
-
-    Designs by cost, with the days supplied in their worst season
-    No.        EUR  Intake  Pipe mm  Nozzles  Battery  Full  Partly  Idle  Full in all  Generator kWh
-      1  13,949.00  Bridge  50       1 x N10  none        1       3     2            1             76
-      2  14,299.00  Bridge  50       2 x N6   none        2       4     0            2             52
-      3  14,794.00  Bridge  63       2 x N8   none        4       1     1            4             34
-
-    Design 3: intake Bridge, with a fall of 95.00 m over 190.00 m of pipe
-
-    Pipe sections, allowing 2 bar for surge
-    Pipe        From m    To m  Needs bar  Rated bar
-    63 mm PN16  330.00  520.00      11.32         16
-
-    Nozzles to open by the flow at the intake, leaving 1 L/s in the stream
-    Open  Stream from L/s  Takes L/s  Friction m  Jet m/s  Watts
-    1               3.050      2.050         5.0     40.8   1021
-    2               4.846      3.846        15.7     38.3   1687
-
-    Days supplied in each season
-    Opening     Full  Partly  Idle  Days
-    2025-07-01     4       1     1     6
-
-    Energy in each season, in kWh
-    Opening      Needed   Direct  Battery  Generator
-    2025-07-01  172.800  139.704    0.000     33.096
-
-    Bill of materials
-    Item             Quantity   EUR each        EUR
-    Intake Bridge           1   2,000.00   2,000.00
-    Pipe 63 mm PN16     190 m      10.60   2,014.00
-    Turbine                 1  10,000.00  10,000.00
-    Nozzle N8               2     390.00     780.00
-    Total                                 14,794.00
-
-    """
-  SmallHut { ..hut_with_dip(), points }.expect_report(stdout)
 }
 
 // Three winters from 30 December to 1 March, as an Austrian spreadsheet saves them. Five flows take

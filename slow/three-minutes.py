@@ -22,7 +22,7 @@ CHOICES = {
 
 def check(options):
     with tempfile.TemporaryDirectory() as folder:
-        all_year.write(folder, **options)
+        all_year.make(**options).write(folder)
         started = time.monotonic()
         ended = all_year.run(folder)
         print(options, f"took {time.monotonic() - started:.0f} s", flush=True)

@@ -1,33 +1,28 @@
-"""Runs large.py's project of 100 points, 40 years and four batteries, but open all year."""
-import datetime, hashlib, json, os, re, resource, signal, subprocess, sys
-from pathlib import Path
+"""Runs the large project of 100 points, 40 years and four batteries, but open all year."""
+import dataclasses, datetime, hashlib, os, resource, signal, subprocess
+from decimal import Decimal
+
+import large_project
 
 PROMISED_SECONDS = 180
 
 
-def write(folder, mixed=False, dry_year=False, times=1, daily=False):
+def make(mixed=False, dry_year=False, times=1, daily=False):
     """`times` multiplies the demand, and with `daily` no two days of the year have the same."""
-    large = Path(__file__).resolve().with_name("large.py")
-    options = ["100", "batteries", "files"] + ["mixed"] * mixed
-    subprocess.run([sys.executable, large, *options], cwd=folder, check=True)
+    summer = large_project.make(mixed=mixed, batteries=True)
+    project = dataclasses.replace(
+        summer, opens="01-01", closes="12-31",
+        demand={"01-01": summer.demand[summer.opens]} | summer.demand,
+    )
 
-    settings, flows = Path(folder, "hut.json"), Path(folder, "flows.csv")
-    hut = json.loads(settings.read_text()) | {"opens": "01-01", "closes": "12-31"}
-    loads = {period["from"]: period["hourly_watts"] for period in hut["demand"]}
-    loads = {"01-01": loads["06-01"]} | loads
+    demand, flows = project.demand, project.flows
     if daily:
         days = [f"{datetime.date(2001, 1, 1) + datetime.timedelta(i):%m-%d}" for i in range(365)]
-        loads = {
-            day: [watts + i for watts in loads[max(begins for begins in loads if begins <= day)]]
-            for i, day in enumerate(days)
-        }
-    hut["demand"] = [
-        {"from": day, "hourly_watts": [watts * times for watts in hours]}
-        for day, hours in loads.items()
-    ]
-    settings.write_text(json.dumps(hut))
+        demand = {day: [watts + i for watts in project.hours_on(day)] for i, day in enumerate(days)}
+    demand = {day: [watts * times for watts in hours] for day, hours in demand.items()}
     if dry_year:
-        flows.write_text(re.sub(r"^(2003-..-..),.*", r"\1,1.0", flows.read_text(), flags=re.M))
+        flows = flows | {date: Decimal("1.0") for date in flows if date.startswith("2003-")}
+    return dataclasses.replace(project, demand=demand, flows=flows)
 
 
 def run(folder):

@@ -4,7 +4,7 @@
 The longest season is the slowest, so the hut is open all year. Run it with the built program's path
 in PROGRAM. It takes about ten minutes on four cores.
 """
-import itertools, sys, tempfile, time
+import itertools, sys, time
 from concurrent.futures import ProcessPoolExecutor
 from pathlib import Path
 
@@ -21,12 +21,11 @@ CHOICES = {
 
 
 def check(options):
-    with tempfile.TemporaryDirectory() as folder:
-        all_year.make(**options).write(folder)
-        started = time.monotonic()
-        ended = all_year.run(folder)
-        print(options, f"took {time.monotonic() - started:.0f} s", flush=True)
-        assert ended.returncode == (1 if options["times"] == 30 else 0), ended.stderr.decode()
+    project = all_year.make(**options)
+    started = time.monotonic()
+    ended = all_year.run(project)
+    print(options, f"took {time.monotonic() - started:.0f} s", flush=True)
+    assert ended.returncode == (1 if options["times"] == 30 else 0), ended.stderr.decode()
 
 
 if __name__ == "__main__":

@@ -1,6 +1,8 @@
 #!/usr/bin/env python3
-"""If no design supplies a day, there's never a score to beat."""
+"""If no design supplies a day, there's never a score to beat.
+
+all_year.py says how to renew high-demand.out.
+"""
 import all_year
 
-all_year.make(times=30).write(".")
-all_year.check(1, "5aab4ef7aafecfe2")
+all_year.check(all_year.make(times=30), exit_code=1, expected_name="high-demand.out")

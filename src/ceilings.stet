@@ -19,9 +19,8 @@ fn Family.of(schedule: Schedule, store: Storage) -> Family {
 // other.
 fn band(number: Int) -> Int { Int(F64(number).bits() >> 47) }
 
-// A made-up schedule, and the most that it scores. If it was beaten, its count may have stopped
-// early.
-data Ceiling { schedule: Schedule, at_most: Score, is_exact: Bool }
+// A made-up schedule, and how it fared against the score that was to be beaten when it was counted.
+data Ceiling { schedule: Schedule, verdict: Verdict }
 
 // Whether a ceiling shows that the schedule is beaten. If none does, it may still be.
 fn Scorer.dismisses(edit self, schedule: Schedule, store: Storage, to_beat: Score) -> Bool {
@@ -37,17 +36,19 @@ fn Scorer.dismisses(edit self, schedule: Schedule, store: Storage, to_beat: Scor
   }
 
   if known is some(ceiling) {
-    if ceiling.at_most.exceeds(to_beat) {
-      if ceiling.is_exact { return false }
+    limit = ceiling.verdict.limit()
+    if limit.exceeds(to_beat) {
+      // A mere limit may fall if it's counted again, but an exact score won't.
+      if ceiling.verdict is :better(_) { return false }
     } else if ceiling.schedule.outdoes(schedule) {
-      proof limits_outdone(ceiling.at_most, ceiling.schedule, schedule, @stream, store, @seasons)
+      proof limits_outdone(limit, ceiling.schedule, schedule, @stream, store, @seasons)
       return true
     }
   }
 
   improved = schedule.improved()
-  at_most = @at_most(improved, store, to_beat)
-  proof limits_outdone(at_most, improved, schedule, @stream, store, @seasons)
-  @ceilings[family] = Ceiling { schedule: improved, at_most, is_exact: at_most.exceeds(to_beat) }
-  not at_most.exceeds(to_beat)
+  verdict = @judge(improved, store, to_beat)
+  proof limits_outdone(verdict.limit(), improved, schedule, @stream, store, @seasons)
+  @ceilings[family] = Ceiling { schedule: improved, verdict }
+  verdict is :beaten(_)
 }

@@ -46,7 +46,7 @@ spec fn is_design_for(design: Design, project: Project) -> Bool {
 }
 
 spec fn is_score_of(score: Score, design: Design, project: Project) -> Bool {
-  scoring.is_score(score, design.schedule, design.stream, design.storage(), project.history.seasons)
+  verdict.is_score(score, design.schedule, design.stream, design.storage(), project.history.seasons)
 }
 
 // It's one of the project's designs, and is listed with its own days, of which some are supplied.

@@ -2,11 +2,11 @@
 // but many have the same demand and power, so the hours of each kind of day are run only once.
 import ./demand { Demand }
 import ./operation { Schedule, Stream, charge_left, days_supplied, watts_on }
-import ./scoring
 import ./seasons { Day, Season }
 import ./shortlist { Score }
 import ./storage { Charge, Effect, Storage }
 import ./units { LitresPerSecond }
+import ./verdict { Verdict, is_verdict }
 
 // A day's flow at the intake, and its demand's position in `demands`.
 data ShortDay { flow: LitresPerSecond, demand: Size }
@@ -19,9 +19,9 @@ pub type Replay {
   driest: Size,
 }
   claim @driest < @days.size and @days.size == @seasons.size
-  claim every i, season in @seasons { stands_for(@days[i], @demands, @stream, season.days) }
+  claim every i, season in @seasons { is_short_for(@days[i], @demands, @stream, season.days) }
 
-spec fn stands_for(short: [ShortDay], demands: [Demand], stream: Stream, days: [Day]) -> Bool {
+spec fn is_short_for(short: [ShortDay], demands: [Demand], stream: Stream, days: [Day]) -> Bool {
   short.size == days.size and every i, day in days {
     short[i].flow == stream.flow(day.gauged) and demands.get(short[i].demand) == day.demand
   }
@@ -45,7 +45,7 @@ fn median_flow(season: Season) -> LitresPerSecond {
 }
 
 fn shortened(days: [Day], demands: [Demand], stream: Stream) -> List<ShortDay> {
-  claim stands_for(result, demands, stream, days)
+  claim is_short_for(result, demands, stream, days)
 
   days.map(day => ShortDay {
     flow: stream.flow(day.gauged),
@@ -66,45 +66,44 @@ spec fn is_right(known: Known, schedule: Schedule, store: Storage, demands: [Dem
   }
 }
 
-// Returns the score if it exceeds `to_beat`. Otherwise it stops as soon as that's certain, and
-// counts every remaining day as full.
-pub fn Replay.at_most(self, schedule: Schedule, store: Storage, to_beat: Score) -> Score {
-  claim scoring.is_limit(result, schedule, @stream, store, @seasons)
-  claim if result.exceeds(to_beat) { scoring.is_score(result, schedule, @stream, store, @seasons) }
+// `limit` counts every day as full until its season has been run, so in the end it's the score.
+pub fn Replay.judge(self, schedule: Schedule, store: Storage, to_beat: Score) -> Verdict {
+  claim is_verdict(result, to_beat, schedule, @stream, store, @seasons)
 
   var known: Known = List.filled(schedule.steps.size + 1, List.filled(@demands.size, none))
 
   // The driest season is likely to be the worst, so it alone settles most candidates.
-  var at_most = Score {
-    worst: @season_days(@driest, schedule, store, edit known),
+  var limit = Score {
+    worst: @full_days_replayed(@driest, schedule, store, edit known),
     total: @days.sum(days => days.size),
   }
 
   for at, days in @days {
-    invariant at_most.total
+    invariant limit.total
       == @seasons[..at].sum(season => days_supplied(schedule, @stream, store, season.days))
         + @days[at..].sum(each => each.size)
     invariant every season in @seasons[..at] {
-      at_most.worst <= days_supplied(schedule, @stream, store, season.days)
+      limit.worst <= days_supplied(schedule, @stream, store, season.days)
     }
 
     invariant any season in @seasons {
-      at_most.worst == days_supplied(schedule, @stream, store, season.days)
+      limit.worst == days_supplied(schedule, @stream, store, season.days)
     }
 
     prove @seasons[at..].sum(season => days_supplied(schedule, @stream, store, season.days))
       <= @days[at..].sum(each => each.size)
     prove @seasons.sum(season => days_supplied(schedule, @stream, store, season.days))
-      <= at_most.total
-    if not at_most.exceeds(to_beat) { return at_most }
-    full = @season_days(at, schedule, store, edit known)
-    at_most = Score { worst: min(at_most.worst, full), total: at_most.total - (days.size - full) }
+      <= limit.total
+    if not limit.exceeds(to_beat) { return :beaten(limit) }
+    full = @full_days_replayed(at, schedule, store, edit known)
+    limit = Score { worst: min(limit.worst, full), total: limit.total - (days.size - full) }
   }
 
-  at_most
+  if limit.exceeds(to_beat) { :better(limit) } else { :beaten(limit) }
 }
 
-fn Replay.season_days(
+// The days of one season that the turbine and the battery fully supply.
+fn Replay.full_days_replayed(
   self,
   at: Size,
   schedule: Schedule,

@@ -1,6 +1,7 @@
 // Counts a candidate's fully supplied days, since running every hour for every candidate would take
-// too long. With no battery the order of the days doesn't matter, so a binary search does it. Most
-// candidates aren't counted at all, as ceilings.stet shows that they're beaten.
+// too long. With no battery the order of the days doesn't matter, so a binary search does it. With
+// one, replay.stet does. Most candidates aren't counted at all, as ceilings.stet shows that they're
+// beaten.
 part ceilings, proofs/scoring
 
 import ./demand { Load }
@@ -10,38 +11,7 @@ import ./seasons { Day, Season }
 import ./shortlist { Score }
 import ./storage { Storage }
 import ./units { LitresPerSecond, Watts }
-
-// The score is what counting every day of every season gives.
-pub spec fn is_score(
-  score: Score,
-  schedule: Schedule,
-  stream: Stream,
-  store: Storage,
-  seasons: [Season],
-) -> Bool {
-  opaque
-  score.total == seasons.sum(season => days_supplied(schedule, stream, store, season.days))
-    and every season in seasons {
-      score.worst <= days_supplied(schedule, stream, store, season.days)
-    }
-    and any season in seasons {
-      score.worst == days_supplied(schedule, stream, store, season.days)
-    }
-}
-
-// Neither the worst season nor all seasons together have more days than `limit` says.
-pub spec fn is_limit(
-  limit: Score,
-  schedule: Schedule,
-  stream: Stream,
-  store: Storage,
-  seasons: [Season],
-) -> Bool {
-  seasons.sum(season => days_supplied(schedule, stream, store, season.days)) <= limit.total
-    and any season in seasons {
-      days_supplied(schedule, stream, store, season.days) <= limit.worst
-    }
-}
+import ./verdict { Verdict, is_limit, is_score, is_verdict }
 
 // The answer is the score if that's better than `to_beat`, and none if it isn't.
 spec fn is_score_above(
@@ -76,7 +46,8 @@ spec fn supplied_in(group: Group, schedule: Schedule, stream: Stream) -> Int {
   })
 }
 
-spec fn stands_for(groups: [Group], stream: Stream, season: Season) -> Bool {
+// For any schedule, counting in these groups gives what counting the season's days does.
+spec fn are_groups_of(groups: [Group], stream: Stream, season: Season) -> Bool {
   every schedule: Schedule {
     groups.sum(group => supplied_in(group, schedule, stream))
       == supplied_unaided(schedule, stream, season)
@@ -92,10 +63,10 @@ pub type Scorer {
 }
   claim @replay.stream == @stream and @replay.seasons == @seasons
   claim @groups.size == @seasons.size
-  claim every i, season in @seasons { stands_for(@groups[i], @stream, season) }
+  claim every i, season in @seasons { are_groups_of(@groups[i], @stream, season) }
   claim every family, known in @ceilings {
     if known is some(ceiling) {
-      is_limit(ceiling.at_most, ceiling.schedule, @stream, family.store, @seasons)
+      is_limit(ceiling.verdict.limit(), ceiling.schedule, @stream, family.store, @seasons)
     }
   }
 
@@ -112,7 +83,7 @@ pub fn Scorer.new(stream: Stream, seasons: List<Season>) -> Scorer {
 }
 
 fn groups(stream: Stream, season: Season) -> List<Group> {
-  claim stands_for(result, stream, season)
+  claim are_groups_of(result, stream, season)
 
   by_demand = season.days.group_by(day => day.demand.peak())
   all = by_demand.entry_list().map(entry => group(stream, entry.key, entry.value))
@@ -152,36 +123,35 @@ pub fn Scorer.score_above(edit self, schedule: Schedule, store: Storage, to_beat
   claim is_score_above(result, to_beat, schedule, @stream, store, @seasons)
 
   if @dismisses(schedule, store, to_beat) { return none }
-  score = @at_most(schedule, store, to_beat)
-  if score.exceeds(to_beat) { score } else { none }
+  if @judge(schedule, store, to_beat) is :better(score) { score } else { none }
 }
 
-// Returns the score if it exceeds `to_beat`, and otherwise a limit on it that doesn't.
-fn Scorer.at_most(self, schedule: Schedule, store: Storage, to_beat: Score) -> Score {
-  claim is_limit(result, schedule, @stream, store, @seasons)
-  claim if result.exceeds(to_beat) { is_score(result, schedule, @stream, store, @seasons) }
+fn Scorer.judge(self, schedule: Schedule, store: Storage, to_beat: Score) -> Verdict {
+  claim is_verdict(result, to_beat, schedule, @stream, store, @seasons)
 
-  if store.capacity > 0 { return @replay.at_most(schedule, store, to_beat) }
+  if store.capacity > 0 { return @replay.judge(schedule, store, to_beat) }
 
-  counts = @groups.map(season => season_days(season, schedule, @stream))
+  counts = @groups.map(season => full_days_unaided(season, schedule, @stream))
   prove every i, season in @seasons {
     counts[i] == days_supplied(schedule, @stream, store, season.days)
   } by {
     with_no_capacity(schedule, @stream, store, season.days)
   }
 
-  Score { worst: counts.min() else panic("there's a season"), total: counts.sum() }
+  score = Score { worst: counts.min() else panic("there's a season"), total: counts.sum() }
+  if score.exceeds(to_beat) { :better(score) } else { :beaten(score) }
 }
 
-fn season_days(groups: [Group], schedule: Schedule, stream: Stream) -> Size {
+// The days of one season that the turbine fully supplies with no battery.
+fn full_days_unaided(groups: [Group], schedule: Schedule, stream: Stream) -> Size {
   claim result == groups.sum(group => supplied_in(group, schedule, stream))
 
   var days = 0
-  for group in groups { days += full_days(group, schedule, stream) }
+  for group in groups { days += full_days_in_group(group, schedule, stream) }
   days
 }
 
-fn full_days(group: Group, schedule: Schedule, stream: Stream) -> Size {
+fn full_days_in_group(group: Group, schedule: Schedule, stream: Stream) -> Size {
   claim result == supplied_in(group, schedule, stream)
 
   needed = least_flow(schedule, stream, group.demand) else return 0

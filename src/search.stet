@@ -22,6 +22,7 @@ import ./seasons { History }
 import ./shortlist { Entry, Rank, Score, Shortlist }
 import ./site { Site }
 import ./storage { Storage }
+import ./verdict
 
 pub data Project {
   hut: Site,

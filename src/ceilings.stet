@@ -19,6 +19,32 @@ fn Family.of(schedule: Schedule, store: Storage) -> Family {
 // other.
 fn band(number: Int) -> Int { Int(F64(number).bits() >> 47) }
 
+// A 32nd more power is about a band's width, so it reaches the strongest of the family.
+const power_margin = 32
+
+// A jet's power goes as the cube of its flow, so a 32nd in power is a 96th in the draw.
+const draw_margin = 3 * power_margin
+
+// A made-up schedule, whose steps draw a little less than these and give a little more. Wider
+// margins would outdo more of the family, but be beaten less often. They affect only the time.
+fn improved(schedule: Schedule) -> Schedule {
+  claim outdoes(result, schedule)
+
+  Schedule.of(schedule.steps.map(step => Step {
+    ..step,
+    draw: LitresPerSecond.units(step.draw.units - step.draw.units / draw_margin),
+    watts: step.watts + step.watts / power_margin,
+  }))
+}
+
+// With any number of nozzles open, the better schedule draws no more than the other and gives no
+// less.
+fn outdoes(better: Schedule, other: Schedule) -> Bool {
+  better.steps.size == other.steps.size and every i, step in other.steps {
+    better.steps[i].draw <= step.draw and better.steps[i].watts >= step.watts
+  }
+}
+
 // A made-up schedule, and how it fared against the score that was to be beaten when it was counted.
 data Ceiling { schedule: Schedule, verdict: Verdict }
 
@@ -40,15 +66,15 @@ fn Scorer.dismisses(edit self, schedule: Schedule, store: Storage, to_beat: Scor
     if limit.exceeds(to_beat) {
       // A mere limit may fall if it's counted again, but an exact score won't.
       if ceiling.verdict is :better(_) { return false }
-    } else if ceiling.schedule.outdoes(schedule) {
+    } else if outdoes(ceiling.schedule, schedule) {
       proof limits_outdone(limit, ceiling.schedule, schedule, @stream, store, @seasons)
       return true
     }
   }
 
-  improved = schedule.improved()
-  verdict = @judge(improved, store, to_beat)
-  proof limits_outdone(verdict.limit(), improved, schedule, @stream, store, @seasons)
-  @ceilings[family] = Ceiling { schedule: improved, verdict }
+  better = improved(schedule)
+  verdict = @judge(better, store, to_beat)
+  proof limits_outdone(verdict.limit(), better, schedule, @stream, store, @seasons)
+  @ceilings[family] = Ceiling { schedule: better, verdict }
   verdict is :beaten(_)
 }

@@ -19,6 +19,17 @@ pub type Schedule { pub readonly steps: List<Step> }
 
 pub fn Schedule.new() -> Schedule { Schedule { steps: [] } }
 
+// A schedule whose steps are made up, and not solved.
+pub fn Schedule.of(take steps: List<Step>) -> Schedule {
+  proved require every j in 0..steps.size {
+    every i in 0..j { steps[i].watts < steps[j].watts }
+  }
+
+  claim identical(result.steps, old steps)
+
+  Schedule { steps }
+}
+
 // Returns none if the pipe can't feed this many nozzles, or they give less than a watt.
 fn step_with(count: Int, penstock: Penstock, nozzle: Nozzle, hut: Site) -> Step? {
   claim if result is not none { hydraulics.is_wider_than_jets(penstock, nozzle, count) }
@@ -56,26 +67,6 @@ pub fn Schedule.add_nozzle(edit self, penstock: Penstock, nozzle: Nozzle, hut: S
 
   @steps.push(step)
   true
-}
-
-// A made-up schedule, whose steps draw a little less than these and give a little more.
-pub fn Schedule.improved(self) -> Schedule {
-  claim result.outdoes(self)
-
-  Schedule {
-    steps: @steps.map(step => Step {
-      ..step,
-      draw: LitresPerSecond.units(step.draw.units - step.draw.units / 96),
-      watts: step.watts + step.watts / 32,
-    }),
-  }
-}
-
-// With any number of nozzles open, this draws no more than the other and gives no less.
-pub fn Schedule.outdoes(self, other: Schedule) -> Bool {
-  @steps.size == other.steps.size and every i, step in other.steps {
-    @steps[i].draw <= step.draw and @steps[i].watts >= step.watts
-  }
 }
 
 // The stream at one intake: its share of the gauged flow, what has to stay in it, and what the hut

@@ -5,7 +5,7 @@
 part ceilings, proofs/scoring
 
 import ./demand { Load }
-import ./operation { Schedule, Stream, can_supply, days_supplied }
+import ./operation { Schedule, Step, Stream, can_supply, days_supplied }
 import ./replay { Replay }
 import ./seasons { Day, Season }
 import ./shortlist { Score }

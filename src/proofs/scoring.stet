@@ -46,7 +46,7 @@ proof fn days_outdone(
   store: Storage,
   days: [Day],
 ) {
-  require better.outdoes(schedule)
+  require outdoes(better, schedule)
   claim operation.charge_left(schedule, stream, store, days)
     <= operation.charge_left(better, stream, store, days)
   claim days_supplied(schedule, stream, store, days) <= days_supplied(better, stream, store, days)
@@ -73,7 +73,7 @@ proof fn limits_outdone(
   store: Storage,
   seasons: [Season],
 ) {
-  require better.outdoes(schedule), is_limit(limit, better, stream, store, seasons)
+  require outdoes(better, schedule), is_limit(limit, better, stream, store, seasons)
   claim is_limit(limit, schedule, stream, store, seasons)
 
   prove every season in seasons {

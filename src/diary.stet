@@ -1,5 +1,6 @@
 // One design's days as CSV, from which anyone can check what stays in the stream and the battery.
 import csv
+import ./operation
 import ./search { Design }
 import ./seasons { Season }
 
@@ -10,7 +11,7 @@ pub fn text(design: Design, seasons: [Season]) -> Text {
     "direct_wh", "battery_wh", "generator_wh", "stored_wh", "drinking_l_s",
   ])
   for season in seasons {
-    log = design.schedule.run_season(design.stream, design.storage(), season)
+    log = operation.run_season(design.schedule, design.stream, design.storage(), season)
     for i, day in season.days {
       outcome = log[i].outcome
       energy = log[i].balance.energy

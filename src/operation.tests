@@ -1,14 +1,16 @@
 import ./demand { Demand }
 import ./samples
-import ./units { Diameter }
+import ./storage { Energy }
+import ./tally { Tally }
+import ./units { Flow, Share, Watts }
 
 const whole_stream = Stream { share: 100, reserve: 1, drinking: 0 }
 
-fn schedule_of(jet: Diameter) -> Schedule { samples.schedule(samples.nozzle(jet)) }
+fn sample_schedule() -> Schedule { samples.schedule(samples.nozzle(6)) }
 
 fn run(gauged: Flow, share: Share = 100, drinking: Flow = 0) -> Outcome {
   day = Day { date: samples.date("2024-07-01"), gauged, demand: Demand.steady(1) }
-  schedule_of(6).run(Stream { share, reserve: 1, drinking }, day)
+  run_turbine(sample_schedule(), Stream { share, reserve: 1, drinking }, day)
 }
 
 // With no battery.
@@ -16,22 +18,8 @@ fn supply(gauged: Flow, watts: Watts) -> storage.Supply {
   Storage.of(none).run_day(0, run(gauged).watts, Demand.steady(watts)).energy.supply()
 }
 
-test "nozzles are added only while they add power" {
-  expect schedule_of(6).steps.map(step => (step.draw, step.watts))
-    == [(1.269, 766), (2.288, 1123), (3.015, 1141)]
-  expect schedule_of(12).steps.size == 1
-}
-
-test "draw is rounded up, and power down" {
-  step = schedule_of(6).steps[0]
-  jets =
-    hydraulics.jets(samples.steady_slope(), samples.nozzle(6), 1, 10) else panic("it has a step")
-  expect 0.0 <= F64(step.draw) - jets.flow * 1000.0 < 0.001
-  expect 0.0 <= jets.power * 0.6 - F64(step.watts) < 1.0
-}
-
 test "a nozzle opens only when the reserve is left in full" {
-  step = schedule_of(6).steps[0]
+  step = sample_schedule().steps[0]
   too_little: Flow = each(0, 0.5, 1, step.draw + 0.999)
   expect run(too_little)
     == Outcome { nozzles: 0, watts: 0, drinking: 0, taken: 0, left: too_little }
@@ -43,14 +31,14 @@ test "a nozzle opens only when the reserve is left in full" {
 }
 
 test "a high intake has only its share of the stream" {
-  needed = schedule_of(6).steps[0].draw + 1
+  needed = sample_schedule().steps[0].draw + 1
   expect run(needed * 2, share: 50).nozzles == 1
   expect run(needed * 2 - 0.001, share: 50).nozzles == 0
 }
 
 test "a nozzle opens only when the drinking water is left too, whatever the intake's share" {
   open = each(1..=3)
-  needed = schedule_of(6).steps[open - 1].draw + 1.25
+  needed = sample_schedule().steps[open - 1].draw + 1.25
   expect run(needed, drinking: 0.25).nozzles == open
   expect run(needed - 0.001, drinking: 0.25).nozzles == open - 1
   expect run(needed * 2, share: 50, drinking: 0.25).nozzles == open
@@ -73,7 +61,7 @@ test "the hut drinks only what's above the reserve" {
 }
 
 test "a day that's one watt short is partly supplied" {
-  step = schedule_of(6).steps[0]
+  step = sample_schedule().steps[0]
   expect supply(step.draw + 1, step.watts) == :full
   expect supply(step.draw + 1, step.watts + 1) == :partial
 }
@@ -83,26 +71,14 @@ fn patchy_season() -> Season { samples.history([2.5, 2, 2.5, 9]).seasons[0] }
 
 test "counts a season's days and energy" {
   energy = Energy { direct: 24 * (500 + 766 + 900), battery: 0, generator: 24 * (500 + 134) }
-  expect schedule_of(6).tally(whole_stream, Storage.of(none), patchy_season())
+  expect Tally.of(sample_schedule(), whole_stream, Storage.of(none), patchy_season())
     == Tally { full: 2, partial: 1, idle: 1, energy }
 }
 
 test "a battery starts the season empty, and keeps its charge overnight" {
   store = Storage { capacity: 9000, power: 200, efficiency: 100 }
-  log = schedule_of(6).run_season(whole_stream, store, patchy_season())
+  log = run_season(sample_schedule(), whole_stream, store, patchy_season())
   expect log.map(day => day.balance.stored) == [4800, 0, 0, 4800]
   expect log.map(day => day.balance.energy.battery) == [0, 4800, 0, 0]
   expect log.map(day => day.balance.energy.supply()) == [:full, :partial, :partial, :full]
-}
-
-test "a nozzle that gives less than a watt isn't fitted" {
-  var schedule = Schedule.new()
-  hut = Site { ..samples.summer_hut(), efficiency: 0.01 }
-  expect not schedule.add_nozzle(samples.steady_slope(), samples.nozzle(6), hut)
-}
-
-// At this efficiency, two nozzles and three both round down to 18 W.
-test "a nozzle that adds no whole watt isn't fitted" {
-  hut = Site { ..samples.summer_hut(), efficiency: 0.98 }
-  expect samples.schedule(samples.nozzle(6), hut).steps.map(step => step.watts) == [12, 18]
 }

@@ -39,7 +39,7 @@ spec fn is_design_for(design: Design, project: Project) -> Bool {
     and project.nozzles.has(design.nozzle)
     and is_among(design.battery, project.batteries)
     and 1 <= count <= project.hut.max_nozzles
-    and operation.is_solved(design.schedule, design.penstock, design.nozzle, project.hut)
+    and is_solved(design.schedule, design.penstock, design.nozzle, project.hut)
     and bill.has_parts(
       design.bill, design.penstock, design.nozzle, count, design.battery, project.hut,
     )
@@ -57,7 +57,7 @@ spec fn is_honest(listed: Proposal, project: Project) -> Bool {
     and listed.score.total > 0
     and listed.tallies.size == project.history.seasons.size
     and every i, season in project.history.seasons {
-      listed.tallies[i] == design.schedule.tally(design.stream, design.storage(), season)
+      listed.tallies[i] == Tally.of(design.schedule, design.stream, design.storage(), season)
     }
 }
 

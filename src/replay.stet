@@ -1,10 +1,12 @@
 // Counts the days that a schedule fully supplies with a battery. They have to be taken in order,
 // but many have the same demand and power, so the hours of each kind of day are run only once.
 import ./demand { Demand }
-import ./operation { Schedule, Stream, charge_left, days_supplied, watts_on }
+import ./operation { charge_left, days_supplied }
+import ./schedule { Schedule }
 import ./seasons { Day, Season }
 import ./shortlist { Score }
 import ./storage { Charge, Effect, Storage }
+import ./stream { Stream }
 import ./units { LitresPerSecond }
 import ./verdict { Verdict, is_verdict }
 

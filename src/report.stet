@@ -3,10 +3,10 @@ import printf
 import unicode
 import ./bill { Bill }
 import ./obstacles { Obstacle, Rejection }
-import ./operation { Tally }
 import ./penstock { Penstock }
 import ./search { Design, Project, Proposal }
 import ./seasons { Season }
+import ./tally { Tally }
 import ./units { Bar, Euros, Flow }
 
 type Hundredths = Decimal(2)
@@ -140,7 +140,7 @@ fn nozzle_schedule(design: Design) -> Text {
   for i, step in design.schedule.steps {
     rows.push([
       "{i + 1}",
-      "{design.stream.needed_for(step)}",
+      "{design.stream.needed_for(step.draw)}",
       "{step.draw}",
       step.friction.to_fixed(1),
       step.speed.to_fixed(1),

@@ -2,9 +2,9 @@
 import time { Date }
 import ./catalog { Nozzle, Pipe }
 import ./demand { Demand }
-import ./operation { Schedule }
 import ./penstock { Penstock }
 import ./profile { Intake, Point, Route }
+import ./schedule { Schedule }
 import ./seasons { History }
 import ./site { Site }
 import ./units { Diameter, Distance, Elevation, Flow, Millimetres }

@@ -5,11 +5,13 @@
 part ceilings, proofs/scoring
 
 import ./demand { Load }
-import ./operation { Schedule, Step, Stream, can_supply, days_supplied }
+import ./operation { can_supply, days_supplied }
 import ./replay { Replay }
+import ./schedule { Schedule, Step }
 import ./seasons { Day, Season }
 import ./shortlist { Score }
 import ./storage { Storage }
+import ./stream { Stream }
 import ./units { LitresPerSecond, Watts }
 import ./verdict { Verdict, is_limit, is_score, is_verdict }
 
@@ -176,7 +178,7 @@ fn least_flow(schedule: Schedule, stream: Stream, demand: Watts) -> LitresPerSec
   var least: LitresPerSecond? = none
   for step in schedule.steps {
     if step.watts < demand { continue }
-    needed = stream.needed_for(step)
+    needed = stream.needed_for(step.draw)
     least = min(least else needed, needed)
   }
 

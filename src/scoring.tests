@@ -1,5 +1,6 @@
 import ./samples { Level }
 import ./site
+import ./tally { Tally }
 import ./units { Flow }
 
 const sample_stream = Stream { share: 100, reserve: 1, drinking: 0 }
@@ -54,7 +55,7 @@ test "earlier candidates never change a later one's score" (
   for candidate in candidates {
     schedule = candidate.schedule()
     store = Storage { capacity: Int(candidate.has_battery) * 500, power: 100, efficiency: 90 }
-    days = history.map(season => schedule.tally(sample_stream, store, season).full)
+    days = history.map(season => Tally.of(schedule, sample_stream, store, season).full)
     counted = Score { worst: days.min() else panic("there's a season"), total: days.sum() }
 
     drawn = Score { worst: candidate.worst % 5, total: candidate.total % 9 }

@@ -14,14 +14,16 @@ part promises, proofs/search
 import ./bill { Bill }
 import ./catalog { Battery, Nozzle, Pipe }
 import ./obstacles { Findings, Rejection }
-import ./operation { Schedule, Stream, Tally }
 import ./penstock { Grading, Penstock, Sizing }
 import ./profile { Route }
+import ./schedule { Schedule, is_solved }
 import ./scoring { Scorer }
 import ./seasons { History }
 import ./shortlist { Entry, Rank, Score, Shortlist }
 import ./site { Site }
 import ./storage { Storage }
+import ./stream { Stream }
+import ./tally { Tally }
 import ./verdict
 
 pub data Project {
@@ -194,7 +196,7 @@ fn Search.try_nozzle(edit self, laid: Penstock, works: Bill, nozzle: Nozzle) {
   hut = @project.hut
   var schedule = Schedule.new()
   while schedule.steps.size < hut.max_nozzles and schedule.add_nozzle(laid, nozzle, hut) {
-    invariant operation.is_solved(schedule, laid, nozzle, hut)
+    invariant is_solved(schedule, laid, nozzle, hut)
     invariant every design: Design {
       if design.penstock == laid
           and design.nozzle == nozzle
@@ -261,8 +263,9 @@ fn Search.try_design(edit self, turbine: Turbine, battery: Battery?) {
 // What's reported is counted again day by day, by the code that's proved to leave enough water.
 fn proposal(entry: Entry<Design>, history: History) -> Proposal {
   design = entry.design
-  tallies =
-    history.seasons.map(season => design.schedule.tally(design.stream, design.storage(), season))
+  tallies = history.seasons.map(
+    season => Tally.of(design.schedule, design.stream, design.storage(), season)
+  )
   full_days = tallies.map(tally => tally.full)
   score = entry.rank.score
   if full_days.min() != score.worst

@@ -1,8 +1,10 @@
 // What comes of counting a candidate's days against a score to beat, however they're counted.
-import ./operation { Schedule, Stream, days_supplied }
+import ./operation { days_supplied }
+import ./schedule { Schedule }
 import ./seasons { Season }
 import ./shortlist { Score }
 import ./storage { Storage }
+import ./stream { Stream }
 
 // A count may stop as soon as the candidate is sure to be beaten, and then it has only a limit.
 pub type Verdict = better(score: Score) | beaten(limit: Score)

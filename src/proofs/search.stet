@@ -22,7 +22,7 @@ spec fn are_parts_for(
 // It has such parts, and a schedule that was solved for no more nozzles than the hut allows.
 spec fn is_turbine_for(turbine: Turbine, route: Route, project: Project) -> Bool {
   are_parts_for(turbine.laid, turbine.works, turbine.nozzle, route, project)
-    and operation.is_solved(turbine.schedule, turbine.laid, turbine.nozzle, project.hut)
+    and is_solved(turbine.schedule, turbine.laid, turbine.nozzle, project.hut)
     and 1 <= turbine.schedule.steps.size <= project.hut.max_nozzles
 }
 

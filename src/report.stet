@@ -61,45 +61,28 @@ pub fn rejections(rejected: [Rejection]) -> Text {
 }
 
 pub fn design_list(proposals: [Proposal]) -> Text {
-  var rows: List<List<Text>> = [
-    [
-      "No.", "EUR", "Intake", "Pipe mm", "Nozzles", "Battery", "Full", "Partly", "Idle",
-      "Full in all", "Generator kWh",
-    ],
-  ]
-  for i, proposal in proposals {
-    design = proposal.design
-    var sizes = design.penstock.sections.map(section => "{section.pipe.size}")
-    sizes.dedup()
-    worst = proposal.worst_season()
-    rows.push([
-      "{i + 1}",
-      euros(design.bill.total),
-      design.penstock.route.intake.name,
-      sizes.join("/"),
-      "{design.schedule.steps.size} x {design.nozzle.name}",
-      design.battery?.name else "none",
-      "{worst.full}",
-      "{worst.partial}",
-      "{worst.idle}",
-      "{proposal.score.total}",
-      "{(proposal.most_generated() + 999) / 1000}",
-    ])
-  }
+  rows = List.filled_by(proposals.size, i => list_row(i + 1, proposals[i]))
+  titled_table("Designs by cost, with the days supplied in their worst season", rows)
+}
 
-  "\nDesigns by cost, with the days supplied in their worst season\n" + unicode.format_table(rows, [
-    :right,
-    :right,
-    :left,
-    :left,
-    :left,
-    :left,
-    :right,
-    :right,
-    :right,
-    :right,
-    :right,
-  ])
+fn list_row(number: Int, proposal: Proposal) -> List<Cell> {
+  design = proposal.design
+  var sizes = design.penstock.sections.map(section => "{section.pipe.size}")
+  sizes.dedup()
+  worst = proposal.worst_season()
+  [
+    figure("No.", "{number}"),
+    figure("EUR", euros(design.bill.total)),
+    label("Intake", design.penstock.route.intake.name),
+    label("Pipe mm", sizes.join("/")),
+    label("Nozzles", "{design.schedule.steps.size} x {design.nozzle.name}"),
+    label("Battery", design.battery?.name else "none"),
+    figure("Full", "{worst.full}"),
+    figure("Partly", "{worst.partial}"),
+    figure("Idle", "{worst.idle}"),
+    figure("Full in all", "{proposal.score.total}"),
+    figure("Generator kWh", "{(proposal.most_generated() + 999) / 1000}"),
+  ]
 }
 
 pub fn design_details(number: Int, proposal: Proposal, project: Project) -> Text {
@@ -111,109 +94,105 @@ pub fn design_details(number: Int, proposal: Proposal, project: Project) -> Text
   "\nDesign {number}: intake {name}, with a fall of {fall} m over {length} m of pipe\n"
     + sections(design.penstock)
     + nozzle_schedule(design)
-    + season_tallies(proposal.tallies, project.history.seasons)
-    + season_shortages(proposal.tallies, project.history.seasons)
-    + season_energies(proposal.tallies, project.history.seasons)
+    + season_tables(proposal.tallies, project.history.seasons)
     + materials(design.bill)
 }
 
 fn sections(laid: Penstock) -> Text {
   points = laid.route.points
-  var rows: List<List<Text>> = [["Pipe", "From m", "To m", "Needs bar", "Rated bar"]]
+  var rows = List<List<Cell>>()
   for section in laid.sections {
+    needed = penstock.needed_rating(laid.route, section.from, section.to, laid.surge)
     rows.push([
-      section.pipe.label(),
-      "{points[section.from].distance}",
-      "{points[section.to].distance}",
-      bar_rounded_up(penstock.needed_rating(laid.route, section.from, section.to, laid.surge)),
-      bar(section.pipe.rating),
+      label("Pipe", section.pipe.label()),
+      figure("From m", "{points[section.from].distance}"),
+      figure("To m", "{points[section.to].distance}"),
+      figure("Needs bar", bar_rounded_up(needed)),
+      figure("Rated bar", bar(section.pipe.rating)),
     ])
   }
 
-  labeled_figures("Pipe sections, allowing {bar(laid.surge)} bar for surge", rows)
+  titled_table("Pipe sections, allowing {bar(laid.surge)} bar for surge", rows)
 }
 
 fn nozzle_schedule(design: Design) -> Text {
-  var rows: List<List<Text>> = [
-    ["Open", "Stream from L/s", "Takes L/s", "Friction m", "Jet m/s", "Watts"],
-  ]
+  stream = design.stream
+  var rows = List<List<Cell>>()
   for i, step in design.schedule.steps {
     rows.push([
-      "{i + 1}",
-      "{design.stream.needed_for(step.draw)}",
-      "{step.draw}",
-      step.friction.to_fixed(1),
-      step.speed.to_fixed(1),
-      "{step.watts}",
+      label("Open", "{i + 1}"),
+      figure("Stream from L/s", "{stream.needed_for(step.draw)}"),
+      figure("Takes L/s", "{step.draw}"),
+      figure("Friction m", step.friction.to_fixed(1)),
+      figure("Jet m/s", step.speed.to_fixed(1)),
+      figure("Watts", "{step.watts}"),
     ])
   }
 
-  stream = design.stream
   var left = "{litres_per_second(stream.reserve)} in the stream"
   if stream.drinking > 0 {
     left.add(" and {litres_per_second(stream.drinking)} for drinking")
   }
 
-  labeled_figures("Nozzles to open by the flow at the intake, leaving {left}", rows)
+  titled_table("Nozzles to open by the flow at the intake, leaving {left}", rows)
 }
 
-fn season_tallies(tallies: [Tally], seasons: [Season]) -> Text {
-  var rows: List<List<Text>> = [["Opening", "Full", "Partly", "Idle", "Days"]]
-  for i, season in seasons {
-    tally = tallies[i]
-    rows.push([
-      "{season.opens}",
-      "{tally.full}",
-      "{tally.partial}",
-      "{tally.idle}",
-      "{season.days.size}",
+fn season_tables(tallies: [Tally], seasons: [Season]) -> Text {
+  var text = by_season("Days supplied in each season", seasons, i => [
+    figure("Full", "{tallies[i].full}"),
+    figure("Partly", "{tallies[i].partial}"),
+    figure("Idle", "{tallies[i].idle}"),
+    figure("Days", "{seasons[i].days.size}"),
+  ])
+
+  if tallies.any(tally => tally.short_of_water > 0) {
+    text += by_season("Days short of drinking water in each season", seasons, i => [
+      figure("Short", "{tallies[i].short_of_water}"),
+      figure("With none", "{tallies[i].without_water}"),
     ])
   }
 
-  labeled_figures("Days supplied in each season", rows)
+  text + by_season("Energy in each season, in kWh", seasons, i => [
+    figure("Needed", kilowatt_hours(tallies[i].energy.total())),
+    figure("Direct", kilowatt_hours(tallies[i].energy.direct)),
+    figure("Battery", kilowatt_hours(tallies[i].energy.battery)),
+    figure("Generator", kilowatt_hours(tallies[i].energy.generator)),
+  ])
 }
 
-fn season_shortages(tallies: [Tally], seasons: [Season]) -> Text {
-  if tallies.all(tally => tally.short_of_water == 0) { return "" }
-
-  var rows: List<List<Text>> = [["Opening", "Short", "With none"]]
-  for i, season in seasons {
-    rows.push(["{season.opens}", "{tallies[i].short_of_water}", "{tallies[i].without_water}"])
-  }
-
-  labeled_figures("Days short of drinking water in each season", rows)
-}
-
-fn season_energies(tallies: [Tally], seasons: [Season]) -> Text {
-  var rows: List<List<Text>> = [["Opening", "Needed", "Direct", "Battery", "Generator"]]
-  for i, season in seasons {
-    energy = tallies[i].energy
-    rows.push([
-      "{season.opens}",
-      kilowatt_hours(energy.total()),
-      kilowatt_hours(energy.direct),
-      kilowatt_hours(energy.battery),
-      kilowatt_hours(energy.generator),
-    ])
-  }
-
-  labeled_figures("Energy in each season, in kWh", rows)
+// Each row has a season's opening day, and then the figures for that season's position.
+fn by_season(title: Str, seasons: [Season], figures: fn(Size) -> List<Cell>) -> Text {
+  rows = List.filled_by(seasons.size, i => [label("Opening", "{seasons[i].opens}")] + figures(i))
+  titled_table(title, rows)
 }
 
 fn materials(bill: Bill) -> Text {
-  var rows: List<List<Text>> = [["Item", "Quantity", "EUR each", "EUR"]]
-  for line in bill.lines {
+  var rows = bill.lines.map(line => {
     quantity = if line.item is :pipe(_) { "{line.quantity} m" } else { "{line.quantity}" }
-    rows.push([line.item.label(), quantity, euros(line.price), euros(line.amount())])
-  }
+    bill_row(line.item.label(), quantity, euros(line.price), line.amount())
+  })
 
-  rows.push(["Total", "", "", euros(bill.total)])
-  labeled_figures("Bill of materials", rows)
+  rows.push(bill_row("Total", "", "", bill.total))
+  titled_table("Bill of materials", rows)
 }
 
-// A table whose first column has labels, and whose others have numbers.
-fn labeled_figures(title: Str, rows: [List<Text>]) -> Text {
-  var alignments = List.filled(rows[0].size, unicode.Align.right)
-  alignments[0] = :left
-  "\n{title}\n{unicode.format_table(rows, alignments)}"
+fn bill_row(item: Str, quantity: Str, price: Str, amount: Euros) -> List<Cell> {
+  [
+    label("Item", item),
+    figure("Quantity", quantity),
+    figure("EUR each", price),
+    figure("EUR", euros(amount)),
+  ]
+}
+
+// A cell comes with its column's heading and alignment, so that each column is one line of code.
+data Cell { heading: Text, alignment: unicode.Align, text: Text }
+
+fn label(heading: Str, text: Str) -> Cell { Cell { heading, alignment: :left, text } }
+fn figure(heading: Str, text: Str) -> Cell { Cell { heading, alignment: :right, text } }
+
+fn titled_table(title: Str, rows: [List<Cell>]) -> Text {
+  first = rows.first() else panic("every table has a row")
+  texts = [first.map(cell => cell.heading)] + rows.map(row => row.map(cell => cell.text))
+  "\n{title}\n{unicode.format_table(texts, first.map(cell => cell.alignment))}"
 }

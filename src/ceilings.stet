@@ -72,9 +72,9 @@ fn Scorer.dismisses(edit self, schedule: Schedule, store: Storage, to_beat: Scor
     }
   }
 
-  better = improved(schedule)
-  verdict = @judge(better, store, to_beat)
-  proof limits_outdone(verdict.limit(), better, schedule, @stream, store, @seasons)
-  @ceilings[family] = Ceiling { schedule: better, verdict }
+  made_up = improved(schedule)
+  verdict = @judge(made_up, store, to_beat)
+  proof limits_outdone(verdict.limit(), made_up, schedule, @stream, store, @seasons)
+  @ceilings[family] = Ceiling { schedule: made_up, verdict }
   verdict is :beaten(_)
 }

@@ -70,7 +70,8 @@ pub fn Schedule.add_nozzle(edit self, penstock: Penstock, nozzle: Nozzle, hut: S
 
 // The most nozzles that this flow at the intake can feed.
 pub fn Schedule.open_at(self, stream: Stream, flow: LitresPerSecond) -> Size {
-  at = @steps.find_last_where(step => stream.needed_for(step.draw) <= flow) else return 0
+  spare = flow - stream.needed_for(0)  // after the reserve and the drinking water
+  at = @steps.find_last_where(step => step.draw <= spare) else return 0
   at + 1
 }
 

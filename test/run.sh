@@ -3,15 +3,15 @@
 set -eu
 tests=$(dirname "$0")
 
-"$PROGRAM" "$tests/../example" > out
-diff "$tests/example.out" out
+"$PROGRAM" "$tests/../example" > first
+diff "$tests/example.out" first
 
-"$PROGRAM" "$tests/../example-meals" --budget 35000 > out
-diff "$tests/example-meals.out" out
+"$PROGRAM" "$tests/../example-meals" --budget 35000 > second
+diff "$tests/example-meals.out" second
 
-# README.md shows that report's list.
+# README.md shows both reports' lists, in that order.
 sed -n '/^    No\. /,/^$/s/^    //p' "$tests/../README.md" > shown
-sed -n '/^No\. /,/^$/p' out | grep . | diff - shown
+sed -n '/^No\. /,/^$/p' first second | grep . | diff - shown
 
 code=0
 "$PROGRAM" missing 2> err || code=$?
